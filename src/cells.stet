@@ -3,6 +3,8 @@
 import ./numbers { Number }
 import ./values { Value }
 
+part proofs/cells
+
 pub type Kind = sum | least | greatest | podium | bag
 
 pub type Cell =
@@ -39,7 +41,60 @@ pub fn Kind.holding(self, score: Number, name: Value, copies: Int) -> Cell {
   }
 }
 
+// Says that `merged` is what `left` and `right` merge into. proofs/cells.stet has its laws.
+pub spec fn is_merge(merged: Cell, left: Cell, right: Cell) -> Bool {
+  match (merged, left, right) {
+    (:sum(sum), :sum(a), :sum(b)) => is_sum(sum, a, b)
+    (:least(least), :least(a), :least(b)) => is_least(least, a, b)
+    (:greatest(greatest), :greatest(a), :greatest(b)) => is_greatest(greatest, a, b)
+    (:podium(podium), :podium(a), :podium(b)) => is_top_two(podium, a, b)
+    (:bag(bag), :bag(a), :bag(b)) => every value: Number {
+      times_seen(bag, value) == times_seen(a, value) + times_seen(b, value)
+    }
+    else => false
+  }
+}
+
+spec fn is_sum(sum: Number, a: Number, b: Number) -> Bool {
+  sum.stands_for(a.top() * b.bottom() + b.top() * a.bottom(), a.bottom() * b.bottom())
+}
+
+spec fn is_least(least: Number?, left: Number?, right: Number?) -> Bool {
+  a = left else return least == right
+  b = right else return least == left
+  least is some(kept) and (kept == a or kept == b) and not a.is_below(kept) and not b.is_below(kept)
+}
+
+spec fn is_greatest(greatest: Number?, left: Number?, right: Number?) -> Bool {
+  a = left else return greatest == right
+  b = right else return greatest == left
+  greatest is some(kept)
+    and (kept == a or kept == b)
+    and not kept.is_below(a)
+    and not kept.is_below(b)
+}
+
+spec fn is_top_two(podium: Podium?, left: Podium?, right: Podium?) -> Bool {
+  a = left else return podium == right
+  b = right else return podium == left
+  kept = podium else return false
+  if is_same_number(a.first, b.first) {
+    return kept.first == a.first and kept.second == a.first and kept.leader is :undefined
+  }
+
+  (ahead, behind) = if b.first.is_below(a.first) { (a, b) } else { (b, a) }
+  kept.first == ahead.first
+    and kept.leader == ahead.leader
+    and is_greatest(kept.second, ahead.second, behind.first)
+}
+
+spec fn is_same_number(a: Number, b: Number) -> Bool { not a.is_below(b) and not b.is_below(a) }
+
+spec fn times_seen(counts: Map<Number, Int>, value: Number) -> Int { counts.get(value) else 0 }
+
 pub fn Cell.merge(edit self, other: Cell) {
+  claim is_merge(self, old self, other)
+
   match edit self {
     :sum(total) if other is :sum(more) => total = total.add(more)
     :least(least) if other is :least(rival) => least = lesser(least, rival)
@@ -71,6 +126,10 @@ fn merge_podiums(left: Podium?, right: Podium?) -> Podium? {
 }
 
 fn merge_bags(edit counts: Map<Number, Int>, more: Map<Number, Int>) {
+  claim every value: Number {
+    times_seen(counts, value) == times_seen(old counts, value) + times_seen(more, value)
+  }
+
   for value, count in more { counts.get_or_insert(value, 0) += count }
 }
 

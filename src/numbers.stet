@@ -33,6 +33,11 @@ pub spec fn Number.stands_for(self, top: Int, bottom: Int) -> Bool {
   @top() * bottom == top * @bottom()
 }
 
+pub spec fn Number.is_below(self, other: Number) -> Bool {
+  opaque
+  @top() * other.bottom() < other.top() * @bottom()
+}
+
 pub fn Number.new(whole: Int) -> Number { Number { form: :small(whole) } }
 
 // Reads digits with an optional sign and decimal point, such as -12.5.
@@ -122,7 +127,7 @@ pub fn Number.divide(self, other: Number) -> Number? {
 }
 
 pub fn Number.is_less_than(self, other: Number) -> Bool {
-  claim result == (@top() * other.bottom() < other.top() * @bottom())
+  claim result == @is_below(other)
 
   if @form is :small(a) and other.form is :small(b) { return a < b }
 
@@ -195,4 +200,16 @@ fn divide_exactly(dividend: Integer, divisor: Integer) -> Integer {
   division = dividend.div_rem_floor(divisor) else panic("a common divisor isn't zero")
   if not division.remainder.is_zero() { panic("a common divisor leaves no remainder") }
   division.quotient
+}
+
+pub proof fn order_is_strict(a: Number, b: Number) {
+  about a.is_below(b)
+  claim not (a.is_below(b) and b.is_below(a))
+}
+
+pub proof fn order_is_transitive(a: Number, b: Number, c: Number) {
+  about a.is_below(b), b.is_below(c)
+  claim if not a.is_below(b) and not b.is_below(c) { not a.is_below(c) }
+  claim if a.is_below(b) and not c.is_below(b) { a.is_below(c) }
+  claim if not b.is_below(a) and b.is_below(c) { a.is_below(c) }
 }
