@@ -1,0 +1,78 @@
+// A formula file, as the parser leaves it. Names have been replaced by positions.
+import scan
+import ./values { Operator, Unary, Value }
+
+pub data Program { schema: Schema, formulas: List<Formula> }
+
+// The geographic levels are the first columns, from the largest to the smallest.
+pub data Schema { columns: List<Column> }
+
+pub data Column { name: Text, role: Role }
+
+pub table Role | keyword: Str | is_numeric: Bool {
+  level        | "levels"     | false
+  label        | "labels"     | false
+  count        | "counts"     | true
+  number       | "numbers"    | true
+}
+
+// The columns that rows are grouped by, in rising order. With none, all the rows are one group.
+pub type Grain = List<Size>
+
+// How far down the geography a place is. 0 is the whole country, and 1 is the first level.
+pub type Depth = Size
+
+// A formula has a value for each group of its `grain`. One that's declared by `let` isn't shown.
+pub data Formula { name: Text, is_shown: Bool, grain: Grain, body: Expression }
+
+// `at` is a byte offset in the file.
+pub data Expression { at: Size, node: Node }
+
+pub type Node =
+  | constant(Value)
+  | column(Size)
+  | formula(Size)
+  | unary(Unary, Expression)
+  | binary(Operator, Expression, Expression)
+  | choice(condition: Expression, if_true: Expression, if_false: Expression)
+  | aggregate(Aggregate)
+
+// function(value for each columns where filter). With no `each`, it ranges over the rows.
+pub data Aggregate { function: Function, value: Expression, each: Grain?, filter: Expression }
+
+pub type Function = sum | count | mean | variance | min | max | median | leader | lead
+
+pub data Mistake { at: Size, message: Text }
+
+pub fn Schema.level_count(self) -> Size { @columns.count(column => column.role is :level) }
+
+// A level brings the larger ones with it, so that two states' towns of the same name stay apart.
+pub fn Schema.grain_of(self, named: [Size]) -> Grain {
+  var grain = Grain()
+  for column in 0..@columns.size {
+    is_above_named = named.any(other => column < other and @columns[other].role is :level)
+    if named.has(column) or is_above_named { grain.push(column) }
+  }
+
+  grain
+}
+
+// Returns the depth of the smallest place that's sure to hold all of a group's rows.
+pub fn Schema.depth_of(self, grain: Grain) -> Depth {
+  grain.count(column => @columns[column].role is :level)
+}
+
+pub fn Schema.level_name(self, depth: Depth) -> Str {
+  if depth == 0 { "country" } else { @columns[depth - 1].name }
+}
+
+pub fn Schema.names(self, columns: [Size]) -> List<Text> {
+  columns.map(column => copy @columns[column].name)
+}
+
+// Shows the mistake's position and line, with a caret under it.
+pub fn Mistake.describe(self, source: Str) -> Text {
+  scan.Position { line, column } = scan.position(source, @at)
+  shown = (source.lines().get(line - 1) else "").replace("\t", " ")
+  "{line}:{column}: {@message}\n  {shown}\n  {" ".repeat(column - 1)}^"
+}
