@@ -76,3 +76,9 @@ pub fn Mistake.describe(self, source: Str) -> Text {
   shown = (source.lines().get(line - 1) else "").replace("\t", " ")
   "{line}:{column}: {@message}\n  {shown}\n  {" ".repeat(column - 1)}^"
 }
+
+pub fn union(a: [Size], b: [Size]) -> Grain {
+  var columns = (a + b).sorted()
+  columns.dedup()
+  columns
+}

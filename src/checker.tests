@@ -1,0 +1,56 @@
+const header = """
+  levels state, town
+  labels candidate
+  counts votes
+  winner per town = leader(sum(votes) for each candidate)
+
+  """
+
+fn verdict(formulas: Str) -> Text {
+  _ = read(header + formulas) catch e {
+    return match e {
+      Mistake(mistake) => mistake.message
+      TooDeep(_) => "too deep"
+    }
+  }
+
+  "accepted"
+}
+
+test "a name can be used wherever it has one value" {
+  expect verdict(`x per town = state == "SP"`) == "accepted"
+  expect verdict("x per candidate = count(for each town where winner == candidate)") == "accepted"
+  expect verdict("x = sum(votes where candidate == winner)") == "accepted"
+  expect verdict("x = count(where votes > mean(votes))") == "accepted"
+}
+
+test "a name with many values is refused" {
+  expect verdict("x = votes") == "`votes` has many values here. Combine them, as in `sum(votes)`"
+  expect verdict("x = sum(votes for each town)").starts_with("`votes` has many values")
+  expect verdict("x per state = winner")
+    == "`winner` has many values here. Add `per town` to the formula, or use it inside a `for each town`"
+  expect verdict("x = sum(max(votes for each town))").starts_with("`votes` has many values")
+}
+
+test "types can't be mixed" {
+  expect verdict("x = sum(candidate)") == "expected a number, but this is text"
+  expect verdict("x = count(where votes)") == "expected a condition, but this is a number"
+  expect verdict("x = count(where candidate == 13)") == "expected text, but this is a number"
+  expect verdict("x = 1 < 2 < 3") == "expected a number, but this is a condition"
+  expect verdict("x = not 1") == "expected a condition, but this is a number"
+  expect verdict(`x = if 1 < 2 then 1 else "a"`) == "expected a number, but this is text"
+}
+
+test "a leading town can't be mistaken for its namesake" {
+  expect verdict("x = count(where town == leader(sum(votes) for each town))")
+    == "expected text, but this is a name with several parts"
+  expect verdict("x = count(where state == leader(sum(votes) for each state))") == "accepted"
+}
+
+test "a leader needs rivals" {
+  expect verdict("x = leader(votes)") == "`leader` needs a `for each`, to say who is competing"
+  expect verdict("x per candidate = leader(sum(votes) for each candidate)")
+    == "this `for each` has only one group, since its columns are fixed here"
+}
+
+expect verdict("x = 1" + " + 1".repeat(3000)) == "too deep"
