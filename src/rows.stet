@@ -1,0 +1,53 @@
+// Reads rows from CSV text. One row that can't be read stops the whole count.
+import csv
+import ./numbers
+import ./syntax { Column, Schema }
+import ./values { Value }
+
+// A value for each of the schema's columns.
+pub type Row = List<Value>
+
+// The values that a group's rows have in the columns of its grain.
+pub type GroupKey = List<Value>
+
+pub data BadRow { line: Int, message: Text }
+
+pub fn key_of(row: [Value], grain: [Size]) -> GroupKey { grain.map(column => copy row[column]) }
+
+pub fn read(schema: Schema, text: Str) -> List<Row> {
+  var reader = csv.named_reader(text, csv.guess_separator(text))
+  reader.rename_columns(name => name.trim())
+  positions = schema.columns.map(column => {
+    reader.names.find(column.name)
+      else fail BadRow { line: 1, message: "the header has no column `{column.name}`" }
+  })
+
+  var rows = List<Row>(), texts = Map<Text, Value>()
+  while reader.next() {
+    var row = Row()
+    row.reserve(positions.size)
+    for index, column in schema.columns {
+      row.push(read_cell(column, reader.row[positions[index]].trim(), reader.line, edit texts))
+    }
+
+    rows.push(row)
+  }
+
+  rows
+}
+
+// `texts` lets the rows share one copy of each name.
+fn read_cell(column: Column, cell: Str, line: Int, edit texts: Map<Text, Value>) -> Value {
+  if cell.is_empty() { fail BadRow { line, message: "`{column.name}` is blank" } }
+  if not column.role.is_numeric { return texts.get_or_insert_by(cell, () => values.text(cell)) }
+
+  // In Brazil 1.500 is fifteen hundred, so a count mustn't be read as a decimal.
+  if column.role is :count and not cell.bytes.all(byte => byte.is_digit()) {
+    fail BadRow { line, message: "`{column.name}` should be only digits, but is \"{cell}\"" }
+  }
+
+  :number(numbers.parse(cell) else fail BadRow {
+    line,
+    message: "`{column.name}` should be a number such as -12.5, but is \"{cell}\"",
+  })
+}

@@ -1,0 +1,25 @@
+import ./parser
+
+fn shown(text: Str) -> List<Text> {
+  schema = parser.parse("levels town counts votes numbers swing x = 1").schema
+  read(schema, text).map(row => row.map(value => value.exact_text()).join("|"))
+}
+
+test "columns are found by name, and the others are ignored" {
+  expect shown("swing,note, votes ,town\n-0.5,,007, Poá \n") == ["Poá|7|-1/2"]
+  expect shown("\u{feff}town;votes;swing\r\n\"Poá; SP\";1;2\r\n") == ["Poá; SP|1|2"]
+  expect shown("town,votes,swing\n").is_empty()
+}
+
+test "a count may be larger than an Int" {
+  expect shown("town,votes,swing\nPoá,99999999999999999999,0") == ["Poá|99999999999999999999|0"]
+}
+
+test "a row that can't be read stops the count, and is named" {
+  row = each("Poá;1.500;0", "Poá;-1;0", "Poá;;0", " ;1;0", "Poá;1;0,5", "Poá;1;n/a")
+  expect shown("town;votes;swing\nItu;1;0\n{row}\nItu;1;0\n") fails BadRow { line: 3, .. }
+}
+
+expect shown("town,votes,swing\nItu,1\n") fails csv.ParseError { line: 2, .. }
+expect shown("town,votes\n") fails BadRow { line: 1, message: "the header has no column `swing`" }
+expect shown("") fails BadRow { line: 1, .. }
