@@ -1,0 +1,66 @@
+// The values of the formulas that are shown, and how they're printed.
+import unicode { Align }
+import ./rows { GroupKey }
+import ./syntax { Program }
+import ./values { Value }
+
+// Each shown formula's value for each of its groups, by the formula's position.
+pub type Results = Map<Size, Map<GroupKey, Value>>
+
+pub type Precision = rounded | exact
+
+// Formulas with the same grain share a table. The text doesn't depend on the order of the Maps.
+pub fn report(program: Program, results: Results, precision: Precision) -> Text {
+  var sections = List<Text>()
+  for grain, formulas in results.keys()
+      .sorted()
+      .group_by(index => copy program.formulas[index].grain) {
+    names = formulas.map(index => copy program.formulas[index].name)
+    if grain.is_empty() {
+      lines: List<List<Text>> = formulas.map(index => {
+        [program.formulas[index].name, show(results[index][GroupKey()], precision)]
+      })
+
+      sections.push(unicode.format_table(lines, []))
+      continue
+    }
+
+    var lines: List<List<Text>> = [program.schema.names(grain) + names]
+    for key in sorted_keys(results[formulas[0]]) {
+      lines.push(
+        key.map(value => show(value, precision))
+          + formulas.map(index => show(results[index][key], precision))
+      )
+    }
+
+    alignments =
+      List.filled(grain.size, Align.left) + formulas.map(index => alignment(results[index]))
+    sections.push(unicode.format_table(lines, alignments))
+  }
+
+  sections.join("\n")
+}
+
+pub fn sorted_keys<V>(groups: Map<GroupKey, V>) -> List<GroupKey> {
+  var keys = groups.keys()
+  keys.sort_with((a, b) => {
+    for at in 0..a.size {
+      if a[at] != b[at] { return a[at].comes_before(b[at]) }
+    }
+
+    false
+  })
+
+  keys
+}
+
+fn show(value: Value, precision: Precision) -> Text {
+  match precision {
+    :rounded => value.rounded_text()
+    :exact => value.exact_text()
+  }
+}
+
+fn alignment(groups: Map<GroupKey, Value>) -> Align {
+  if groups.any((_, value) => value is :number(_)) { :right } else { :left }
+}
