@@ -1,0 +1,131 @@
+// What the compiler makes of a program: pieces, each of which is a table with a cell for each
+// group. summary.stet runs a plan, and explain.stet prints one.
+import ./cells { Kind, Reading }
+import ./schedule { Schedule }
+import ./syntax { Depth, Grain, Schema }
+import ./values { Operator, Unary, Value }
+
+// A piece only reads earlier ones, and has the step at its own position in the schedule. `outputs`
+// has the piece for each formula that's shown.
+pub data Plan { schema: Schema, pieces: List<Piece>, schedule: Schedule, outputs: Map<Size, Size> }
+
+// Every group that has a row has a cell, even if no item passed the filter. So any piece can list
+// the groups of its grain.
+pub data Piece { name: Text, grain: Grain, work: Work }
+
+// A tally can be merged. A calculation is made once for each group, from finished pieces, and takes
+// its groups from another piece unless it's for the whole country.
+pub type Work = tally(Tally) | calculation(Term, groups_from: Size?)
+
+// `named_by` has the columns that name an item on a podium.
+pub data Tally { kind: Kind, source: Source, score: Term, filter: Term, named_by: Grain = [] }
+
+// Where a tally's items come from.
+pub type Source =
+  | rows
+  | groups(Size)        // One for each of that piece's groups.
+  | counted_rows(Size)  // As many for each group as that piece counted.
+
+// An expression whose aggregates have been replaced by pieces.
+pub type Term =
+  | constant(Value)
+  | column(Size)
+  | read(Size, Reading)
+  | unary(Unary, Term)
+  | binary(Operator, Term, Term)
+  | choice(condition: Term, if_true: Term, if_false: Term)
+
+pub fn always() -> Term { :constant(:truth(true)) }
+
+pub fn one() -> Term { :constant(values.whole(1)) }
+
+// Rows come one step below the smallest level, since even that may be split between servers.
+pub fn Plan.row_depth(self) -> Depth { @schema.level_count() + 1 }
+
+pub fn Source.piece(self) -> Size? {
+  match self {
+    :rows => none
+    :groups(piece) | :counted_rows(piece) => piece
+  }
+}
+
+// Returns the piece whose groups this work goes through, or none for rows or the whole country.
+pub fn Work.source(self) -> Size? {
+  match self {
+    :tally(tally) => tally.source.piece()
+    :calculation(_, groups_from) => groups_from
+  }
+}
+
+pub fn Work.inputs(self) -> List<Size> {
+  var inputs = match self {
+    :tally(tally) => tally.score.pieces() + tally.filter.pieces()
+    :calculation(term, _) => term.pieces()
+  }
+
+  if @source() is some(source) { inputs.push(source) }
+  inputs
+}
+
+pub fn Term.pieces(self) -> List<Size> {
+  var found = List<Size>()
+  @visit(part => if part is :read(piece, _) { found.push_unique(piece) })
+  found
+}
+
+pub fn Term.columns(self) -> List<Size> {
+  var found = List<Size>()
+  @visit(part => if part is :column(column) { found.push_unique(column) })
+  found
+}
+
+// Returns whether one row is enough to work the term out.
+pub fn Term.is_local(self) -> Bool { @pieces().is_empty() }
+
+// Calls `look` on the term and on everything inside it.
+pub fn Term.visit(self, look: fn(Term)) {
+  look(self)
+  match self {
+    :constant(_) | :column(_) | :read(_, _) => {}
+    :unary(_, operand) => operand.visit(look)
+    :binary(_, left, right) => {
+      left.visit(look)
+      right.visit(look)
+    }
+    :choice(condition, if_true, if_false) => {
+      condition.visit(look)
+      if_true.visit(look)
+      if_false.visit(look)
+    }
+  }
+}
+
+// This and `binary` work out an operator on constants at once.
+pub fn unary(operator: Unary, take operand: Term) -> Term {
+  if operand is :constant(value) {
+    :constant(operator.apply(value))
+  } else {
+    :unary(operator, operand)
+  }
+}
+
+pub fn binary(operator: Operator, take left: Term, take right: Term) -> Term {
+  if left is :constant(a) and right is :constant(b) { return :constant(operator.apply(a, b)) }
+  :binary(operator, left, right)
+}
+
+pub fn both(take left: Term, take right: Term) -> Term {
+  if left == always() { return right }
+  if right == always() { return left }
+  binary(:both, left, right)
+}
+
+pub fn product(take left: Term, take right: Term) -> Term {
+  if left == one() { return right }
+  if right == one() { return left }
+  binary(:times, left, right)
+}
+
+pub fn quotient(take left: Term, take right: Term) -> Term {
+  if right == one() { left } else { binary(:divided_by, left, right) }
+}
