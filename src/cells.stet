@@ -13,6 +13,7 @@ pub type Cell =
   | greatest(Number?)
   | podium(Podium?)
   | bag(Map<Number, Int>)  // How many times each value was seen.
+  | final(Value)           // A calculation's result, which can be sent on but not merged.
 
 // The two highest scores. If they're equal, the leader is undefined.
 pub data Podium { first: Number, second: Number?, leader: Value }
@@ -101,6 +102,7 @@ pub fn Cell.merge(edit self, other: Cell) {
     :greatest(greatest) if other is :greatest(rival) => greatest = greater(greatest, rival)
     :podium(podium) if other is :podium(rival) => podium = merge_podiums(podium, rival)
     :bag(counts) if other is :bag(more) => merge_bags(edit counts, more)
+    :final(_) => panic("only one server finishes each place")
     else => panic("only cells of the same tally are merged")
   }
 }
@@ -138,6 +140,7 @@ pub type Reading = value | leader | lead | median
 
 pub fn Cell.read(self, reading: Reading) -> Value {
   match (reading, self) {
+    (:value, :final(value)) => value
     (:value, :sum(total)) => :number(total)
     (:value, :least(extreme) | :greatest(extreme)) => values.of_number(extreme)
     (:leader, :podium(podium)) => podium?.leader else :undefined
@@ -176,7 +179,7 @@ fn value_at_rank(sorted: [Number], counts: Map<Number, Int>, rank: Int) -> Numbe
 // Returns how many numbers and names it takes to send the cell.
 pub fn Cell.size(self) -> Int {
   match self {
-    :sum(_) | :least(_) | :greatest(_) => 1
+    :sum(_) | :least(_) | :greatest(_) | :final(_) => 1
     :podium(_) => 3
     :bag(counts) => 2 * counts.size
   }

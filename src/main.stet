@@ -4,9 +4,10 @@ import csv
 import io
 import printf
 import ./checker
-import ./one_list
-import ./results
+import ./compiler
+import ./results { Results }
 import ./rows { BadRow, Row }
+import ./summary
 import ./syntax { Mistake, Program }
 
 // Splits whole-country formulas into local summaries, a merging step and a final calculation.
@@ -53,10 +54,16 @@ fn read_rows(program: Program, file: cli.File) -> List<Row> {
   }
 }
 
+// Each file is summarized by itself, as it would be on its own server.
 fn run(formulas: cli.File, files: [cli.File], options: Run) -> Text {
   program = read_program(formulas)
-  all_rows = files.flat_map(file => read_rows(program, file))
-  found = one_list.evaluate(program, all_rows)
+  plan = compiler.compile(program)
+  var country = summary.summarize(plan, []), found = Results()
+  for file in files {
+    country.merge(summary.summarize(plan, read_rows(program, file)))
+  }
+
+  country.finish(plan, 0, edit found)
   results.report(program, found, if options.exact { :exact } else { :rounded })
 }
 
