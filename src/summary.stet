@@ -37,11 +37,48 @@ pub fn summarize(plan: Plan, local_rows: [Row]) -> Summary {
 pub fn Summary.merge(edit self, other: Summary) {
   require @finished_to == other.finished_to, @tables.size == other.tables.size
 
-  for at in 0..@tables.size { merge_tables(edit @tables[at], other.tables[at]) }
+  claim @tables.size == other.tables.size
+  claim every at in 0..@tables.size {
+    is_table_merge(@tables[at], (old @tables)[at], other.tables[at])
+  }
+
+  for at in 0..@tables.size {
+    invariant @tables.size == other.tables.size
+    invariant every done in 0..at {
+      is_table_merge(@tables[done], (old @tables)[done], other.tables[done])
+    }
+
+    invariant every later in at..@tables.size { identical(@tables[later], (old @tables)[later]) }
+
+    merge_tables(edit @tables[at], other.tables[at])
+  }
+}
+
+// No group is lost, made up or mixed with another. One that's on both sides has its cells merged.
+spec fn is_table_merge(merged: Table, left: Table, right: Table) -> Bool {
+  every key: GroupKey {
+    is_entry_merge(merged.get(key), left.get(key), right.get(key))
+  }
+}
+
+spec fn is_entry_merge(merged: Cell?, left: Cell?, right: Cell?) -> Bool {
+  a = left else return identical(merged, right)
+  b = right else return identical(merged, left)
+  merged is some(cell) and is_merge(cell, a, b)
 }
 
 fn merge_tables(edit table: Table, other: Table) {
+  claim is_table_merge(table, old table, other)
+
   for key, cell in other {
+    invariant every any_key: GroupKey {
+      if _rest.has(any_key) {
+        identical(table.get(any_key), (old table).get(any_key))
+      } else {
+        is_entry_merge(table.get(any_key), (old table).get(any_key), other.get(any_key))
+      }
+    }
+
     if edit table.get(key) is some(existing) { existing.merge(cell) } else { table[key] = cell }
   }
 }
