@@ -9,19 +9,30 @@ import ./results { Results }
 import ./rows { BadRow, Row }
 import ./summary
 import ./syntax { Mistake, Program }
+import ./trials
 
 // Splits whole-country formulas into local summaries, a merging step and a final calculation.
 type Command =
-  | run(formulas: cli.File, csv: Files, Run)  // print the formulas' results
+  // try the routines on different divisions of the rows
+  | try_divisions(formulas: cli.File, csv: Files, Try)
+  | run(formulas: cli.File, csv: Files, Run)  // summarize each file, merge, and print the results
 
 type Files = List<cli.File> where it.size > 0
+
+data Try {
+  seed: Int = 1,     // choose the random divisions by this number
+  rounds: Size = 3,  // try this many wholly random divisions
+}
 
 data Run {
   exact: Bool,  // print fractions in full, and not to two decimal places
 }
 
-Command is cli.Cli
+Command is cli.Cli { try_divisions as "try" }
+Try is cli.Cli
 Run is cli.Cli
+
+type Output { text: Text, exit_code: u8 = 0 }
 
 // Something is wrong with a file that the user named.
 type BadInput { message: Text }
@@ -54,8 +65,16 @@ fn read_rows(program: Program, file: cli.File) -> List<Row> {
   }
 }
 
+fn try_divisions(formulas: cli.File, files: [cli.File], options: Try) -> Output {
+  program = read_program(formulas)
+  all_rows = files.flat_map(file => read_rows(program, file))
+  report =
+    trials.try_divisions(program, compiler.compile(program), all_rows, options.seed, options.rounds)
+  Output { text: report.text, exit_code: if report.all_agree { 0 } else { 1 } }
+}
+
 // Each file is summarized by itself, as it would be on its own server.
-fn run(formulas: cli.File, files: [cli.File], options: Run) -> Text {
+fn run(formulas: cli.File, files: [cli.File], options: Run) -> Output {
   program = read_program(formulas)
   plan = compiler.compile(program)
   var country = summary.summarize(plan, []), found = Results()
@@ -64,19 +83,20 @@ fn run(formulas: cli.File, files: [cli.File], options: Run) -> Text {
   }
 
   country.finish(plan, 0, edit found)
-  results.report(program, found, if options.exact { :exact } else { :rounded })
+  Output { text: results.report(program, found, if options.exact { :exact } else { :rounded }) }
 }
 
 fn main() -> u8 {
   command = cli.read<Command>("tallies") catch e { return cli.report(e) }
   output = match command {
+    :try_divisions(formulas, files, options) => try_divisions(formulas, files, options)
     :run(formulas, files, options) => run(formulas, files, options)
   } catch e {
     io.print_error("tallies: {e.message}")
     return 2
   }
 
-  io.write_stdout(output) catch e { return io.report(3, "tallies: output was lost: {e}") }
+  io.write_stdout(output.text) catch e { return io.report(3, "tallies: output was lost: {e}") }
 
-  0
+  output.exit_code
 }

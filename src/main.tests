@@ -63,3 +63,18 @@ test "bad input is pointed out, and no results are printed" with scenarios {
     expect run_command("run f.tally").exit_code == 2
   })
 }
+
+test "try reports each division, and what travels on each hop" with scenarios {
+  with_tool(() => {
+    CommandResult { exit_code, stdout, stderr } = run_command("try f.tally all.csv --rounds 2")
+    expect exit_code == 0 and stderr == ""
+    expect stdout.starts_with(
+      "RESULTS, from one list of 10 rows (60 values)\n\n" + expected_results
+    )
+
+    // A state sends three sums: its votes, its voters and its towns.
+    expect stdout.contains("\nstate to country         2        3       6\n")
+    expect stdout.count("  same\n") == 10
+    expect stdout.ends_with("All 10 divisions give exactly the results of one list.\n")
+  })
+}

@@ -13,3 +13,8 @@ turnout=$(awk -F, 'NR > 1 { votes += $5 } $4 == "blank" { voters += $6 }
   END { printf "%.2f", 100 * votes / voters }' "$examples/sample.csv")
 expect_line "^turnout +$turnout\$"
 expect_line '^RS +Canela +undefined$'
+
+for formulas in election flagged; do
+  "$PROGRAM" try "$examples/$formulas.tally" "$examples/sample.csv" > out
+  expect_line '^All 11 divisions give exactly'
+done
