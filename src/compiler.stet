@@ -12,6 +12,9 @@ type Compiler { program: read Program, plan: Plan, formulas: Map<Size, Term> }
 // otherwise rows.
 type Items { grain: Grain, each: Grain?, score: Term, filter: Term }
 
+// A term in two parts: one that a row settles by itself, and one that waits for finished pieces.
+type Parts { early: Term, late: Term }
+
 // A `let` that no shown formula needs is left out.
 pub fn compile(program: Program) -> Plan {
   var compiler = Compiler {
@@ -126,12 +129,52 @@ fn Compiler.read(edit self, kind: Kind, items: Items, reading: Reading) -> Term 
   :read(@add_tally(grain, tally), reading)
 }
 
-// These rows can't be tallied until some total is known, and by then they're gone. So count the
-// rows that look alike to this tally, and go through those counts later.
+// These rows can't be tallied until some total is known, and by then they're gone. So do as much as
+// possible at once, in groups of rows that look alike to what's left, and go through those later.
+// `sum(votes where candidate == winner)` thus only keeps a sum for each candidate.
 fn Compiler.waiting_tally(edit self, kind: Kind, items: Items) -> Tally {
-  alike = @grain_fixing(items.grain, [items.score, items.filter])
-  counts = @add_tally(alike, Tally { kind: :sum, source: :rows, score: one(), filter: always() })
-  Tally { kind, source: :counted_rows(counts), score: items.score, filter: items.filter }
+  filter = split_filter(items.filter)
+  early = Tally { kind, source: :rows, score: items.score, filter: filter.early }
+  if items.score.is_local() {
+    cells = @add_tally(@grain_fixing(items.grain, [filter.late]), early)
+    return Tally { kind, source: :cells(cells), score: one(), filter: filter.late }
+  }
+
+  if kind is :sum {
+    factors = split_product(items.score)
+    alike = @grain_fixing(items.grain, [factors.late, filter.late])
+    sums = @add_tally(alike, Tally { ..early, score: factors.early })
+    score = product(:read(sums, :value), factors.late)
+    return Tally { kind, source: :groups(sums), score, filter: filter.late }
+  }
+
+  alike = @grain_fixing(items.grain, [items.score, filter.late])
+  counts = @add_tally(alike, Tally { ..early, kind: :sum, score: one() })
+  Tally { kind, source: :counted_rows(counts), score: items.score, filter: filter.late }
+}
+
+// The filter holds exactly when both parts do.
+fn split_filter(filter: Term) -> Parts {
+  if filter.is_local() { return Parts { early: filter, late: always() } }
+  :binary(:both, left, right) = filter else return Parts { early: always(), late: filter }
+  (a, b) = (split_filter(left), split_filter(right))
+  Parts { early: both(a.early, b.early), late: both(a.late, b.late) }
+}
+
+// The score is the product of the parts, and is undefined exactly when one of them is.
+fn split_product(score: Term) -> Parts {
+  if score.is_local() { return Parts { early: score, late: one() } }
+  match score {
+    :binary(:times, left, right) => {
+      (a, b) = (split_product(left), split_product(right))
+      Parts { early: product(a.early, b.early), late: product(a.late, b.late) }
+    }
+    :binary(:divided_by, left, right) => {
+      (a, b) = (split_product(left), split_product(right))
+      Parts { early: quotient(a.early, b.early), late: quotient(a.late, b.late) }
+    }
+    else => Parts { early: one(), late: score }
+  }
 }
 
 // Splits `grain` until each of these terms has one value in each group.

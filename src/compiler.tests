@@ -39,4 +39,16 @@ test "rows that are compared with a total are counted by value" {
     == "greatest1() country, value1() country, sum1(votes) country, sum2() country, x() country"
 }
 
+test "the winner's votes come from a sum for each candidate, and not from the rows" {
+  winner = "let w = leader(sum(votes) for each candidate)"
+  expect outline("{winner} x = sum(votes where candidate == w and votes >= 0)")
+    == "sum1(candidate) country, podium1() country, w() country, "
+      + "sum2(candidate) country, sum3() country, x() country"
+}
+
+test "a total is factored out of a sum" {
+  expect outline("let all = sum(votes) x per state = sum(votes / all * 100)")
+    == "sum1() country, all() country, sum2(state) state, sum3(state) country, x(state) country"
+}
+
 expect outline("sum1 = sum(votes)") == "sum2() country, sum1() country"

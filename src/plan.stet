@@ -23,8 +23,9 @@ pub data Tally { kind: Kind, source: Source, score: Term, filter: Term, named_by
 // Where a tally's items come from.
 pub type Source =
   | rows
-  | groups(Size)        // One for each of that piece's groups.
+  | groups(Size)  // One for each of that piece's groups.
   | counted_rows(Size)  // As many for each group as that piece counted.
+  | cells(Size)  // Those already in that piece's cells, which are merged. The score isn't used.
 
 // An expression whose aggregates have been replaced by pieces.
 pub type Term =
@@ -45,7 +46,7 @@ pub fn Plan.row_depth(self) -> Depth { @schema.level_count() + 1 }
 pub fn Source.piece(self) -> Size? {
   match self {
     :rows => none
-    :groups(piece) | :counted_rows(piece) => piece
+    :groups(piece) | :counted_rows(piece) | :cells(piece) => piece
   }
 }
 

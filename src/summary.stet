@@ -135,8 +135,13 @@ fn Summary.compute(self, plan: Plan, piece: Piece) -> Table {
       var table = new_table(piece, tally)
       for key, cell in @tables[source] {
         row = as_row(plan, plan.pieces[source].grain, key)
-        copies = if tally.source is :counted_rows(_) { rows_counted(cell) } else { 1 }
-        add_item(edit table, piece, tally, row, @item(plan, tally, row, copies))
+        item: Cell? = match tally.source {
+          :cells(_) => if @evaluate(plan, tally.filter, row).is_true() { copy cell } else { none }
+          :counted_rows(_) => @item(plan, tally, row, rows_counted(cell))
+          :groups(_) | :rows => @item(plan, tally, row, copies: 1)
+        }
+
+        add_item(edit table, piece, tally, row, item)
       }
 
       table
