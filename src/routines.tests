@@ -1,0 +1,64 @@
+import ./compiler
+import ./fixtures
+
+fn plan_of(formulas: Str) -> Plan { compiler.compile(fixtures.program_of(formulas)) }
+
+test "the routines for towns won" {
+  plan = plan_of("""
+    winner per town = leader(sum(votes) for each candidate where candidate != "blank")
+    won per candidate = count(for each town where winner == candidate)
+    """)
+
+  expect summarize(plan) == """
+    summarize(rows):
+      for each row:
+        sum1[state, town, candidate] += votes
+
+    """
+  expect merge(plan) == """
+    merge(a, b):
+      for each entry of b:
+        a.sum1[state, town, candidate] += b.sum1[state, town, candidate]
+        a.sum2[candidate] += b.sum2[candidate]
+
+      +=        adds exactly, starting from 0
+      top_two=  keeps the two highest scores, and the leader's name unless they tie
+
+    """
+  expect finish(plan) == """
+    finish(summary):
+      once all of one town's rows are merged:
+        for each [state, town, candidate] in sum1:
+          if candidate != "blank": podium1[state, town] top_two= sum1[state, town, candidate], named by [candidate]
+        for each [state, town] in podium1:
+          winner[state, town] = leader(podium1[state, town])
+        for each [state, town, candidate] in sum1:
+          if winner[state, town] == candidate: sum2[candidate] += 1
+        publish winner
+        drop sum1, podium1, winner
+      once all rows are merged:
+        for each [candidate] in sum2:
+          won[candidate] = sum2[candidate]
+        publish won
+
+    """
+}
+
+test "rows that had to wait are gone through later" {
+  expect finish(plan_of("x = max(votes where votes < max(votes))"))
+    .contains("if votes < value1: greatest3 max= greatest2[votes]\n")
+  expect finish(plan_of("x = median(votes - min(votes))"))
+    .contains("bag1 pool= votes - value1, repeated sum1[votes] times\n")
+}
+
+test "a term is printed with just the parentheses that it needs" {
+  written = each(
+    "votes - (votes - 1) - 2",
+    "(votes + 1) * -(votes / 2) / (1/2)",
+    "(if not (votes < 1 or votes > 2) and defined(votes) then abs(votes) else 0) + 1",
+  )
+
+  expect summarize(plan_of("x = sum({written})")).ends_with("sum1 += {written}\n")
+}
+
+expect summarize(plan_of("x = 1")) == "summarize(rows):\n  nothing to do\n"
