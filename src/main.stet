@@ -5,6 +5,7 @@ import io
 import printf
 import ./checker
 import ./compiler
+import ./explain
 import ./results { Results }
 import ./rows { BadRow, Row }
 import ./summary
@@ -13,6 +14,7 @@ import ./trials
 
 // Splits whole-country formulas into local summaries, a merging step and a final calculation.
 type Command =
+  | plan(formulas: cli.File)  // print the three routines, and what travels between servers
   // try the routines on different divisions of the rows
   | try_divisions(formulas: cli.File, csv: Files, Try)
   | run(formulas: cli.File, csv: Files, Run)  // summarize each file, merge, and print the results
@@ -65,6 +67,10 @@ fn read_rows(program: Program, file: cli.File) -> List<Row> {
   }
 }
 
+fn print_plan(formulas: cli.File) -> Output {
+  Output { text: explain.report(compiler.compile(read_program(formulas))) }
+}
+
 fn try_divisions(formulas: cli.File, files: [cli.File], options: Try) -> Output {
   program = read_program(formulas)
   all_rows = files.flat_map(file => read_rows(program, file))
@@ -89,6 +95,7 @@ fn run(formulas: cli.File, files: [cli.File], options: Run) -> Output {
 fn main() -> u8 {
   command = cli.read<Command>("tallies") catch e { return cli.report(e) }
   output = match command {
+    :plan(formulas) => print_plan(formulas)
     :try_divisions(formulas, files, options) => try_divisions(formulas, files, options)
     :run(formulas, files, options) => run(formulas, files, options)
   } catch e {

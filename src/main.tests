@@ -78,3 +78,14 @@ test "try reports each division, and what travels on each hop" with scenarios {
     expect stdout.ends_with("All 10 divisions give exactly the results of one list.\n")
   })
 }
+
+test "plan prints the routines without any rows" with scenarios {
+  with_tool(() => {
+    CommandResult { exit_code, stdout, stderr } = run_command("plan f.tally")
+    expect exit_code == 0 and stderr == ""
+    expect stdout.contains("\nwinner    town     town\n")
+    for heading in ["summarize(rows):", "merge(a, b):", "finish(summary):", "WHAT TRAVELS"] {
+      expect stdout.contains("\n{heading}\n")
+    }
+  })
+}

@@ -70,6 +70,22 @@ pub fn Schema.names(self, columns: [Size]) -> List<Text> {
   columns.map(column => copy @columns[column].name)
 }
 
+// Names a grain as a person would, as in "town and candidate".
+pub fn Schema.describe(self, grain: [Size]) -> Text {
+  if grain.is_empty() { return @level_name(0) }
+
+  var names = List<Text>()
+  for column in grain {
+    Column { name, role } = @columns[column]
+    is_implied = column + 1 < @level_count() and grain.has(column + 1)
+    if not is_implied {
+      names.push(if role.is_numeric { "value of {name}" } else { name })
+    }
+  }
+
+  names.join(" and ")
+}
+
 // Shows the mistake's position and line, with a caret under it.
 pub fn Mistake.describe(self, source: Str) -> Text {
   scan.Position { line, column } = scan.position(source, @at)
