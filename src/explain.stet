@@ -1,13 +1,16 @@
 // Describes a plan: where each formula is finished, the routines, and what travels between servers.
 import unicode
+import ./flags { Finding }
 import ./plan { Piece, Plan }
 import ./routines
 import ./syntax { Depth }
 
 pub fn report(plan: Plan) -> Text {
+  findings = flags.find(plan)
   sections: List<Text> = [
     "FORMULAS\n",
-    formulas(plan),
+    formulas(plan, findings),
+    warnings(findings),
     "1. LOCAL SUMMARY, on any server, for whichever rows it has\n",
     routines.summarize(plan),
     "An entry is made even if its `if` fails. An undefined value adds nothing.\n",
@@ -22,12 +25,23 @@ pub fn report(plan: Plan) -> Text {
   sections.join("\n")
 }
 
-fn formulas(plan: Plan) -> Text {
+fn warnings(findings: [Finding]) -> Text {
+  text = findings.map(finding => finding.text()).join("")
+  if findings.any(finding => finding.severity is :flag) { return text }
+  "No formula needs every individual value.\n{text}"
+}
+
+fn formulas(plan: Plan, findings: [Finding]) -> Text {
   var lines: List<List<Text>> = [["formula", "per", "finished at"]]
   for _, at in plan.outputs {
     piece = plan.pieces[at]
     level = plan.schema.level_name(plan.schedule.steps[at].finished_at)
-    lines.push([piece.name, plan.schema.describe(piece.grain), level])
+    var line: List<Text> = [piece.name, plan.schema.describe(piece.grain), level]
+    if findings.any(finding => finding.formula == piece.name and finding.severity is :flag) {
+      line.push("FLAGGED")
+    }
+
+    lines.push(line)
   }
 
   unicode.format_table(lines, [])

@@ -8,7 +8,7 @@ const towns_won = """
   won per candidate = count(for each town where winner == candidate)
   """
 
-expect formulas(plan_of(towns_won)) == """
+expect formulas(plan_of(towns_won), []) == """
   formula  per        finished at
   winner   town       town
   won      candidate  country

@@ -6,6 +6,8 @@ import printf
 import ./checker
 import ./compiler
 import ./explain
+import ./flags
+import ./plan { Plan }
 import ./results { Results }
 import ./rows { BadRow, Row }
 import ./summary
@@ -67,6 +69,16 @@ fn read_rows(program: Program, file: cli.File) -> List<Row> {
   }
 }
 
+// Reports flags on standard error, for a command that doesn't print the plan.
+fn compile_and_warn(program: Program) -> Plan {
+  plan = compiler.compile(program)
+  for finding in flags.find(plan) {
+    if finding.severity is :flag { io.print_error(finding.text().trim_end()) }
+  }
+
+  plan
+}
+
 fn print_plan(formulas: cli.File) -> Output {
   Output { text: explain.report(compiler.compile(read_program(formulas))) }
 }
@@ -75,14 +87,14 @@ fn try_divisions(formulas: cli.File, files: [cli.File], options: Try) -> Output 
   program = read_program(formulas)
   all_rows = files.flat_map(file => read_rows(program, file))
   report =
-    trials.try_divisions(program, compiler.compile(program), all_rows, options.seed, options.rounds)
+    trials.try_divisions(program, compile_and_warn(program), all_rows, options.seed, options.rounds)
   Output { text: report.text, exit_code: if report.all_agree { 0 } else { 1 } }
 }
 
 // Each file is summarized by itself, as it would be on its own server.
 fn run(formulas: cli.File, files: [cli.File], options: Run) -> Output {
   program = read_program(formulas)
-  plan = compiler.compile(program)
+  plan = compile_and_warn(program)
   var country = summary.summarize(plan, []), found = Results()
   for file in files {
     country.merge(summary.summarize(plan, read_rows(program, file)))

@@ -89,3 +89,16 @@ test "plan prints the routines without any rows" with scenarios {
     }
   })
 }
+
+test "each command reports a flag, and the formula is still computed" with scenarios {
+  with_tool(() => {
+    write_file("m.tally", fixtures.declarations + "middle = median(votes)\nrows = count()")
+    flag = "FLAG: `middle` needs every individual value: "
+      + "a median has no small summary, so bag1 keeps the value of every row.\n"
+    expect run_command("run m.tally all.csv")
+      == CommandResult { stdout: "middle  5.50\nrows    10\n", stderr: flag }
+    expect run_command("try m.tally all.csv").stderr == flag
+    expect run_command("plan m.tally").stdout
+      .contains("middle   country  country      FLAGGED\nrows     country  country\n\n{flag}")
+  })
+}

@@ -18,3 +18,9 @@ for formulas in election flagged; do
   "$PROGRAM" try "$examples/$formulas.tally" "$examples/sample.csv" > out
   expect_line '^All 11 divisions give exactly'
 done
+
+"$PROGRAM" plan "$examples/election.tally" > out
+expect_line '^No formula needs every individual value'
+"$PROGRAM" plan "$examples/flagged.tally" > out
+expect_line '^middle_row .*FLAGGED$'
+expect_line '^spread +country +country$'
