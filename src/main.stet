@@ -57,6 +57,17 @@ fn read_program(file: cli.File) -> Program {
   }
 }
 
+// A file that's named twice, as by two overlapping wildcards, would be counted twice.
+fn refuse_repeats(files: [cli.File]) {
+  var seen = Set<(Int, Int)>()
+  for file in files {
+    found = io.stat(file.path()) catch e { fail BadInput { message: "{e.unquoted()}" } }
+    if found is some(stat) and not seen.add((stat.device, stat.inode)) {
+      fail BadInput { message: "{file.path()}: this file is named twice" }
+    }
+  }
+}
+
 fn read_rows(program: Program, file: cli.File) -> List<Row> {
   text = read_text(file)
   rows.read(program.schema, text) catch e {
@@ -85,6 +96,7 @@ fn print_plan(formulas: cli.File) -> Output {
 
 fn try_divisions(formulas: cli.File, files: [cli.File], options: Try) -> Output {
   program = read_program(formulas)
+  refuse_repeats(files)
   all_rows = files.flat_map(file => read_rows(program, file))
   report =
     trials.try_divisions(program, compile_and_warn(program), all_rows, options.seed, options.rounds)
@@ -94,6 +106,7 @@ fn try_divisions(formulas: cli.File, files: [cli.File], options: Try) -> Output 
 // Each file is summarized by itself, as it would be on its own server.
 fn run(formulas: cli.File, files: [cli.File], options: Run) -> Output {
   program = read_program(formulas)
+  refuse_repeats(files)
   plan = compile_and_warn(program)
   var country = summary.summarize(plan, []), found = Results()
   for file in files {

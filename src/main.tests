@@ -102,3 +102,10 @@ test "each command reports a flag, and the formula is still computed" with scena
       .contains("middle   country  country      FLAGGED\nrows     country  country\n\n{flag}")
   })
 }
+
+test "a file isn't counted twice" with scenarios {
+  with_tool(() => {
+    expect run_command("{each("run", "try")} f.tally all.csv ./all.csv")
+      == refusal("./all.csv: this file is named twice")
+  })
+}
