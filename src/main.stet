@@ -7,6 +7,7 @@ import ./checker
 import ./compiler
 import ./explain
 import ./flags
+import ./numbers { Places }
 import ./plan { Plan }
 import ./results { Results }
 import ./rows { BadRow, Row }
@@ -29,7 +30,8 @@ data Try {
 }
 
 data Run {
-  exact: Bool,  // print fractions in full, and not to two decimal places
+  decimals: Places = results.usual_places,  // round fractions to this many places
+  exact: Bool,                              // print fractions in full, as in 200/3
 }
 
 Command is cli.Cli { try_divisions as "try" }
@@ -114,7 +116,13 @@ fn run(formulas: cli.File, files: [cli.File], options: Run) -> Output {
   }
 
   country.finish(plan, 0, edit found)
-  Output { text: results.report(program, found, if options.exact { :exact } else { :rounded }) }
+  Output {
+    text: results.report(
+      program,
+      found,
+      if options.exact { :exact } else { :rounded(options.decimals) },
+    ),
+  }
 }
 
 fn main() -> u8 {

@@ -36,6 +36,7 @@ fn refusal(message: Str) -> CommandResult {
 test "run prints the results" with scenarios {
   with_tool(() => {
     expect run_command("run f.tally all.csv") == CommandResult { stdout: expected_results }
+    expect run_command("run f.tally all.csv --decimals 4").stdout.contains("per_town  33.3333\n")
     expect run_command("run f.tally all.csv --exact").stdout.contains("per_town  100/3\n")
   })
 }

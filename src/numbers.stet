@@ -12,6 +12,9 @@ type Form = small(Int) | large(Frozen<Fraction>)
 type Fraction { numerator: Integer, denominator: Integer }
   where not denominator.negative and not denominator.is_zero()
 
+// How many digits to print after the decimal point.
+pub type Places = u16 where it >= 1
+
 // A number stands for top() / bottom().
 pub spec fn Number.top(self) -> Int {
   match @form {
@@ -151,16 +154,18 @@ pub fn Number.exact_text(self) -> Text {
   "{fraction.numerator}/{fraction.denominator}"
 }
 
-// Returns a whole number's digits, and any other number to two places, with halves away from zero.
-pub fn Number.rounded_text(self) -> Text {
+// Returns a whole number's digits, and any other number to these places, with halves away from
+// zero.
+pub fn Number.rounded_text(self, places: Places) -> Text {
   fraction = @fraction()
   if fraction.is_whole() { return fraction.numerator.decimal() }
 
-  hundredths = fraction.numerator.abs().mul_int(100).div_rounded(fraction.denominator, :half_up)
-    else panic("a denominator isn't zero")
-  digits = hundredths.decimal().pad_start(3, '0')
+  scaled = fraction.numerator.abs().mul(Integer.from_int(10).pow(places))
+  rounded =
+    scaled.div_rounded(fraction.denominator, :half_up) else panic("a denominator isn't zero")
+  digits = rounded.decimal().pad_start(places + 1, '0')
   sign = if fraction.numerator.negative { "-" } else { "" }
-  "{sign}{digits[..digits.size - 2]}.{digits[digits.size - 2..]}"
+  "{sign}{digits[..digits.size - places]}.{digits[digits.size - places..]}"
 }
 
 fn Number.fraction(self) -> Fraction {

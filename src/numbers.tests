@@ -48,10 +48,11 @@ test "decimals are read exactly" {
 }
 
 test "only printing rounds" {
-  expect ratio(200, 3).rounded_text() == "66.67"
-  expect ratio(1, 8).rounded_text() == "0.13"
-  expect ratio(-1, 8).rounded_text() == "-0.13"
-  expect ratio(99_999, 1000).rounded_text() == "100.00"
-  expect ratio(-1, 1000).rounded_text() == "-0.00"
-  expect Number(-7).rounded_text() == "-7"
+  expect ratio(200, 3).rounded_text(2) == "66.67"
+  expect ratio(1, 8).rounded_text(2) == "0.13"
+  expect ratio(-1, 8).rounded_text(2) == "-0.13"
+  expect ratio(99_999, 1000).rounded_text(2) == "100.00"
+  expect ratio(-1, 1000).rounded_text(2) == "-0.00"
+  expect ratio(1, 8000).rounded_text(5) == "0.00013"
+  expect Number(-7).rounded_text(2) == "-7"
 }

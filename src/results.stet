@@ -1,5 +1,6 @@
 // The values of the formulas that are shown, and how they're printed.
 import unicode { Align }
+import ./numbers { Places }
 import ./rows { GroupKey }
 import ./syntax { Program }
 import ./values { Value }
@@ -7,7 +8,9 @@ import ./values { Value }
 // Each shown formula's value for each of its groups, by the formula's position.
 pub type Results = Map<Size, Map<GroupKey, Value>>
 
-pub type Precision = rounded | exact
+pub type Precision = rounded(Places) | exact
+
+pub const usual_places: Places = 2
 
 // Formulas with the same grain share a table. The text doesn't depend on the order of the Maps.
 pub fn report(program: Program, results: Results, precision: Precision) -> Text {
@@ -56,7 +59,7 @@ pub fn sorted_keys<V>(groups: Map<GroupKey, V>) -> List<GroupKey> {
 
 fn show(value: Value, precision: Precision) -> Text {
   match precision {
-    :rounded => value.rounded_text()
+    :rounded(places) => value.rounded_text(places)
     :exact => value.exact_text()
   }
 }

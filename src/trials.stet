@@ -93,7 +93,7 @@ pub fn try_divisions(
   row_values = all_rows.size * plan.schema.columns.size
   sections: List<Text> = [
     "RESULTS, from one list of {all_rows.size.with_noun("row", "rows")} ({row_values.with_commas()} values)\n",
-    results.report(program, expected, :rounded),
+    results.report(program, expected, :rounded(results.usual_places)),
     "TRAFFIC, in values, with {Division.by_geography.describe(plan.schema)}\n",
     hops,
     "DIVISIONS, with seed {seed}\n",

@@ -1,5 +1,5 @@
 // What a formula can evaluate to, and the operators on those values.
-import ./numbers { Number }
+import ./numbers { Number, Places }
 
 // A value is undefined after a division by zero, for the leader of a tie, and so on. Many rows hold
 // the same text, so they share it.
@@ -51,8 +51,8 @@ pub fn Value.exact_text(self) -> Text {
   }
 }
 
-pub fn Value.rounded_text(self) -> Text {
-  if self is :number(number) { number.rounded_text() } else { @exact_text() }
+pub fn Value.rounded_text(self, places: Places) -> Text {
+  if self is :number(number) { number.rounded_text(places) } else { @exact_text() }
 }
 
 // Orders the values of one column.
