@@ -15,6 +15,10 @@ type Items { grain: Grain, each: Grain?, score: Term, filter: Term }
 // A term in two parts: one that a row settles by itself, and one that waits for finished pieces.
 type Parts { early: Term, late: Term }
 
+// Without this, helpers that each use the last one twice would double in size at every step. A
+// larger one becomes a piece, which gives the same results.
+const largest_copied_term = 10_000
+
 // A `let` that no shown formula needs is left out.
 pub fn compile(program: Program) -> Plan {
   var compiler = Compiler {
@@ -43,7 +47,7 @@ fn Compiler.formula(edit self, index: Size) -> Term {
 
   formula = @program.formulas[index]
   var term = @term(formula.body, formula.grain, has_row: false)
-  if not term.is_local() {
+  if not term.is_local() or term.size() > largest_copied_term {
     term = :read(@add_calculation(formula.name, formula.grain, term), :value)
   }
 

@@ -48,7 +48,8 @@ fn read_text(file: cli.File) -> Text {
 }
 
 fn read_program(file: cli.File) -> Program {
-  source = read_text(file)
+  text = read_text(file)
+  source = text.trim_prefix("\u{feff}")  // Some editors start a file with this mark.
   checker.read(source) catch e {
     message = match e {
       Mistake(mistake) => "{file.path()}:{mistake.describe(source)}"

@@ -110,3 +110,22 @@ test "a file isn't counted twice" with scenarios {
       == refusal("./all.csv: this file is named twice")
   })
 }
+
+test "a formula file may come from Windows" with scenarios {
+  with_tool(() => {
+    write_file("w.tally", "\u{feff}{fixtures.declarations}{formulas}".replace("\n", "\r\n"))
+    expect run_command("run w.tally all.csv") == CommandResult { stdout: expected_results }
+  })
+}
+
+test "helpers that keep doubling don't hang the compiler" with scenarios {
+  var doubling = "let h0 per state = state == \"PI\"\n"
+  for step in 0..40 {
+    doubling.add("let h{step + 1} per state = h{step} and h{step}\n")
+  }
+
+  with_tool(() => {
+    write_file("d.tally", "{fixtures.declarations}{doubling}x = count(where h40)")
+    expect run_command("run d.tally all.csv") == CommandResult { stdout: "x  6\n" }
+  })
+}

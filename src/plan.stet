@@ -80,6 +80,12 @@ pub fn Term.columns(self) -> List<Size> {
   found
 }
 
+pub fn Term.size(self) -> Int {
+  var size = 0
+  @visit(_ => size += 1)
+  size
+}
+
 // Returns whether one row is enough to work the term out.
 pub fn Term.is_local(self) -> Bool { @pieces().is_empty() }
 

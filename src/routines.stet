@@ -1,4 +1,5 @@
 // Prints a plan's three routines as pseudocode.
+import printf
 import unicode
 import ./cells { Kind }
 import ./plan { Piece, Plan, Tally, Term, always, one }
@@ -121,7 +122,7 @@ fn key_of(plan: Plan, grain: Grain) -> Text {
 // The term is put in parentheses if it binds less tightly than `min_binding`.
 pub fn show(plan: Plan, term: Term, min_binding: Int = 0) -> Text {
   (text, binding): (Text, Int) = match term {
-    :constant(:text(name)) => return "\"{name.value}\""
+    :constant(:text(name)) => return "\"{printf.replace_control_chars(name.value)}\""
     :constant(:number(number)) if number.to_int() is none =>
       (number.exact_text(), Operator.divided_by.binding)
     :constant(value) => return value.exact_text()

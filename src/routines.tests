@@ -62,3 +62,4 @@ test "a term is printed with just the parentheses that it needs" {
 }
 
 expect summarize(plan_of("x = 1")) == "summarize(rows):\n  nothing to do\n"
+expect not summarize(plan_of("x = count(where town == \"\u{1b}[2J\")")).contains("\u{1b}")
