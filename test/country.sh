@@ -1,0 +1,46 @@
+#!/bin/sh
+# Runs the built program on a country of Brazil's size, with 27 states, 5,570 towns and 100,260
+# polling places, and compares its results with awk's.
+set -eu
+
+formulas=$(dirname "$0")/../examples/election.tally
+
+# Every state uses the same town names. The places are dealt out to three files, so each town is cut.
+awk 'BEGIN {
+  srand(1)
+  split("Ana Caio Rui blank", names)
+  for (file = 0; file < 3; file++) print "state,town,place,candidate,votes,registered" > (file ".csv")
+  for (town = 0; town < 5570; town++) for (place = 0; place < 18; place++) {
+    registered = 200 + int(rand() * 3000)
+    for (c = 1; c <= 4; c++) {
+      printf "s%d,t%d,%d,%s,%d,%d\n", town % 27, town / 27, place, names[c],
+        rand() * registered / 4, registered > (place % 3 ".csv")
+    }
+  }
+}'
+
+awk -F, 'FNR > 1 {
+  cast += $5
+  towns[$1 " " $2] = 1
+  votes[$1 " " $2, $4] += $5
+  if ($4 == "blank") voters += $6
+} END {
+  printf "turnout %.2f\n", 100 * cast / voters
+  for (town in towns) {
+    a = votes[town, "Ana"]; c = votes[town, "Caio"]; r = votes[town, "Rui"]
+    winner = a > c && a > r ? "Ana" : c > a && c > r ? "Caio" : r > a && r > c ? "Rui" : "undefined"
+    print town, winner
+    won[winner]++
+  }
+  print "Ana", won["Ana"]; print "Caio", won["Caio"]; print "Rui", won["Rui"]
+}' 0.csv 1.csv 2.csv | sort > expected
+
+"$PROGRAM" run "$formulas" 2.csv 0.csv 1.csv > out
+awk '/^turnout|^s[0-9]/ { $1 = $1; print } /^(Ana|Caio|Rui) / { print $1, $3 }' out | sort > found
+diff expected found
+
+"$PROGRAM" try "$formulas" 0.csv 1.csv 2.csv > out
+grep -q '^All 11 divisions give exactly' out
+
+# However many towns a state has, it sends the same 19 values.
+grep -qE '^state to country +27 +19 ' out
