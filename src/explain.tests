@@ -33,3 +33,6 @@ test "a town's value travels on only if something above needs it" {
   expect travel(plan_of("{votes} let all = sum(votes) x per town = v / all"))
     .ends_with("to its country:\n  v     one finished value for each town\n  sum2  one number\n")
 }
+
+expect travel(plan_of("x = leader(sum(votes) for each town)"))
+  .ends_with("  podium1  two scores and a name\n")

@@ -63,3 +63,9 @@ test "a term is printed with just the parentheses that it needs" {
 
 expect summarize(plan_of("x = 1")) == "summarize(rows):\n  nothing to do\n"
 expect not summarize(plan_of("x = count(where town == \"\u{1b}[2J\")")).contains("\u{1b}")
+
+test "a finished value is passed on as it is" {
+  text = merge(plan_of("let all = min(votes) let v per town = sum(votes) x per town = v - all"))
+  expect text.contains("a.v[state, town] = b.v[state, town]  # finished")
+  expect text.contains("a.least1 min= b.least1\n")
+}
