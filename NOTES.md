@@ -12,3 +12,18 @@
 5. Two towns with the same name, in different states, are never counted as one.
 6. If a formula needs every individual value, I'm told so.
 7. A row that can't be read stops the count. It's never skipped or guessed at.
+
+## Other rules
+- As in SQL, an aggregate skips undefined values, and a `where` keeps only what's true. Anything else that's made from an undefined value is undefined, unless the other side of an `and` or an `or` settles it.
+- A sum or a count of nothing is 0. Any other aggregate of nothing is undefined, and so is the `lead` of a candidate who has no rival in the rows.
+- A group exists only if it has a row, so a candidate with no row in a town doesn't take part there. The country always exists.
+- An aggregate inside another, as in `count(where votes > mean(votes))`, covers the same group's rows, whatever the outer `where` says.
+- The leader among towns is named with its state, as in `PI / Bom Jesus`, and can't be compared with a bare name.
+- A formula is flagged if it takes a median, has to keep rows apart by a number column, or has to send each smaller place's value up to meet a larger place's total. That goes by how it's written: a `where` or a factor that waits for a total is split off, but there's no other algebra. So a variance that's written out by hand may be flagged, while `variance` isn't.
+- A formula for each town that reads a larger place's total gets a note, and not a flag. So does a sum of ratios.
+- A flag doesn't change the exit code. `try` and `run` print flags on standard error.
+- CSV has to be UTF-8, and its separator (comma, semicolon, tab or bar) is guessed. Cells are trimmed, and then names are compared exactly, so `SP` and `sp` are two states.
+- A blank cell in a declared column is refused. So is `1.500` as a count, and a decimal comma anywhere.
+- Two equal rows both count. A file that's named twice is refused.
+- Printing rounds halves away from zero. Groups are sorted by their names' bytes, or by value for a number column.
+- A formula may be nested some 500 deep, and chain some 2,000 operators.
