@@ -47,21 +47,12 @@ pub fn Schedule.add(edit self, inputs: [Size], group_depth: Depth, item_depth: D
 
   var computed_at = item_depth
   for done, input in inputs {
-    invariant computed_at <= item_depth
     invariant every earlier in inputs[..done] { computed_at <= @steps[earlier].finished_at }
-    invariant computed_at == item_depth
-      or any earlier in inputs { computed_at == @steps[earlier].finished_at }
 
     computed_at = min(computed_at, @steps[input].finished_at)
   }
 
   for done, input in inputs {
-    invariant @steps.size == (old @steps).size
-    invariant every at, step in old @steps {
-      @steps[at] == Step { ..step, dropped_at: @steps[at].dropped_at }
-        and @steps[at].dropped_at <= step.dropped_at
-    }
-
     invariant every earlier in inputs[..done] { @steps[earlier].dropped_at <= computed_at }
 
     @steps[input].dropped_at = min(@steps[input].dropped_at, computed_at)

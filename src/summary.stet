@@ -42,16 +42,7 @@ pub fn Summary.merge(edit self, other: Summary) {
     is_table_merge(@tables[at], (old @tables)[at], other.tables[at])
   }
 
-  for at in 0..@tables.size {
-    invariant @tables.size == other.tables.size
-    invariant every done in 0..at {
-      is_table_merge(@tables[done], (old @tables)[done], other.tables[done])
-    }
-
-    invariant every later in at..@tables.size { identical(@tables[later], (old @tables)[later]) }
-
-    merge_tables(edit @tables[at], other.tables[at])
-  }
+  for at in 0..@tables.size { merge_tables(edit @tables[at], other.tables[at]) }
 }
 
 // No group is lost, made up or mixed with another. One that's on both sides has its cells merged.

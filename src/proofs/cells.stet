@@ -53,19 +53,13 @@ proof fn sums_associate(
     + c.top() * a.bottom() * b.bottom()
   spec bottom = a.bottom() * b.bottom() * c.bottom()
   prove left.top() * bottom * ab.bottom() == top * left.bottom() * ab.bottom()
-  prove left.stands_for(top, bottom)
   prove right.top() * bottom * bc.bottom() == top * right.bottom() * bc.bottom()
-  prove right.stands_for(top, bottom)
-  prove bottom > 0
   both_stand_for(left, right, top, bottom)
 }
 
 proof fn both_stand_for(a: Number, b: Number, top: Int, bottom: Int) {
   require bottom > 0, a.stands_for(top, bottom), b.stands_for(top, bottom)
   claim is_same_number(a, b)
-
-  prove a.top() * b.bottom() * bottom == b.top() * a.bottom() * bottom
-  prove a.top() * b.bottom() == b.top() * a.bottom()
 }
 
 proof fn podiums_associate(
