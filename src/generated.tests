@@ -30,7 +30,7 @@ pub fn formulas(seed: Int) -> Text {
     writer.declared.push(Declared { name: "f{index}", columns })
   }
 
-  text
+  text + writer.leader()
 }
 
 pub fn election(seed: Int) -> Text {
@@ -48,6 +48,17 @@ fn Writer.pick(edit self, choices: [Text]) -> Text {
 }
 
 fn Writer.grouping(edit self) -> (Text, List<Text>) { groupings[@rng.below(groupings.size)] }
+
+// Returns a formula that shows a leader's name, which may have several parts.
+fn Writer.leader(edit self) -> Text {
+  (rivals, columns) = @grouping()
+  (grouping, fixed) = @grouping()
+  is_for_country = @rng.chance(0.4) or columns.all(column => fixed.has(column))
+  per = if is_for_country { "" } else { " per {grouping}" }
+  inner = Scope { fixed: if is_for_country { columns } else { fixed + columns }, has_row: false }
+  filter = if @rng.chance(0.5) { " where {@condition(inner, 1)}" } else { "" }
+  "best{per} = leader({@number(inner, 1)} for each {rivals}{filter})\n"
+}
 
 fn Writer.number(edit self, scope: Scope, size: Int) -> Text {
   if size <= 0 { return @leaf(scope) }

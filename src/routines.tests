@@ -1,5 +1,13 @@
+import random
 import ./compiler
+import ./divisions
+import ./explain
 import ./fixtures
+import ./follower
+import ./generated
+import ./one_list
+import ./rows
+import ./syntax { Program }
 
 fn plan_of(formulas: Str) -> Plan { compiler.compile(fixtures.program_of(formulas)) }
 
@@ -68,4 +76,28 @@ test "a finished value is passed on as it is" {
   text = merge(plan_of("let all = min(votes) let v per town = sum(votes) x per town = v - all"))
   expect text.contains("a.v[state, town] = b.v[state, town]  # finished")
   expect text.contains("a.least1 min= b.least1\n")
+}
+
+// Has servers follow what `plan` prints, on each of the usual divisions.
+fn expect_results_of_one_list(program: Program, csv: Str, seed: Int) {
+  all_rows = rows.read(program.schema, csv)
+  printed = explain.report(compiler.compile(program))
+  expected = one_list.evaluate(program, all_rows)
+  var rng = random.new(seed)
+  for division in divisions.standard(program.schema, 1) {
+    top = division.arrange(program.schema, all_rows, edit rng)
+    expect follower.follow(printed, program, all_rows, top) == expected
+  }
+}
+
+test "following the printed routines gives the worked examples' results, even with no rows" {
+  (formulas, _) = each(fixtures.worked_examples)
+  csv = each(fixtures.election, fixtures.election.lines()[0])
+  expect_results_of_one_list(fixtures.program_of(formulas), csv, 1)
+}
+
+test "following the printed routines gives one list's results, for made-up formulas and rows" {
+  seed = each(0..300)
+  program = fixtures.program_of(generated.formulas(seed))
+  expect_results_of_one_list(program, generated.election(seed + 2000), seed)
 }

@@ -1,0 +1,241 @@
+// Servers that do just what the printed routines say. They use nothing of summary.stet or
+// cells.stet, so a mistake in the printed text gives a wrong result here.
+import ./divisions { Server }
+import ./numbers { Number }
+import ./pseudocode { Entry, Routines, Statement, Term, Update }
+import ./results { Results }
+import ./rows { GroupKey, Row }
+import ./syntax { Depth, Program }
+import ./values { Value }
+
+type Item { score: Number, name: Value = :undefined }
+
+// An entry holds the items that its updates have kept, or else a value that was assigned to it.
+type Held = kept(List<Item>) | assigned(Value)
+
+type Tables = Map<Text, Map<GroupKey, Held>>
+type Message { tables: Tables, finished_to: Depth }
+
+// The value of each column that a row or a loop has fixed.
+type Columns = Map<Text, Value>
+
+// Of the program, only the names of its columns and formulas are used.
+type Follower { routines: Routines, program: read Program, rows: [Row], published: Results }
+
+pub fn follow(printed: Str, program: Program, all_rows: [Row], top: Server) -> Results {
+  var follower = Follower {
+    routines: pseudocode.read(printed),
+    program,
+    rows: all_rows,
+    published: Map(),
+  }
+
+  _ = follower.serve(top)
+  take follower.published
+}
+
+fn Follower.serve(edit self, server: Server) -> Message {
+  var held = match server.job {
+    :holds(members) => @summarize(members)
+    :merges([]) => @summarize([])
+    :merges(senders) => {
+      var merged = @serve(senders[0])
+      for sender in senders[1..] {
+        message = @serve(sender)
+        @merge(edit merged.tables, message.tables)
+      }
+
+      merged
+    }
+  }
+
+  if server.finishes is some(depth) { @finish(edit held, depth) }
+  held
+}
+
+fn Follower.summarize(self, members: [Size]) -> Message {
+  names = @program.schema.columns.map(column => copy column.name)
+  local_rows = members.map(at => columns_of(names, @rows[at]))
+  var tables = Tables()
+  for statement in @routines.summarize { run(edit tables, statement, local_rows) }
+  Message { tables, finished_to: @program.schema.level_count() + 1 }
+}
+
+fn Follower.merge(self, edit a: Tables, b: Tables) {
+  expect @routines.merge.all(line => line.target.name.starts_with("a."))
+  for name, entries in b {
+    [line] = @routines.merge.filter(line => line.target.name == "a.{name}")
+      else panic("one line says how to merge {name}")
+    expect line.value == :entry(Entry { name: "b.{name}", key: line.target.key })
+
+    edit table = a.get_or_insert(name, Map())
+    for key, held in entries {
+      expect key.size == line.target.key.size
+      apply(edit table, key, line.update, held)
+    }
+  }
+}
+
+fn Follower.finish(edit self, edit held: Message, depth: Depth) {
+  for level in reverse depth..held.finished_to {
+    stage = @routines.finish.get(@program.schema.level_name(level)) else continue
+    for statement in stage.statements {
+      groups: List<Columns> = match statement.for_each {
+        some(source) => held.tables[source.name].keys().map(key => columns_of(source.key, key))
+        none => [Columns()]
+      }
+
+      run(edit held.tables, statement, groups)
+    }
+
+    for name in stage.published {
+      formula = @program.formulas.find_where(each => each.name == name) else panic("no {name}")
+      edit shown = @published.get_or_insert(formula, Map())
+      for key, entry in held.tables[name] {
+        expect not shown.has(key)
+        shown[key] = entry.value()
+      }
+    }
+
+    for name in stage.dropped { expect held.tables.swap_remove(name) is not none }
+  }
+
+  held.finished_to = depth
+}
+
+fn columns_of(names: [Text], found: [Value]) -> Columns {
+  expect names.size == found.size
+  var columns = Columns()
+  for at, name in names { columns[name] = found[at] }
+  columns
+}
+
+// Carries out a statement for each of these rows or groups.
+fn run(edit tables: Tables, statement: Statement, groups: [Columns]) {
+  Statement { condition, target, update, value, .. } = statement
+  var table = Map<GroupKey, Held>()
+
+  // The country is a group even if it has no rows.
+  if target.key.is_empty() and update is not :assign { apply(edit table, [], update, :kept([])) }
+
+  for columns in groups {
+    applies =
+      condition is none or (condition is some(test) and evaluate(tables, columns, test).is_true())
+    held: Held = if update is :assign {
+      :assigned(evaluate(tables, columns, value))
+    } else {
+      :kept(if applies { new_items(tables, columns, statement) } else { [] })
+    }
+
+    apply(edit table, look_up(columns, target.key), update, held)
+  }
+
+  expect not tables.has(target.name)
+  tables[target.name] = table
+}
+
+fn new_items(tables: Tables, columns: Columns, statement: Statement) -> List<Item> {
+  var items: List<Item> = []
+  if statement.value is :entry(entry) and find(tables, columns, entry) is some(:kept(kept)) {
+    items = kept
+  } else if evaluate(tables, columns, statement.value) is :number(score) {
+    items = [Item { score }]
+  }
+
+  if not statement.named_by.is_empty() {
+    for edit item in items {
+      item.name = values.path(look_up(columns, statement.named_by))
+    }
+  }
+
+  repeated = statement.repeated else return items
+  :number(times) = evaluate(tables, columns, repeated) else panic("it's repeated a number of times")
+  List.filled(times.to_int() else panic("that number is whole"), items).flat_map(each => copy each)
+}
+
+fn apply(edit table: Map<GroupKey, Held>, key: GroupKey, update: Update, more: Held) {
+  if update is :assign {
+    expect not table.has(key)
+    table[key] = more
+    return
+  }
+
+  var items = (table.get(key)?.items() else []) + more.items()
+  items.sort_with((a, b) => b.score.is_less_than(a.score))
+  table[key] = :kept(match update {
+    :add => {
+      var total = Number(0)
+      for item in items { total = total.add(item.score) }
+      [Item { score: total }]
+    }
+    :keep_lesser => copy items.last_items(1)
+    :keep_greater => copy items.first_items(1)
+    :keep_two => copy items.first_items(2)
+    :keep_all | :assign => items
+  })
+}
+
+fn Held.items(self) -> List<Item> {
+  :kept(items) = self else panic("a finished value isn't merged")
+  items
+}
+
+fn Held.value(self) -> Value {
+  match self {
+    :assigned(value) => value
+    :kept([]) => :undefined
+    :kept([only]) => :number(only.score)
+    else => panic("several scores aren't one value")
+  }
+}
+
+fn look_up(columns: Columns, names: [Text]) -> GroupKey { names.map(name => copy columns[name]) }
+
+fn find(tables: Tables, columns: Columns, entry: Entry) -> Held? {
+  (try tables.get(entry.name))[look_up(columns, entry.key)]
+}
+
+fn evaluate(tables: Tables, columns: Columns, term: Term) -> Value {
+  match term {
+    :constant(value) => value
+    :entry(entry) => {
+      find(tables, columns, entry)?.value() else columns.get(entry.name) else literal(entry.name)
+    }
+    :reading(function, entry) => {
+      held = find(tables, columns, entry) else panic("{entry.name} is still here")
+      reading(function, held.items())
+    }
+    :unary(unary, operand) => unary.apply(evaluate(tables, columns, operand))
+    :binary(operator, left, right) => {
+      operator.apply(evaluate(tables, columns, left), evaluate(tables, columns, right))
+    }
+    :choice(condition, if_true, if_false) => {
+      :truth(holds) = evaluate(tables, columns, condition) else return :undefined
+      evaluate(tables, columns, if holds { if_true } else { if_false })
+    }
+  }
+}
+
+fn literal(word: Str) -> Value {
+  match word {
+    "yes" => :truth(true)
+    "no" => :truth(false)
+    "undefined" => :undefined
+    else => panic("there's no {word} here")
+  }
+}
+
+// The items are in order, from the highest score down.
+fn reading(function: Str, items: [Item]) -> Value {
+  match (function, items) {
+    ("leader" | "lead" | "median", []) | ("lead", [_]) => :undefined
+    ("leader", [only]) => only.name
+    ("leader", [first, second]) => if first.score == second.score { :undefined } else { first.name }
+    ("lead", [first, second]) => :number(first.score.subtract(second.score))
+    ("median", _) => {
+      (upper, lower) = (items[(items.size - 1) / 2], items[items.size / 2])
+      values.of_number(upper.score.add(lower.score).divide(Number(2)))
+    }
+    else => panic("`{function}` can't be asked of {items.size} items")
+  }
+}
