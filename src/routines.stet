@@ -125,7 +125,7 @@ pub fn show(plan: Plan, term: Term, min_binding: Int = 0) -> Text {
     :constant(:text(name)) => return "\"{printf.replace_control_chars(name.value)}\""
     :constant(:number(number)) if number.to_int() is none =>
       (number.exact_text(), Operator.divided_by.binding)
-    :constant(value) => return value.exact_text()
+    :constant(value) => return show_constant(plan, value)
     :column(column) => return plan.schema.columns[column].name
     :read(piece, :value) => return entry_of(plan, plan.pieces[piece])
     :read(piece, reading) => return "{reading.name}({entry_of(plan, plan.pieces[piece])})"
@@ -145,4 +145,18 @@ pub fn show(plan: Plan, term: Term, min_binding: Int = 0) -> Text {
   }
 
   if binding < min_binding { "({text})" } else { text }
+}
+
+// A referendum may have columns named yes and no. A constant of the same name is then written as a
+// calculation that gives it.
+fn show_constant(plan: Plan, value: Value) -> Text {
+  word = value.exact_text()
+  is_taken = plan.schema.columns.any(column => column.name == word)
+    or plan.pieces.any(piece => piece.name == word)
+  match value {
+    :truth(true) if is_taken => "(0 == 0)"
+    :truth(false) if is_taken => "(0 != 0)"
+    :undefined if is_taken => "(0 / 0)"
+    else => word
+  }
 }

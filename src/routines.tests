@@ -1,4 +1,5 @@
 import random
+import ./checker
 import ./compiler
 import ./divisions
 import ./explain
@@ -64,6 +65,7 @@ test "a term is printed with just the parentheses that it needs" {
     "votes - (votes - 1) - 2",
     "(votes + 1) * -(votes / 2) / (1/2)",
     "(if not (votes < 1 or votes > 2) and defined(votes) then abs(votes) else 0) + 1",
+    "(if (not votes < 1) == (votes < 2) then 1 else 0)",
   )
 
   expect summarize(plan_of("x = sum({written})")).ends_with("sum1 += {written}\n")
@@ -100,4 +102,15 @@ test "following the printed routines gives one list's results, for made-up formu
   seed = each(0..300)
   program = fixtures.program_of(generated.formulas(seed))
   expect_results_of_one_list(program, generated.election(seed + 2000), seed)
+}
+
+test "a referendum's columns aren't mistaken for constants" {
+  formulas = each(
+    "x = sum(yes where 1 > 2)",
+    "x = sum(no) y = 1 < 2",
+    "let undefined = sum(yes) x = undefined + 1 / 0",
+  )
+
+  program = checker.read("levels town counts yes, no {formulas}")
+  expect_results_of_one_list(program, "town,yes,no\nItu,3,4\nPoá,5,0\n", 1)
 }
