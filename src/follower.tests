@@ -14,35 +14,49 @@ type Item { score: Number, name: Value = :undefined }
 type Held = kept(List<Item>) | assigned(Value)
 
 type Tables = Map<Text, Map<GroupKey, Held>>
-type Message { tables: Tables, finished_to: Depth }
+type Summary { tables: Tables, finished_to: Depth, members: List<Size> }
 
 // The value of each column that a row or a loop has fixed.
 type Columns = Map<Text, Value>
 
-// Of the program, only the names of its columns and formulas are used.
-type Follower { routines: Routines, program: read Program, rows: [Row], published: Results }
+// `finished_at` has the level where each formula was published.
+pub data Outcome {
+  published: Results = Map(),
+  finished_at: Map<Text, Text> = Map(),
+  messages: List<Message> = [],
+}
 
-pub fn follow(printed: Str, program: Program, all_rows: [Row], top: Server) -> Results {
+// What one server sent to another. `members` are the rows that it stands for.
+pub data Message { finished_to: Depth, members: List<Size>, tables: Map<Text, SentTable> }
+
+// `size` counts numbers and names, with those of the keys.
+pub data SentTable { update: Update, entries: Int, size: Int }
+
+// Of the program, only the names of its columns and formulas are used.
+type Follower { routines: Routines, program: read Program, rows: [Row], outcome: Outcome }
+
+pub fn follow(printed: Str, program: Program, all_rows: [Row], top: Server) -> Outcome {
   var follower = Follower {
     routines: pseudocode.read(printed),
     program,
     rows: all_rows,
-    published: Map(),
+    outcome: Outcome {},
   }
 
   _ = follower.serve(top)
-  take follower.published
+  take follower.outcome
 }
 
-fn Follower.serve(edit self, server: Server) -> Message {
+fn Follower.serve(edit self, server: Server) -> Summary {
   var held = match server.job {
     :holds(members) => @summarize(members)
     :merges([]) => @summarize([])
     :merges(senders) => {
-      var merged = @serve(senders[0])
+      var merged = @receive(senders[0])
       for sender in senders[1..] {
-        message = @serve(sender)
-        @merge(edit merged.tables, message.tables)
+        other = @receive(sender)
+        @merge(edit merged.tables, other.tables)
+        merged.members.extend(other.members)
       }
 
       merged
@@ -53,21 +67,38 @@ fn Follower.serve(edit self, server: Server) -> Message {
   held
 }
 
-fn Follower.summarize(self, members: [Size]) -> Message {
+fn Follower.receive(edit self, sender: Server) -> Summary {
+  summary = @serve(sender)
+  var tables = Map<Text, SentTable>()
+  for name, entries in summary.tables {
+    update = @merging_line(name).update
+    size = entries.map((key, held) => key.size + held.size(update)).sum()
+    tables[name] = SentTable { update, entries: entries.size, size }
+  }
+
+  Summary { finished_to, members, .. } = summary
+  @outcome.messages.push(Message { finished_to, members, tables })
+  summary
+}
+
+fn Follower.merging_line(self, name: Str) -> Statement {
+  [line] = @routines.merge.filter(line => line.target.name == "a.{name}")
+    else panic("one line says how to merge {name}")
+  expect line.value == :entry(Entry { name: "b.{name}", key: line.target.key })
+  line
+}
+
+fn Follower.summarize(self, members: [Size]) -> Summary {
   names = @program.schema.columns.map(column => copy column.name)
   local_rows = members.map(at => columns_of(names, @rows[at]))
   var tables = Tables()
   for statement in @routines.summarize { run(edit tables, statement, local_rows) }
-  Message { tables, finished_to: @program.schema.level_count() + 1 }
+  Summary { tables, finished_to: @program.schema.level_count() + 1, members }
 }
 
 fn Follower.merge(self, edit a: Tables, b: Tables) {
-  expect @routines.merge.all(line => line.target.name.starts_with("a."))
   for name, entries in b {
-    [line] = @routines.merge.filter(line => line.target.name == "a.{name}")
-      else panic("one line says how to merge {name}")
-    expect line.value == :entry(Entry { name: "b.{name}", key: line.target.key })
-
+    line = @merging_line(name)
     edit table = a.get_or_insert(name, Map())
     for key, held in entries {
       expect key.size == line.target.key.size
@@ -76,7 +107,7 @@ fn Follower.merge(self, edit a: Tables, b: Tables) {
   }
 }
 
-fn Follower.finish(edit self, edit held: Message, depth: Depth) {
+fn Follower.finish(edit self, edit held: Summary, depth: Depth) {
   for level in reverse depth..held.finished_to {
     stage = @routines.finish.get(@program.schema.level_name(level)) else continue
     for statement in stage.statements {
@@ -90,7 +121,8 @@ fn Follower.finish(edit self, edit held: Message, depth: Depth) {
 
     for name in stage.published {
       formula = @program.formulas.find_where(each => each.name == name) else panic("no {name}")
-      edit shown = @published.get_or_insert(formula, Map())
+      @outcome.finished_at[name] = @program.schema.level_name(level)
+      edit shown = @outcome.published.get_or_insert(formula, Map())
       for key, entry in held.tables[name] {
         expect not shown.has(key)
         shown[key] = entry.value()
@@ -186,6 +218,14 @@ fn Held.value(self) -> Value {
     :kept([]) => :undefined
     :kept([only]) => :number(only.score)
     else => panic("several scores aren't one value")
+  }
+}
+
+fn Held.size(self, update: Update) -> Int {
+  match update {
+    :assign | :add | :keep_lesser | :keep_greater => 1
+    :keep_two => 3
+    :keep_all => 2 * Set.of(@items().map(item => copy item.score)).size
   }
 }
 

@@ -88,7 +88,7 @@ fn expect_results_of_one_list(program: Program, csv: Str, seed: Int) {
   var rng = random.new(seed)
   for division in divisions.standard(program.schema, 1) {
     top = division.arrange(program.schema, all_rows, edit rng)
-    expect follower.follow(printed, program, all_rows, top) == expected
+    expect follower.follow(printed, program, all_rows, top).published == expected
   }
 }
 
