@@ -101,8 +101,11 @@ fn try_divisions(formulas: cli.File, files: [cli.File], options: Try) -> Output 
   program = read_program(formulas)
   refuse_repeats(files)
   all_rows = files.flat_map(file => read_rows(program, file))
-  report =
-    trials.try_divisions(program, compile_and_warn(program), all_rows, options.seed, options.rounds)
+  compare(program, compile_and_warn(program), all_rows, options)
+}
+
+fn compare(program: Program, plan: Plan, all_rows: [Row], options: Try) -> Output {
+  report = trials.try_divisions(program, plan, all_rows, options.seed, options.rounds)
   Output { text: report.text, exit_code: if report.all_agree { 0 } else { 1 } }
 }
 
@@ -126,7 +129,22 @@ fn run(formulas: cli.File, files: [cli.File], options: Run) -> Output {
   }
 }
 
+// Returns the exit code.
+fn deliver(output: Output) -> u8 {
+  io.write_stdout(output.text) catch e { return io.report(3, "tallies: output was lost: {e}") }
+
+  output.exit_code
+}
+
 fn main() -> u8 {
+  // `try` never reports success if a division disagreed.
+  claim every trials.try_divisions returned report {
+    report.all_agree or result == 1 or result == 3
+  }
+
+  // If a file of rows is refused, so is the whole count, and no results are printed.
+  claim if rows.read failed _ { result == 2 and io.write_stdout never called }
+
   command = cli.read<Command>("tallies") catch e { return cli.report(e) }
   output = match command {
     :plan(formulas) => print_plan(formulas)
@@ -137,7 +155,5 @@ fn main() -> u8 {
     return 2
   }
 
-  io.write_stdout(output.text) catch e { return io.report(3, "tallies: output was lost: {e}") }
-
-  output.exit_code
+  deliver(output)
 }

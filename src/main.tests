@@ -58,7 +58,7 @@ test "bad input is pointed out, and no results are printed" with scenarios {
       == refusal("bad.tally:2:9: `vote` isn't declared above this\n  x = sum(vote)\n          ^")
 
     write_file("bad.csv", fixtures.election + "RS,Canela,2,Ana,1.500,2000\n")
-    expect run_command("run f.tally all.csv bad.csv")
+    expect run_command("{each("run", "try")} f.tally all.csv bad.csv")
       == refusal("bad.csv:12: `votes` should be only digits, but is \"1.500\"")
     expect run_command("run f.tally none.csv") == refusal("none.csv: no such file or folder")
     expect run_command("run f.tally").exit_code == 2
@@ -77,6 +77,24 @@ test "try reports each division, and what travels on each hop" with scenarios {
     expect stdout.contains("\nstate to country         2        3       6\n")
     expect stdout.count("  same\n") == 10
     expect stdout.ends_with("All 10 divisions give exactly the results of one list.\n")
+  })
+}
+
+// The compiler can't be made to go wrong, so this does what `try` does with another formula's plan.
+fn try_wrong_plan() -> u8 {
+  program = fixtures.program_of("x = sum(votes)") catch _ { panic("the formula is valid") }
+  other = fixtures.program_of("x = max(votes)") catch _ { panic("the formula is valid") }
+  all_rows = fixtures.rows_of(program) catch _ { panic("the rows are valid") }
+  deliver(compare(program, compiler.compile(other), all_rows, Try {}))
+}
+
+test "try exits with 1 if a division disagrees, and says how" with scenarios {
+  scenarios.run(try_wrong_plan, autostart: false, () => {
+    CommandResult { exit_code, stdout, .. } = run_command("")
+    expect exit_code == 1
+    expect stdout.count("  DIFFERENT\n") == 11
+    expect stdout.ends_with("random shares, random merges: `x` is 30, but should be 100\n")
+    expect not stdout.contains("give exactly")
   })
 }
 

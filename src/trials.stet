@@ -62,6 +62,11 @@ pub fn try_divisions(
   seed: Int,
   random_rounds: Size,
 ) -> Report {
+  // One division that disagrees is enough, even if all the others agree.
+  claim any one_list.evaluate returned expected {
+    result.all_agree == every run returned outcome { outcome.published == expected }
+  }
+
   expected = one_list.evaluate(program, all_rows)
   var rng = random.new(seed), differences = List<Text>(), hops = ""
   var lines: List<List<Text>> = [["division", "servers", "values sent", "results"]]

@@ -21,6 +21,14 @@ test "a wrong plan is caught" {
   expect not report.text.contains("same")
 }
 
+test "a group that's missing or made up is a difference too" {
+  program = fixtures.program_of("x per state = count()")
+  all_rows = fixtures.rows_of(program)
+  (both, one) = (one_list.evaluate(program, all_rows), one_list.evaluate(program, all_rows[..6]))
+  expect first_difference(program, both, one) == "`x` for RS is missing, but should be 4"
+  expect first_difference(program, one, both) == "there are results for groups that have no rows"
+}
+
 fn all_agree(formula_seed: Int, row_seed: Int) -> Bool {
   program = fixtures.program_of(generated.formulas(formula_seed))
   all_rows = rows.read(program.schema, generated.election(row_seed))

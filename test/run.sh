@@ -24,3 +24,11 @@ expect_line '^No formula needs every individual value'
 "$PROGRAM" plan "$examples/flagged.tally" > out
 expect_line '^middle_row .*FLAGGED$'
 expect_line '^spread +country +country$'
+
+# Output that can't be written gives the exit code 3.
+if [ -w /dev/full ]; then
+  code=0
+  "$PROGRAM" plan "$examples/election.tally" > /dev/full 2> out || code=$?
+  expect_line 'output was lost'
+  [ "$code" -eq 3 ]
+fi
