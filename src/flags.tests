@@ -2,8 +2,9 @@ import ./compiler
 import ./fixtures
 import ./generated
 import ./results { Results }
-import ./rows
+import ./rows { Row }
 import ./summary
+import ./syntax { Depth, Program }
 
 const helpers = """
   let all = sum(votes)
@@ -20,6 +21,8 @@ test "formulas that need every value are flagged" {
   formula = each(
     "x = median(votes)",
     "x per town = median(votes)",
+    "x per place = median(votes)",
+    "x per town = count(for each place where sum(votes) > town_votes / 2)",
     "x = median(town_votes for each town)",
     "x = count(where votes > mean(votes))",
     "x = count(for each registered)",
@@ -61,27 +64,69 @@ test "lesser costs get a note" {
   expect note.severity == :note and note.reason.starts_with("sum2 adds up ratios")
 }
 
-// Returns the size of what a finished state sends, when it has this many towns, all with different
-// numbers.
-fn state_message_size(formulas: Str, towns: Int) -> Int {
-  program = fixtures.program_of(formulas)
+// Returns rows that all have different numbers, for `count` places of the depth `along` that lie in
+// one larger place. At the rows' depth, there are that many for each candidate in one polling
+// place.
+fn spread_rows(program: Program, along: Depth, count: Int) -> List<Row> {
+  var text = "state,town,place,candidate,votes,registered\n"
+  for at in 0..count {
+    place = [1, 2, 3].map(depth => if depth == along { "n{at}" } else { "n0" }).join(",")
+    for candidate in 0..2 { text.add("{place},n{candidate},{7 * at + candidate},{at}\n") }
+  }
+
+  rows.read(program.schema, text)
+}
+
+fn message_size(plan: Plan, local_rows: [Row], finished_to: Depth) -> Int {
+  var message = summary.summarize(plan, local_rows), published = Results()
+  message.finish(plan, finished_to, edit published)
+  message.size()
+}
+
+// Returns the greatest depth whose places, or rows, make a message grow with their number even
+// though the sender has finished them.
+fn finest_growth(program: Program) -> Depth? {
   plan = compiler.compile(program)
-  var text = "state,town,place,candidate,votes,registered\n", published = Results()
-  for town in 0..towns {
-    for candidate in 0..2 {
-      text.add("n0,t{town},p,n{candidate},{7 * town + candidate},{town}\n")
+  for along in reverse 1..=plan.row_depth() {
+    (few, many) = (spread_rows(program, along, 3), spread_rows(program, along, 9))
+    for finished_to in 1..=along {
+      if message_size(plan, few, finished_to) < message_size(plan, many, finished_to) {
+        return along
+      }
     }
   }
 
-  var state = summary.summarize(plan, rows.read(program.schema, text))
-  state.finish(plan, 1, edit published)
-  state.size()
+  none
 }
 
-test "if a state's message grows with its rows, the analyst is told" {
-  formulas = generated.formulas(each(0..1000))
-  if state_message_size(formulas, 12) == state_message_size(formulas, 3) { return }
+test "if a message on any hop grows with the values below it, that formula is flagged" {
+  whole = fixtures.program_of(generated.formulas(each(0..1000)))
+  found = find(compiler.compile(whole))
+  for at, formula in whole.formulas {
+    if not formula.is_shown { continue }
+    var alone = copy whole
+    for other, edit each in alone.formulas { each.is_shown = other == at }
 
-  found = find(compiler.compile(fixtures.program_of(formulas)))
-  expect found.any(finding => finding.severity is :flag or finding.reason.contains("values travel"))
+    // The formulas beside it neither hide a flag nor add one.
+    own = found.filter(finding => finding.formula == formula.name)
+    is_flagged = own.any(finding => finding.severity is :flag)
+    expect is_flagged == find(compiler.compile(alone)).any(finding => finding.severity is :flag)
+
+    // A note will do only if the formula has to show a value for each of those places anyway.
+    along = finest_growth(alone) else continue
+    is_own_place = along <= whole.schema.depth_of(formula.grain)
+    expect is_flagged or (is_own_place and own.any(note => note.reason.contains("values travel")))
+  }
+}
+
+test "the growth of a message is seen on whichever hop it happens" {
+  (formula, along): (Str, Depth?) = each(
+    ("x = sum(town_votes for each town)", none),
+    ("x = median(sum(votes) for each state)", 1),
+    ("x per town = town_votes / all", 2),
+    ("x per town = median(sum(votes) for each place)", 3),
+    ("x per place = median(votes)", 4),
+  )
+
+  expect finest_growth(fixtures.program_of(helpers + formula)) == along
 }
