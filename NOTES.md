@@ -19,7 +19,8 @@
 - A group exists only if it has a row, so a candidate with no row in a town doesn't take part there. The country always exists.
 - An aggregate inside another, as in `count(where votes > mean(votes))`, covers the same group's rows, whatever the outer `where` says.
 - The leader among towns is named with its state, as in `PI / Bom Jesus`, and can't be compared with a bare name.
-- A formula is flagged if it takes a median, has to keep rows apart by a number column, or has to send each smaller place's value up to meet a larger place's total. That goes by how it's written: a `where` or a factor that waits for a total is split off, but there's no other algebra. So a variance that's written out by hand may be flagged, while `variance` isn't.
+- A formula is flagged if it takes a median, has to keep rows apart by a number column, or has to send each smaller place's value up to meet a larger place's total. That goes by how it's written. A `where` that waits for a total is split off, and so is such a factor in a `sum`, a `mean` or a `variance`, whether it ranges over rows or over groups. So with `let all = sum(votes)`, neither `sum(votes / all)` nor `sum(sum(votes) / all for each town)` is flagged.
+- There's no other algebra. `max(votes / all)` is flagged, and so is a sum of a helper that already has the factor in it. A variance that's written out by hand may be flagged, while `variance` isn't.
 - A formula for each town that reads a larger place's total gets a note, and not a flag. So does a sum of ratios.
 - A flag doesn't change the exit code. `try` and `run` print flags on standard error.
 - CSV has to be UTF-8, and its separator (comma, semicolon, tab or bar) is guessed. Cells are trimmed, and then names are compared exactly, so `SP` and `sp` are two states.

@@ -3,7 +3,7 @@
 import ./cells { Kind, Reading }
 import ./plan { Piece, Plan, Tally, Term, Work, always, both, one, product, quotient }
 import ./schedule { Schedule }
-import ./syntax { Aggregate, Expression, Grain, Program }
+import ./syntax { Aggregate, Depth, Expression, Grain, Program }
 
 // `formulas` has the term that stands for each formula that's been compiled.
 type Compiler { program: read Program, plan: Plan, formulas: Map<Size, Term> }
@@ -12,7 +12,7 @@ type Compiler { program: read Program, plan: Plan, formulas: Map<Size, Term> }
 // otherwise rows.
 type Items { grain: Grain, each: Grain?, score: Term, filter: Term }
 
-// A term in two parts: one that a row settles by itself, and one that waits for finished pieces.
+// A term in two parts: one that's known where the items are, and one that waits for larger places.
 type Parts { early: Term, late: Term }
 
 // Without this, helpers that each use the last one twice would double in size at every step. A
@@ -124,57 +124,84 @@ fn Compiler.read(edit self, kind: Kind, items: Items, reading: Reading) -> Term 
     source = @list_groups(syntax.union(grain, columns), score.pieces() + filter.pieces())
     named_by: Grain = if kind is :podium { columns } else { [] }
     Tally { kind, source: :groups(source), score, filter, named_by }
-  } else if score.is_local() and filter.is_local() {
-    Tally { kind, source: :rows, score, filter }
   } else {
-    @waiting_tally(kind, items)
+    Tally { kind, source: :rows, score, filter }
   }
 
-  :read(@add_tally(grain, tally), reading)
+  :read(@add_tally(grain, @split_tally(grain, tally)), reading)
 }
 
-// These rows can't be tallied until some total is known, and by then they're gone. So do as much as
-// possible at once, in groups of rows that look alike to what's left, and go through those later.
-// `sum(votes where candidate == winner)` thus only keeps a sum for each candidate.
-fn Compiler.waiting_tally(edit self, kind: Kind, items: Items) -> Tally {
-  filter = split_filter(items.filter)
-  early = Tally { kind, source: :rows, score: items.score, filter: filter.early }
-  if items.score.is_local() {
-    cells = @add_tally(@grain_fixing(items.grain, [filter.late]), early)
-    return Tally { kind, source: :cells(cells), score: one(), filter: filter.late }
+// Some items can't be tallied until a larger place's total is known, and would have to travel to
+// meet it. So tally as much as possible at once, in groups of items that look alike to what's left,
+// and return a tally that goes through those later. `sum(votes where candidate == winner)` thus
+// only keeps a sum for each candidate.
+fn Compiler.split_tally(edit self, grain: Grain, tally: Tally) -> Tally {
+  depth = @item_depth(:tally(tally))
+  is_score_known = @is_known(tally.score, depth)
+  if is_score_known and @is_known(tally.filter, depth) { return tally }
+
+  // Only a sum can have a factor taken out.
+  kind = tally.kind
+  filter = @split_filter(tally.filter, depth)
+  score = if kind is :sum or is_score_known {
+    @split_product(tally.score, depth)
+  } else {
+    Parts { early: one(), late: tally.score }
   }
 
-  if kind is :sum {
-    factors = split_product(items.score)
-    alike = @grain_fixing(items.grain, [factors.late, filter.late])
-    sums = @add_tally(alike, Tally { ..early, score: factors.early })
-    score = product(:read(sums, :value), factors.late)
-    return Tally { kind, source: :groups(sums), score, filter: filter.late }
+  // Nothing is gained if each place still has to be kept apart.
+  alike = @grain_fixing(grain, [score.late, filter.late])
+  if @plan.schema.depth_of(alike) == depth { return tally }
+
+  early = Tally { ..tally, score: score.early, filter: filter.early }
+  late = if is_score_known {
+    Tally { kind, source: :cells(@add_tally(alike, early)), score: one(), filter: filter.late }
+  } else if kind is :sum {
+    sums = @add_tally(alike, early)
+    scaled = product(:read(sums, :value), score.late)
+    Tally { kind, source: :groups(sums), score: scaled, filter: filter.late }
+  } else if tally.source is :rows {
+    counts = @add_tally(alike, Tally { ..early, kind: :sum })
+    Tally { kind, source: :counted_rows(counts), score: score.late, filter: filter.late }
+  } else {
+    return tally
   }
 
-  alike = @grain_fixing(items.grain, [items.score, filter.late])
-  counts = @add_tally(alike, Tally { ..early, kind: :sum, score: one() })
-  Tally { kind, source: :counted_rows(counts), score: items.score, filter: filter.late }
+  // What's left may wait for a still larger place.
+  @split_tally(grain, late)
+}
+
+// Returns whether a place of this depth can work the term out by itself.
+fn Compiler.is_known(self, term: Term, depth: Depth) -> Bool {
+  term.pieces().all(piece => @plan.schedule.steps[piece].finished_at >= depth)
 }
 
 // The filter holds exactly when both parts do.
-fn split_filter(filter: Term) -> Parts {
-  if filter.is_local() { return Parts { early: filter, late: always() } }
-  :binary(:both, left, right) = filter else return Parts { early: always(), late: filter }
-  (a, b) = (split_filter(left), split_filter(right))
-  Parts { early: both(a.early, b.early), late: both(a.late, b.late) }
+fn Compiler.split_filter(self, filter: Term, depth: Depth) -> Parts {
+  if @is_known(filter, depth) { return Parts { early: filter, late: always() } }
+  match filter {
+    :binary(:both, left, right) => {
+      (a, b) = (@split_filter(left, depth), @split_filter(right, depth))
+      Parts { early: both(a.early, b.early), late: both(a.late, b.late) }
+    }
+    :unary(:is_defined, score) => {
+      Parts { early, late } = @split_product(score, depth)
+      Parts { early: plan.unary(:is_defined, early), late: plan.unary(:is_defined, late) }
+    }
+    else => Parts { early: always(), late: filter }
+  }
 }
 
 // The score is the product of the parts, and is undefined exactly when one of them is.
-fn split_product(score: Term) -> Parts {
-  if score.is_local() { return Parts { early: score, late: one() } }
+fn Compiler.split_product(self, score: Term, depth: Depth) -> Parts {
+  if @is_known(score, depth) { return Parts { early: score, late: one() } }
   match score {
     :binary(:times, left, right) => {
-      (a, b) = (split_product(left), split_product(right))
+      (a, b) = (@split_product(left, depth), @split_product(right, depth))
       Parts { early: product(a.early, b.early), late: product(a.late, b.late) }
     }
     :binary(:divided_by, left, right) => {
-      (a, b) = (split_product(left), split_product(right))
+      (a, b) = (@split_product(left, depth), @split_product(right, depth))
       Parts { early: quotient(a.early, b.early), late: quotient(a.late, b.late) }
     }
     else => Parts { early: one(), late: score }
@@ -233,16 +260,14 @@ fn Compiler.is_taken(self, name: Str) -> Bool {
     or @program.schema.columns.any(column => column.name == name)
 }
 
-fn Compiler.add(edit self, take piece: Piece) -> Size {
-  item_depth = if piece.work.source() is some(source) {
-    @plan.schema.depth_of(@plan.pieces[source].grain)
-  } else if piece.work is :tally(_) {
-    @plan.row_depth()
-  } else {
-    0
-  }
+fn Compiler.item_depth(self, work: Work) -> Depth {
+  if work.source() is some(source) { return @plan.schema.depth_of(@plan.pieces[source].grain) }
+  if work is :tally(_) { @plan.row_depth() } else { 0 }
+}
 
-  @plan.schedule.add(piece.work.inputs(), @plan.schema.depth_of(piece.grain), item_depth)
+fn Compiler.add(edit self, take piece: Piece) -> Size {
+  group_depth = @plan.schema.depth_of(piece.grain)
+  @plan.schedule.add(piece.work.inputs(), group_depth, @item_depth(piece.work))
   @plan.pieces.push(piece)
   @plan.pieces.size - 1
 }

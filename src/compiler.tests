@@ -51,4 +51,10 @@ test "a total is factored out of a sum" {
     == "sum1() country, all() country, sum2(state) state, sum3(state) country, x(state) country"
 }
 
+test "a sum over towns doesn't make them wait for the country's total" {
+  expect outline("let all = sum(votes) x = sum(sum(votes) / all for each town)")
+    == "sum1(state town) town, sum2() country, all() country, "
+      + "sum3() country, sum4() country, x() country"
+}
+
 expect outline("sum1 = sum(votes)") == "sum2() country, sum1() country"

@@ -60,6 +60,16 @@ pub const worked_examples: List<(Text, Text)> = [
     "x 68",
   ),
   ("let all = sum(votes) x per candidate = sum(votes / all)", "candidate x; Ana 13/25; Rui 12/25"),
+  ("let all = sum(votes) x = sum(sum(votes) / all for each town where count() == 2)", "x 2/5"),
+  (
+    "let all = sum(votes) x = mean(sum(votes) / all for each town) y = mean(votes / (all - 100))",
+    "x 1/3; y undefined",
+  ),
+  ("let all = sum(votes) let v per town = sum(votes) x = sum(votes * v / all)", "x 46"),
+  (
+    "let w = leader(sum(votes) for each candidate) x = leader(sum(votes) for each town, candidate where candidate == w)",
+    "x RS / Bom Jesus / Ana",
+  ),
   ("x per state = count(where votes > mean(votes))", "state x; PI 1; RS 1"),
   (`x per state = sum(votes where town == "Canela")`, "state x; PI 0; RS 10"),
   (`x = if sum(votes) > 99 then "many" else "few"`, "x many"),

@@ -47,6 +47,32 @@ test "formulas with small summaries aren't" {
   expect findings(formula).is_empty()
 }
 
+test "a `where` or a factor that waits is split off, for rows and for groups alike" {
+  formula = each(
+    "x = sum(votes / all)",
+    "x = sum(sum(votes) / all for each town)",
+    "x = sum(votes * town_votes / all)",
+    "x = mean(votes / all)",
+    "x = variance(100 * town_votes / all for each town)",
+    "x = count(for each town where town_votes > 10 and all > 100)",
+    "x = leader(sum(votes) for each town, candidate where candidate != winner)",
+  )
+
+  expect findings(formula).is_empty()
+}
+
+test "there's no other algebra" {
+  formula = each(
+    "x = sum(votes - all)",
+    "x = sum(town_votes - all for each town)",
+    "x = max(votes / all)",
+    "x = max(town_votes / all for each town)",
+    "let share per town = town_votes / all x = sum(share for each town)",
+  )
+
+  expect findings(formula).any(finding => finding.severity is :flag)
+}
+
 test "only the formula that needs the values is flagged" {
   expect findings("x = median(town_votes for each town) y = max(town_votes for each town)")
       .map(each => each.text())
