@@ -3,7 +3,7 @@
 import ./numbers { Number }
 import ./values { Value }
 
-part proofs/cells
+part proofs/cells, proofs/items
 
 pub type Kind = sum | least | greatest | podium | bag
 
@@ -18,7 +18,67 @@ pub type Cell =
 // The two highest scores. If they're equal, the leader is undefined.
 pub data Podium { first: Number, second: Number?, leader: Value }
 
+// What a row or a group adds to a tally.
+pub data Item { score: Number, name: Value }
+
+// Says what a cell has to hold for these items, with no word of merging or of their order.
+// proofs/items.stet shows that merging keeps this true.
+pub spec fn is_cell_of(cell: Cell, kind: Kind, items: [Item]) -> Bool {
+  opaque
+  match (kind, cell) {
+    (:sum, :sum(sum)) => sum.stands_for(total_top(items), total_bottom(items))
+    (:least, :least(least)) => is_ranked(least, items, items.size)
+    (:greatest, :greatest(greatest)) => is_ranked(greatest, items, 1)
+    (:podium, :podium(podium)) => is_podium_of(podium, items)
+    (:bag, :bag(bag)) => every value: Number {
+      times_seen(bag, value) == items.count(item => item.score == value)
+    }
+    else => false
+  }
+}
+
+// The scores add up to total_top(items) / total_bottom(items).
+spec fn total_top(items: [Item]) -> Int {
+  last = items.last() else return 0
+  rest = items[..items.size - 1]
+  total_top(rest) * last.score.bottom() + last.score.top() * total_bottom(rest)
+}
+
+spec fn total_bottom(items: [Item]) -> Int {
+  claim result > 0
+
+  last = items.last() else return 1
+  total_bottom(items[..items.size - 1]) * last.score.bottom()
+}
+
+// The highest score has the rank 1. If no item has this rank, the score has to be none.
+spec fn is_ranked(score: Number?, items: [Item], rank: Int) -> Bool {
+  found = score else return not (1 <= rank <= items.size)
+  count_above(items, found) < rank <= count_from(items, found)
+}
+
+spec fn count_above(items: [Item], score: Number) -> Int {
+  items.count(item => score.is_below(item.score))
+}
+
+spec fn count_from(items: [Item], score: Number) -> Int {
+  items.count(item => not item.score.is_below(score))
+}
+
+spec fn is_podium_of(podium: Podium?, items: [Item]) -> Bool {
+  Podium { first, second, leader } = podium else return items.is_empty()
+  is_leader_right = if count_from(items, first) >= 2 {
+    leader is :undefined
+  } else {
+    every item in items { item.score.is_below(first) or item.name == leader }
+  }
+
+  is_ranked(first, items, 1) and is_ranked(second, items, 2) and is_leader_right
+}
+
 pub fn Kind.empty(self) -> Cell {
+  claim is_cell_of(result, self, [])
+
   match self {
     :sum => :sum(Number(0))
     :least => :least(none)
@@ -31,6 +91,7 @@ pub fn Kind.empty(self) -> Cell {
 // Returns the cell for `copies` items that all have this score and name.
 pub fn Kind.holding(self, score: Number, name: Value, copies: Int) -> Cell {
   require copies >= 1
+  claim if copies == 1 { is_cell_of(result, self, [Item { score, name }]) }
 
   match self {
     :sum => :sum(score.multiply(Number(copies)))
