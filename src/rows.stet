@@ -12,7 +12,17 @@ pub type GroupKey = List<Value>
 
 pub data BadRow { line: Int, message: Text }
 
-pub fn key_of(row: [Value], grain: [Size]) -> GroupKey { grain.map(column => copy row[column]) }
+// A row is in a group only if it has the group's value in every column of the grain.
+pub spec fn is_in_group(row: [Value], grain: [Size], key: [Value]) -> Bool {
+  opaque
+  key.size == grain.size and every at, column in grain { row.get(column) == key[at] }
+}
+
+pub fn key_of(row: [Value], grain: [Size]) -> GroupKey {
+  claim every key: GroupKey { is_in_group(row, grain, key) == (key == result) }
+
+  grain.map(column => copy row[column])
+}
 
 pub fn read(schema: Schema, text: Str) -> List<Row> {
   var reader = csv.named_reader(text, csv.guess_separator(text))

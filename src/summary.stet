@@ -1,11 +1,13 @@
 // The three routines: summarize some rows, merge two summaries, and finish the places that a
 // summary holds whole.
-import ./cells { Cell, is_merge }
+import ./cells { Cell, Item, is_cell_of, is_merge }
 import ./plan { Piece, Plan, Tally, Term }
 import ./results { Results }
-import ./rows { GroupKey, Row }
+import ./rows { GroupKey, Row, is_in_group }
 import ./syntax { Depth, Grain }
 import ./values { Value }
+
+part proofs/summary
 
 pub type Table = Map<GroupKey, Cell>
 
@@ -14,35 +16,113 @@ pub type Table = Map<GroupKey, Cell>
 pub type Summary { pub readonly tables: List<Table>, pub readonly finished_to: Depth }
 
 pub fn summarize(plan: Plan, local_rows: [Row]) -> Summary {
-  var summary = Summary {
-    tables: List.filled(plan.pieces.size, Table()),
-    finished_to: plan.row_depth(),
-  }
+  claim result.is_summary_of(plan, local_rows)
 
+  var tables = List<Table>()
   for at, piece in plan.pieces {
-    :tally(tally) = piece.work else continue
-    if tally.source is not :rows { continue }
-
-    var table = new_table(piece, tally)
-    for row in local_rows {
-      add_item(edit table, piece, tally, row, summary.item(plan, tally, row, copies: 1))
+    invariant tables.size == at
+    invariant every done in 0..at {
+      is_table_of(tables[done], plan, plan.pieces[done], local_rows)
     }
 
-    summary.tables[at] = table
+    tables.push(tally_rows(plan, piece, local_rows))
   }
 
-  summary
+  Summary { tables, finished_to: plan.row_depth() }
+}
+
+// Says what a summary has to hold for these rows, before anything is finished. proofs/summary.stet
+// shows that merging keeps this true, and that the order of the rows makes no difference.
+pub spec fn Summary.is_summary_of(self, plan: Plan, all_rows: [Row]) -> Bool {
+  @finished_to == plan.row_depth()
+    and @tables.size == plan.pieces.size
+    and every at, piece in plan.pieces { is_table_of(@tables[at], plan, piece, all_rows) }
+}
+
+spec fn is_table_of(table: Table, plan: Plan, piece: Piece, all_rows: [Row]) -> Bool {
+  opaque
+  every key: GroupKey { is_entry_of(table.get(key), plan, piece, key, all_rows) }
+}
+
+// There's a cell for each group that has a row, and for the country. It has the items of just that
+// group's rows.
+spec fn is_entry_of(
+  entry: Cell?,
+  plan: Plan,
+  piece: Piece,
+  key: GroupKey,
+  all_rows: [Row],
+) -> Bool {
+  :tally(tally) = piece.work else return entry is none
+  if tally.source is not :rows { return entry is none }
+
+  exists = has_group(piece.grain, key, all_rows)
+  cell = entry else return not exists
+  exists and is_cell_of(cell, tally.kind, items_of(plan, tally, piece.grain, key, all_rows))
+}
+
+spec fn has_group(grain: Grain, key: GroupKey, all_rows: [Row]) -> Bool {
+  (grain.is_empty() and key.is_empty()) or any row in all_rows { is_in_group(row, grain, key) }
+}
+
+spec fn items_of(plan: Plan, tally: Tally, grain: Grain, key: GroupKey, all_rows: [Row]) -> [Item] {
+  present(all_rows.map(row => item_in_group(plan, tally, grain, key, row)))
+}
+
+spec fn item_in_group(plan: Plan, tally: Tally, grain: Grain, key: GroupKey, row: Row) -> Item? {
+  if is_in_group(row, grain, key) { item([], plan, tally, row) } else { none }
+}
+
+spec fn present(items: [Item?]) -> [Item] {
+  items.flat_map(each => if each is some(found) { [found] } else { [] })
+}
+
+// Returns an empty table for a piece that isn't made from rows.
+fn tally_rows(plan: Plan, piece: Piece, local_rows: [Row]) -> Table {
+  claim is_table_of(result, plan, piece, local_rows)
+
+  :tally(tally) = piece.work else return Table()
+  if tally.source is not :rows { return Table() }
+
+  var table = new_table(piece, tally)
+  for at, row in local_rows {
+    invariant is_table_of(table, plan, piece, local_rows[..at])
+
+    spec before = table
+    added = cell_for(tally, item([], plan, tally, row), copies: 1)
+    add_to_group(edit table, piece, tally, row, added)
+    prove every key: GroupKey {
+      is_entry_of(table.get(key), plan, piece, key, local_rows[..at] + [row])
+    } by {
+      one_more_row(
+        table.get(key),
+        before.get(key),
+        added,
+        plan,
+        piece,
+        tally,
+        key,
+        local_rows[..at],
+        row,
+      )
+    }
+  }
+
+  table
 }
 
 pub fn Summary.merge(edit self, other: Summary) {
   require @finished_to == other.finished_to, @tables.size == other.tables.size
 
-  claim @tables.size == other.tables.size
-  claim every at in 0..@tables.size {
-    is_table_merge(@tables[at], (old @tables)[at], other.tables[at])
-  }
+  claim @is_merge_of(old self, other)
 
   for at in 0..@tables.size { merge_tables(edit @tables[at], other.tables[at]) }
+}
+
+pub spec fn Summary.is_merge_of(self, left: Summary, right: Summary) -> Bool {
+  @finished_to == left.finished_to
+    and @tables.size == left.tables.size == right.tables.size
+    and every at, table in @tables { is_table_merge(table, left.tables[at], right.tables[at]) }
 }
 
 // No group is lost, made up or mixed with another. One that's on both sides has its cells merged.
@@ -79,7 +159,7 @@ fn merge_tables(edit table: Table, other: Table) {
 pub fn Summary.finish(edit self, plan: Plan, depth: Depth, edit published: Results) {
   for stage in reverse depth..@finished_to {
     for at, step in plan.schedule.steps {
-      if step.computed_at == stage { @tables[at] = @compute(plan, plan.pieces[at]) }
+      if step.computed_at == stage { @tables[at] = compute(@tables[..at], plan, plan.pieces[at]) }
     }
 
     for formula, at in plan.outputs {
@@ -109,14 +189,15 @@ pub fn Summary.size(self) -> Int {
   size
 }
 
-// Makes a piece's table from finished pieces.
-fn Summary.compute(self, plan: Plan, piece: Piece) -> Table {
+// Makes a piece's table from those of the pieces before it.
+fn compute(earlier: [Table], plan: Plan, piece: Piece) -> Table {
   match piece.work {
-    :calculation(term, none) => Map.of_pairs([(GroupKey(), Cell.final(@evaluate(plan, term, [])))])
+    :calculation(term, none) =>
+      Map.of_pairs([(GroupKey(), Cell.final(evaluate(earlier, plan, term, [])))])
     :calculation(term, some(source)) => {
       var table = Table()
-      for key, _ in @tables[source] {
-        table[key] = :final(@evaluate(plan, term, as_row(plan, piece.grain, key)))
+      for key, _ in earlier[source] {
+        table[key] = :final(evaluate(earlier, plan, term, as_row(plan, piece.grain, key)))
       }
 
       table
@@ -124,15 +205,19 @@ fn Summary.compute(self, plan: Plan, piece: Piece) -> Table {
     :tally(tally) => {
       source = tally.source.piece() else panic("rows are tallied by `summarize`")
       var table = new_table(piece, tally)
-      for key, cell in @tables[source] {
+      for key, cell in earlier[source] {
         row = as_row(plan, plan.pieces[source].grain, key)
-        item: Cell? = match tally.source {
-          :cells(_) => if @evaluate(plan, tally.filter, row).is_true() { copy cell } else { none }
-          :counted_rows(_) => @item(plan, tally, row, rows_counted(cell))
-          :groups(_) | :rows => @item(plan, tally, row, copies: 1)
+        added: Cell? = match tally.source {
+          :cells(_) => if evaluate(earlier, plan, tally.filter, row).is_true() {
+            copy cell
+          } else {
+            none
+          }
+          :counted_rows(_) => cell_for(tally, item(earlier, plan, tally, row), rows_counted(cell))
+          :groups(_) | :rows => cell_for(tally, item(earlier, plan, tally, row), copies: 1)
         }
 
-        add_item(edit table, piece, tally, row, item)
+        add_to_group(edit table, piece, tally, row, added)
       }
 
       table
@@ -141,31 +226,36 @@ fn Summary.compute(self, plan: Plan, piece: Piece) -> Table {
 }
 
 // Returns what a row or a group adds to a tally, or none if it's left out.
-fn Summary.item(self, plan: Plan, tally: Tally, row: [Value], copies: Int) -> Cell? {
-  if copies == 0 or not @evaluate(plan, tally.filter, row).is_true() { return none }
-  :number(score) = @evaluate(plan, tally.score, row) else return none
+fn item(earlier: [Table], plan: Plan, tally: Tally, row: [Value]) -> Item? {
+  if not evaluate(earlier, plan, tally.filter, row).is_true() { return none }
+  :number(score) = evaluate(earlier, plan, tally.score, row) else return none
   name = if tally.named_by.is_empty() {
     Value.undefined
   } else {
     values.path(rows.key_of(row, tally.named_by))
   }
 
-  tally.kind.holding(score, name, copies)
+  Item { score, name }
 }
 
-fn Summary.evaluate(self, plan: Plan, term: Term, row: [Value]) -> Value {
+fn cell_for(tally: Tally, added: Item?, copies: Int) -> Cell? {
+  Item { score, name } = try added
+  if copies == 0 { none } else { tally.kind.holding(score, name, copies) }
+}
+
+fn evaluate(earlier: [Table], plan: Plan, term: Term, row: [Value]) -> Value {
   match term {
     :constant(value) => value
     :column(column) => row[column]
     :read(piece, reading) =>
-      @tables[piece][rows.key_of(row, plan.pieces[piece].grain)].read(reading)
-    :unary(unary, operand) => unary.apply(@evaluate(plan, operand, row))
+      earlier[piece][rows.key_of(row, plan.pieces[piece].grain)].read(reading)
+    :unary(unary, operand) => unary.apply(evaluate(earlier, plan, operand, row))
     :binary(operator, left, right) => {
-      operator.apply(@evaluate(plan, left, row), @evaluate(plan, right, row))
+      operator.apply(evaluate(earlier, plan, left, row), evaluate(earlier, plan, right, row))
     }
     :choice(condition, if_true, if_false) => {
-      :truth(holds) = @evaluate(plan, condition, row) else return :undefined
-      @evaluate(plan, if holds { if_true } else { if_false }, row)
+      :truth(holds) = evaluate(earlier, plan, condition, row) else return :undefined
+      evaluate(earlier, plan, if holds { if_true } else { if_false }, row)
     }
   }
 }
@@ -175,10 +265,14 @@ fn new_table(piece: Piece, tally: Tally) -> Table {
   if piece.grain.is_empty() { Map.of_pairs([(GroupKey(), tally.kind.empty())]) } else { Table() }
 }
 
-// The group gets a cell even if the item is left out.
-fn add_item(edit table: Table, piece: Piece, tally: Tally, row: [Value], item: Cell?) {
+// The group gets a cell even if nothing is added.
+fn add_to_group(edit table: Table, piece: Piece, tally: Tally, row: [Value], added: Cell?) {
+  claim every key: GroupKey {
+    is_added(table.get(key), (old table).get(key), added, tally, is_in_group(row, piece.grain, key))
+  }
+
   edit cell = table.get_or_insert_by(rows.key_of(row, piece.grain), () => tally.kind.empty())
-  if item is some(added) { cell.merge(added) }
+  if added is some(more) { cell.merge(more) }
 }
 
 // Puts a group's key in the columns of a row, so that a term can be evaluated for either.

@@ -76,7 +76,8 @@ proof fn podiums_associate(
   claim is_same_podium(left, right)
 }
 
-spec fn is_same(left: Cell, right: Cell) -> Bool {
+// Says that two cells hold equal values.
+pub spec fn is_same(left: Cell, right: Cell) -> Bool {
   match (left, right) {
     (:sum(a), :sum(b)) => is_same_number(a, b)
     (:least(a), :least(b)) => is_same_score(a, b)

@@ -103,8 +103,8 @@ proof fn same_ratio(number: Number, p: Int, q: Int, r: Int, s: Int) {
 }
 
 // Any item can be moved to the end.
-proof fn totals_without(items: [Item], at: Size) {
-  require at < items.size
+proof fn totals_without(items: [Item], at: Int) {
+  require 0 <= at < items.size
   claim total_bottom(items) == total_bottom(items.without(at)) * items[at].score.bottom()
   claim total_top(items)
     == total_top(items.without(at)) * items[at].score.bottom()
@@ -131,8 +131,8 @@ proof fn totals_ignore_order(a: [Item], b: [Item]) {
   }
 }
 
-proof fn rest_is_permutation(a: [Item], b: [Item], at: Size) {
-  require is_permutation(a, b), a.size > 0, at < b.size, identical(b[at], a[a.size - 1])
+proof fn rest_is_permutation(a: [Item], b: [Item], at: Int) {
+  require is_permutation(a, b), a.size > 0, 0 <= at < b.size, identical(b[at], a[a.size - 1])
   claim is_permutation(a[..a.size - 1], b.without(at))
 
   spec rest = a[..a.size - 1]
