@@ -2,7 +2,6 @@
 // merged, and everything else, such as a percentage's division, waits until those are finished.
 import ./cells { Kind, Reading }
 import ./plan { Piece, Plan, Tally, Term, Work, always, both, one, product, quotient }
-import ./schedule { Schedule }
 import ./syntax { Aggregate, Depth, Expression, Grain, Program }
 
 // `formulas` has the term that stands for each formula that's been compiled.
@@ -21,12 +20,7 @@ const largest_copied_term = 10_000
 
 // A `let` that no shown formula needs is left out.
 pub fn compile(program: Program) -> Plan {
-  var compiler = Compiler {
-    program,
-    plan: Plan { schema: program.schema, pieces: [], schedule: Schedule(), outputs: Map() },
-    formulas: Map(),
-  }
-
+  var compiler = Compiler { program, plan: Plan(program.schema), formulas: Map() }
   for index, formula in program.formulas {
     if not formula.is_shown { continue }
     output = match compiler.formula(index) {
@@ -136,7 +130,7 @@ fn Compiler.read(edit self, kind: Kind, items: Items, reading: Reading) -> Term 
 // and return a tally that goes through those later. `sum(votes where candidate == winner)` thus
 // only keeps a sum for each candidate.
 fn Compiler.split_tally(edit self, grain: Grain, tally: Tally) -> Tally {
-  depth = @item_depth(:tally(tally))
+  depth = @plan.item_depth(:tally(tally))
   is_score_known = @is_known(tally.score, depth)
   if is_score_known and @is_known(tally.filter, depth) { return tally }
 
@@ -237,7 +231,7 @@ fn Compiler.calculation(edit self, grain: Grain, term: Term) -> Work {
 }
 
 fn Compiler.add_calculation(edit self, name: Str, grain: Grain, term: Term) -> Size {
-  @add(Piece { name, grain, work: @calculation(grain, term) })
+  @plan.add(Piece { name, grain, work: @calculation(grain, term) })
 }
 
 fn Compiler.add_tally(edit self, grain: Grain, tally: Tally) -> Size {
@@ -251,23 +245,11 @@ fn Compiler.add_unnamed(edit self, prefix: Str, grain: Grain, work: Work) -> Siz
 
   var number = 1
   while @is_taken("{prefix}{number}") { number += 1 }
-  @add(Piece { name: "{prefix}{number}", grain, work })
+  @plan.add(Piece { name: "{prefix}{number}", grain, work })
 }
 
 fn Compiler.is_taken(self, name: Str) -> Bool {
   @plan.pieces.any(piece => piece.name == name)
     or @program.formulas.any(formula => formula.name == name)
     or @program.schema.columns.any(column => column.name == name)
-}
-
-fn Compiler.item_depth(self, work: Work) -> Depth {
-  if work.source() is some(source) { return @plan.schema.depth_of(@plan.pieces[source].grain) }
-  if work is :tally(_) { @plan.row_depth() } else { 0 }
-}
-
-fn Compiler.add(edit self, take piece: Piece) -> Size {
-  group_depth = @plan.schema.depth_of(piece.grain)
-  @plan.schedule.add(piece.work.inputs(), group_depth, @item_depth(piece.work))
-  @plan.pieces.push(piece)
-  @plan.pieces.size - 1
 }

@@ -1,13 +1,37 @@
 // What the compiler makes of a program: pieces, each of which is a table with a cell for each
 // group. summary.stet runs a plan, and explain.stet prints one.
 import ./cells { Kind, Reading }
+import ./rows { GroupKey, Row, is_in_group }
 import ./schedule { Schedule }
-import ./syntax { Depth, Grain, Schema }
+import ./syntax { Depth, Grain, Schema, fixes_place }
 import ./values { Operator, Unary, Value }
 
 // A piece only reads earlier ones, and has the step at its own position in the schedule. `outputs`
 // has the piece for each formula that's shown.
-pub data Plan { schema: Schema, pieces: List<Piece>, schedule: Schedule, outputs: Map<Size, Size> }
+pub type Plan {
+  pub readonly schema: Schema,
+  pub readonly pieces: List<Piece> = [],
+  pub readonly schedule: Schedule = Schedule(),
+  pub outputs: Map<Size, Size> = Map(),
+}
+  claim @schedule.steps.size == @pieces.size
+
+  // The schedule knows of everything that a piece reads.
+  claim every at, piece in @pieces {
+    every input: Size {
+      if piece.work.reads(input) { @schedule.steps[at].inputs.has(input) }
+    }
+  }
+
+  // A place only finishes a piece whose groups can't reach outside it.
+  claim every at, piece in @pieces { fixes_place(piece.grain, @schedule.steps[at].finished_at) }
+
+  // The same goes for the groups that it takes as items.
+  claim every at, piece in @pieces {
+    if piece.work.source() is some(source) {
+      source < at and fixes_place(@pieces[source].grain, @schedule.steps[at].computed_at)
+    }
+  }
 
 // Every group that has a row has a cell, even if no item passed the filter. So any piece can list
 // the groups of its grain.
@@ -43,6 +67,38 @@ pub fn one() -> Term { :constant(values.whole(1)) }
 // Rows come one step below the smallest level, since even that may be split between servers.
 pub fn Plan.row_depth(self) -> Depth { @schema.level_count() + 1 }
 
+pub fn Plan.new(take schema: Schema) -> Plan { Plan { schema } }
+
+// Schedules the piece, and returns its position.
+pub fn Plan.add(edit self, take piece: Piece) -> Size {
+  claim result == (old @pieces).size and @pieces == old @pieces + [old piece]
+
+  @schedule.add(piece.work.inputs(), @schema.depth_of(piece.grain), @item_depth(piece.work))
+  @pieces.push(piece)
+  @pieces.size - 1
+}
+
+// Returns the depth of the smallest place that's sure to hold each of this work's items whole.
+pub fn Plan.item_depth(self, work: Work) -> Depth {
+  if work.source() is some(source) { return @schema.depth_of(@pieces[source].grain) }
+  if work is :tally(_) { @row_depth() } else { 0 }
+}
+
+// Once a piece counts as finished in the places of some depth, any two rows of one of its groups
+// are in the same place of that depth. So a server that has the whole place has the whole group.
+pub proof fn finished_groups_are_whole(
+  plan: Plan,
+  at: Size,
+  depth: Depth,
+  key: GroupKey,
+  a: Row,
+  b: Row,
+) {
+  require at < plan.pieces.size, depth <= plan.schedule.steps[at].finished_at
+  require is_in_group(a, plan.pieces[at].grain, key), is_in_group(b, plan.pieces[at].grain, key)
+  claim every level in 0..depth { a.get(level) == b.get(level) }
+}
+
 pub fn Source.piece(self) -> Size? {
   match self {
     :rows => none
@@ -58,7 +114,28 @@ pub fn Work.source(self) -> Size? {
   }
 }
 
+pub spec fn Work.reads(self, piece: Size) -> Bool {
+  @source() == piece or match self {
+    :tally(tally) => tally.score.reads(piece) or tally.filter.reads(piece)
+    :calculation(term, _) => term.reads(piece)
+  }
+}
+
+pub spec fn Term.reads(self, piece: Size) -> Bool {
+  match self {
+    :constant(_) | :column(_) => false
+    :read(input, _) => input == piece
+    :unary(_, operand) => operand.reads(piece)
+    :binary(_, left, right) => left.reads(piece) or right.reads(piece)
+    :choice(condition, if_true, if_false) => {
+      condition.reads(piece) or if_true.reads(piece) or if_false.reads(piece)
+    }
+  }
+}
+
 pub fn Work.inputs(self) -> List<Size> {
+  claim every piece: Size { result.has(piece) == @reads(piece) }
+
   var inputs = match self {
     :tally(tally) => tally.score.pieces() + tally.filter.pieces()
     :calculation(term, _) => term.pieces()
@@ -69,9 +146,32 @@ pub fn Work.inputs(self) -> List<Size> {
 }
 
 pub fn Term.pieces(self) -> List<Size> {
+  claim every piece: Size { result.has(piece) == @reads(piece) }
+
   var found = List<Size>()
-  @visit(part => if part is :read(piece, _) { found.push_unique(piece) })
+  @add_pieces(edit found)
   found
+}
+
+fn Term.add_pieces(self, edit found: List<Size>) {
+  claim every piece: Size {
+    found.has(piece) == ((old found).has(piece) or @reads(piece))
+  }
+
+  match self {
+    :constant(_) | :column(_) => {}
+    :read(piece, _) => found.push_unique(piece)
+    :unary(_, operand) => operand.add_pieces(edit found)
+    :binary(_, left, right) => {
+      left.add_pieces(edit found)
+      right.add_pieces(edit found)
+    }
+    :choice(condition, if_true, if_false) => {
+      condition.add_pieces(edit found)
+      if_true.add_pieces(edit found)
+      if_false.add_pieces(edit found)
+    }
+  }
 }
 
 pub fn Term.columns(self) -> List<Size> {

@@ -48,8 +48,24 @@ pub fn Schema.level_count(self) -> Size { @columns.count(column => column.role i
 
 // A level brings the larger ones with it, so that two states' towns of the same name stay apart.
 pub fn Schema.grain_of(self, named: [Size]) -> Grain {
+  claim every column in named {
+    if column < @columns.size {
+      result.has(column) and (@columns[column].role is not :level or fixes_place(result, column))
+    }
+  }
+
   var grain = Grain()
   for column in 0..@columns.size {
+    invariant every other in named {
+      if other < column { grain.has(other) }
+    }
+
+    invariant every other in named {
+      if other < @columns.size and @columns[other].role is :level {
+        fixes_place(grain, min(column, other))
+      }
+    }
+
     is_above_named = named.any(other => column < other and @columns[other].role is :level)
     if named.has(column) or is_above_named { grain.push(column) }
   }
@@ -57,9 +73,22 @@ pub fn Schema.grain_of(self, named: [Size]) -> Grain {
   grain
 }
 
+// Says that each of the grain's groups lies inside one place of this depth.
+pub spec fn fixes_place(grain: [Size], depth: Depth) -> Bool {
+  every level in 0..depth { grain.has(level) }
+}
+
 // Returns the depth of the smallest place that's sure to hold all of a group's rows.
 pub fn Schema.depth_of(self, grain: Grain) -> Depth {
-  grain.count(column => @columns[column].role is :level)
+  claim fixes_place(grain, result)
+  claim result == @level_count() or not grain.has(result)
+
+  levels = @level_count()
+  for level in 0..levels {
+    if not grain.has(level) { return level }
+  }
+
+  levels
 }
 
 pub fn Schema.level_name(self, depth: Depth) -> Str {
