@@ -1,5 +1,5 @@
 // The three routines: summarize some rows, merge two summaries, and finish the places that a
-// summary holds whole.
+// summary holds whole. The last is in finishing.stet.
 import ./cells { Cell, Item, is_cell_of, is_merge }
 import ./plan { Piece, Plan, Tally, Term }
 import ./results { Results }
@@ -7,7 +7,7 @@ import ./rows { GroupKey, Row, is_in_group }
 import ./syntax { Depth, Grain }
 import ./values { Value }
 
-part proofs/summary
+part finishing, proofs/summary
 
 pub type Table = Map<GroupKey, Cell>
 
@@ -154,31 +154,6 @@ fn merge_tables(edit table: Table, other: Table) {
   }
 }
 
-// Finishes every place of this depth and below, and adds their formulas' values to `published`. The
-// summary has to hold all the rows of each place of this depth that it has any rows of.
-pub fn Summary.finish(edit self, plan: Plan, depth: Depth, edit published: Results) {
-  for stage in reverse depth..@finished_to {
-    for at, step in plan.schedule.steps {
-      if step.computed_at == stage { @tables[at] = compute(@tables[..at], plan, plan.pieces[at]) }
-    }
-
-    for formula, at in plan.outputs {
-      if plan.schedule.steps[at].finished_at != stage { continue }
-      edit shown = published.get_or_insert(formula, Map())
-      for key, cell in @tables[at] {
-        if shown.has(key) { panic("only one server finishes each place") }
-        shown[key] = cell.read(:value)
-      }
-    }
-
-    for at, step in plan.schedule.steps {
-      if step.dropped_at == stage { @tables[at] = Table() }
-    }
-
-    @finished_to = stage
-  }
-}
-
 // Returns how many numbers and names it takes to send the summary.
 pub fn Summary.size(self) -> Int {
   var size = 0
@@ -191,12 +166,14 @@ pub fn Summary.size(self) -> Int {
 
 // Makes a piece's table from those of the pieces before it.
 fn compute(earlier: [Table], plan: Plan, piece: Piece) -> Table {
+  claim before table_of(piece: input) { piece.work.reads(input) }
+
   match piece.work {
     :calculation(term, none) =>
       Map.of_pairs([(GroupKey(), Cell.final(evaluate(earlier, plan, term, [])))])
     :calculation(term, some(source)) => {
       var table = Table()
-      for key, _ in earlier[source] {
+      for key, _ in table_of(earlier, source) {
         table[key] = :final(evaluate(earlier, plan, term, as_row(plan, piece.grain, key)))
       }
 
@@ -205,7 +182,7 @@ fn compute(earlier: [Table], plan: Plan, piece: Piece) -> Table {
     :tally(tally) => {
       source = tally.source.piece() else panic("rows are tallied by `summarize`")
       var table = new_table(piece, tally)
-      for key, cell in earlier[source] {
+      for key, cell in table_of(earlier, source) {
         row = as_row(plan, plan.pieces[source].grain, key)
         added: Cell? = match tally.source {
           :cells(_) => if evaluate(earlier, plan, tally.filter, row).is_true() {
@@ -244,11 +221,13 @@ fn cell_for(tally: Tally, added: Item?, copies: Int) -> Cell? {
 }
 
 fn evaluate(earlier: [Table], plan: Plan, term: Term, row: [Value]) -> Value {
+  claim before table_of(piece: input) { term.reads(input) }
+
   match term {
     :constant(value) => value
     :column(column) => row[column]
     :read(piece, reading) =>
-      earlier[piece][rows.key_of(row, plan.pieces[piece].grain)].read(reading)
+      table_of(earlier, piece)[rows.key_of(row, plan.pieces[piece].grain)].read(reading)
     :unary(unary, operand) => unary.apply(evaluate(earlier, plan, operand, row))
     :binary(operator, left, right) => {
       operator.apply(evaluate(earlier, plan, left, row), evaluate(earlier, plan, right, row))
@@ -259,6 +238,9 @@ fn evaluate(earlier: [Table], plan: Plan, term: Term, row: [Value]) -> Value {
     }
   }
 }
+
+// Every read of another piece goes through here, so that claims can say when it may happen.
+fn table_of(earlier: [Table], piece: Size) -> read Table { earlier[piece] }
 
 // The whole country is a group even if it has no rows.
 fn new_table(piece: Piece, tally: Tally) -> Table {
