@@ -66,12 +66,12 @@ spec fn is_readable(plan: Plan, piece: Size, stage: Int) -> Bool {
 }
 
 // Just the pieces that are due have been worked out, each from the tables before it.
-spec fn is_computed(tables: [Table], before: [Table], plan: Plan, stage: Int) -> Bool {
-  tables.size == before.size == plan.pieces.size and every at, step in plan.schedule.steps {
+spec fn is_computed(held: [Table], before: [Table], plan: Plan, stage: Int) -> Bool {
+  held.size == before.size == plan.pieces.size and every at, step in plan.schedule.steps {
     if step.computed_at == stage {
-      identical(tables[at], compute(tables[..at], plan, plan.pieces[at]))
+      identical(held[at], compute(held[..at], plan, plan.pieces[at]))
     } else {
-      identical(tables[at], before[at])
+      identical(held[at], before[at])
     }
   }
 }
@@ -80,15 +80,15 @@ spec fn is_computed(tables: [Table], before: [Table], plan: Plan, stage: Int) ->
 spec fn is_published(
   published: Results,
   before: Results,
-  tables: [Table],
+  held: [Table],
   plan: Plan,
   stage: Int,
 ) -> Bool {
   every formula: Size {
     if is_due(plan, formula, stage) and plan.outputs.get(formula) is some(at) {
-      at < tables.size
+      at < held.size
         and published.get(formula) is some(shown)
-        and has_groups_added(shown, before.get(formula), tables[at])
+        and has_groups_added(shown, before.get(formula), held[at])
     } else {
       identical(published.get(formula), before.get(formula))
     }
@@ -116,49 +116,49 @@ spec fn has_groups_added(
   }
 }
 
-spec fn is_dropped(tables: [Table], before: [Table], plan: Plan, stage: Int) -> Bool {
-  tables.size == before.size == plan.pieces.size and every at, step in plan.schedule.steps {
-    if step.dropped_at == stage { tables[at].is_empty() } else { identical(tables[at], before[at]) }
+spec fn is_dropped(held: [Table], before: [Table], plan: Plan, stage: Int) -> Bool {
+  held.size == before.size == plan.pieces.size and every at, step in plan.schedule.steps {
+    if step.dropped_at == stage { held[at].is_empty() } else { identical(held[at], before[at]) }
   }
 }
 
-fn compute_due(edit tables: List<Table>, plan: Plan, stage: Depth) {
-  require tables.size == plan.pieces.size
+fn compute_due(edit held: List<Table>, plan: Plan, stage: Depth) {
+  require held.size == plan.pieces.size
   claim before table_of(piece: input) { is_readable(plan, input, stage) }
-  claim is_computed(tables, old tables, plan, stage)
+  claim is_computed(held, old held, plan, stage)
 
   for at, step in plan.schedule.steps {
-    invariant tables.size == plan.pieces.size
+    invariant held.size == plan.pieces.size
     invariant every other, each in plan.schedule.steps {
       if other < at and each.computed_at == stage {
-        identical(tables[other], compute(tables[..other], plan, plan.pieces[other]))
+        identical(held[other], compute(held[..other], plan, plan.pieces[other]))
       } else {
-        identical(tables[other], (old tables)[other])
+        identical(held[other], (old held)[other])
       }
     }
 
-    if step.computed_at == stage { tables[at] = compute(tables[..at], plan, plan.pieces[at]) }
+    if step.computed_at == stage { held[at] = compute(held[..at], plan, plan.pieces[at]) }
   }
 }
 
-fn publish_due(tables: [Table], plan: Plan, stage: Depth, edit published: Results) {
-  claim is_published(published, old published, tables, plan, stage)
+fn publish_due(held: [Table], plan: Plan, stage: Depth, edit published: Results) {
+  claim is_published(published, old published, held, plan, stage)
 
   for formula, at in plan.outputs {
     invariant every other: Size {
       if not _rest.has(other)
           and is_due(plan, other, stage)
           and plan.outputs.get(other) is some(piece) {
-        piece < tables.size
+        piece < held.size
           and published.get(other) is some(shown)
-          and has_groups_added(shown, (old published).get(other), tables[piece])
+          and has_groups_added(shown, (old published).get(other), held[piece])
       } else {
         identical(published.get(other), (old published).get(other))
       }
     }
 
     if plan.schedule.steps[at].finished_at == stage {
-      publish(tables[at], edit published.get_or_insert(formula, Map()))
+      publish(held[at], edit published.get_or_insert(formula, Map()))
     }
   }
 }
@@ -181,11 +181,11 @@ fn publish(table: Table, edit shown: Map<GroupKey, Value>) {
   }
 }
 
-fn drop_due(edit tables: List<Table>, plan: Plan, stage: Depth) {
-  require tables.size == plan.pieces.size
-  claim is_dropped(tables, old tables, plan, stage)
+fn drop_due(edit held: List<Table>, plan: Plan, stage: Depth) {
+  require held.size == plan.pieces.size
+  claim is_dropped(held, old held, plan, stage)
 
   for at, step in plan.schedule.steps {
-    if step.dropped_at == stage { tables[at] = Table() }
+    if step.dropped_at == stage { held[at] = Table() }
   }
 }
