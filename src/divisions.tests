@@ -45,3 +45,33 @@ fn finishers(server: Server, depth: Int) -> Int {
 
   if server.finishes == depth { below + 1 } else { below }
 }
+
+fn shares_under(server: Server) -> List<List<Size>> {
+  match server.job {
+    :holds(members) => [members]
+    :merges(servers) => servers.flat_map(below => shares_under(below))
+  }
+}
+
+fn shares_of(division: Division, seed: Int) -> List<List<Size>> {
+  program = fixtures.program_of("x = 1")
+  var rng = random.new(seed)
+  shares_under(division.arrange(program.schema, fixtures.rows_of(program), edit rng))
+}
+
+// If these stopped dividing anything, every comparison with one list would still pass.
+test "each division divides the rows as it says" {
+  expect shares_of(:dealt, 1) == [[6], [5], [4], [3], [2, 9], [1, 8], [0, 7]]
+  expect shares_of(:by_label(3), 1) == [[0, 2, 4, 6, 8], [1, 3, 5, 7, 9]]
+  expect shares_of(:row_by_row, 1).size == 10
+  expect [1, 2, 3].map(depth => shares_of(:cut(depth), 1).size) == [2 * 3, 3 * 3, 5 * 3]
+}
+
+test "the random divisions part rows of one polling place, and vary their order" {
+  division: Division = each(:cut(1), :cut(2), :cut(3), :uneven, :row_by_row)
+  tried = List.filled_by(20, seed => shares_of(division, seed))
+  expect tried.any(shares => not shares.any(share => share.has(0) and share.has(1)))
+
+  orders = tried.map(shares => shares.flat_map(share => share.filter(row => row < 2)))
+  expect orders.has([0, 1]) and orders.has([1, 0])
+}

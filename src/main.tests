@@ -80,6 +80,20 @@ test "try reports each division, and what travels on each hop" with scenarios {
   })
 }
 
+test "try takes several files, and its seed chooses the divisions" with scenarios {
+  with_tool(() => {
+    write_file("copy.csv", fixtures.election)
+    expect run_command("try f.tally all.csv copy.csv").stdout.contains("one list of 20 rows")
+
+    tables = [1, 1, 2].map(seed => {
+      printed = run_command("try f.tally all.csv --seed {seed}").stdout
+      Text(printed.cut_text("DIVISIONS, with seed {seed}\n").1 else "")
+    })
+
+    expect tables[0] == tables[1] and tables[1] != tables[2]
+  })
+}
+
 // The compiler can't be made to go wrong, so this does what `try` does with another formula's plan.
 fn try_wrong_plan() -> u8 {
   program = fixtures.program_of("x = sum(votes)") catch _ { panic("the formula is valid") }
@@ -119,6 +133,21 @@ test "each command reports a flag, and the formula is still computed" with scena
     expect run_command("try m.tally all.csv").stderr == flag
     expect run_command("plan m.tally").stdout
       .contains("middle   country  country      FLAGGED\nrows     country  country\n\n{flag}")
+  })
+}
+
+test "a note isn't a flag, and doesn't hide one" with scenarios {
+  with_tool(() => {
+    noted = fixtures.declarations + "let all = sum(votes) part per town = sum(votes) / all\n"
+    note = "note: `part`: each town's values travel to the country, to meet its totals.\n"
+    write_file("n.tally", noted)
+    expect run_command("run n.tally all.csv").stderr == ""
+    expect run_command("plan n.tally").stdout
+      .contains("part     town  country\n\nNo formula needs every individual value.\n{note}")
+
+    write_file("n.tally", noted + "middle = median(votes)")
+    printed = run_command("plan n.tally").stdout
+    expect printed.contains("\n{note}FLAG: `middle`") and not printed.contains("No formula needs")
   })
 }
 
