@@ -26,6 +26,7 @@ test "a name can be used wherever it has one value" {
 
 test "a name with many values is refused" {
   expect verdict("x = votes") == "`votes` has many values here. Combine them, as in `sum(votes)`"
+  expect verdict("x = defined(votes)").starts_with("`votes` has many values")
   expect verdict("x = sum(votes for each town)").starts_with("`votes` has many values")
   expect verdict("x per state = winner")
     == "`winner` has many values here. Add `per town` to the formula, or use it inside a `for each town`"
@@ -37,6 +38,9 @@ test "types can't be mixed" {
   expect verdict("x = count(where votes)") == "expected a condition, but this is a number"
   expect verdict("x = count(where candidate == 13)") == "expected text, but this is a number"
   expect verdict("x = 1 < 2 < 3") == "expected a number, but this is a condition"
+  expect verdict(each(`x = 1 + "a"`, `x = -"a"`, `x = abs("a")`))
+    == "expected a number, but this is text"
+  expect verdict("x = if 1 then 2 else 3") == "expected a condition, but this is a number"
   expect verdict("x = not 1") == "expected a condition, but this is a number"
   expect verdict(`x = if 1 < 2 then 1 else "a"`) == "expected a number, but this is text"
 }

@@ -71,6 +71,9 @@ pub const worked_examples: List<(Text, Text)> = [
     "x RS / Bom Jesus / Ana",
   ),
   ("x per state = count(where votes > mean(votes))", "state x; PI 1; RS 1"),
+  (`x = count(where state == "RS" and votes >= min(votes) + 1)`, "x 4"),
+  ("x = lead(sum(votes) for each state where count() == 4)", "x undefined"),
+  ("x per registered = count(for each state)", "registered x; 10 1; 50 1; 80 1"),
   (`x per state = sum(votes where town == "Canela")`, "state x; PI 0; RS 10"),
   (`x = if sum(votes) > 99 then "many" else "few"`, "x many"),
   ("x = mean(1 / (registered - 10)) y = 1 / 0", "x 3/140; y undefined"),

@@ -29,6 +29,7 @@ test "formulas that need every value are flagged" {
     "x = count(for each town where town_votes > all / 10)",
     "x = sum(votes where town_votes > all / 10)",
     "let middle = median(votes) x = middle + 1",
+    "x = median(votes where candidate == winner)",
   )
 
   expect findings(formula).map(finding => finding.severity) == [:flag]
@@ -88,6 +89,10 @@ test "lesser costs get a note" {
   [note] =
     findings("x = mean(sum(votes) / max(registered) for each place)") else panic("one finding")
   expect note.severity == :note and note.reason.starts_with("sum2 adds up ratios")
+
+  ratios = "let best per state = max(votes / registered where candidate == winner)"
+  expect findings("{ratios} x = sum(best for each state)")
+    .any(finding => finding.reason.contains("adds up ratios"))
 }
 
 // Returns rows that all have different numbers, for `count` places of the depth `along` that lie in

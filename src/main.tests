@@ -60,6 +60,10 @@ test "bad input is pointed out, and no results are printed" with scenarios {
     write_file("bad.csv", fixtures.election + "RS,Canela,2,Ana,1.500,2000\n")
     expect run_command("{each("run", "try")} f.tally all.csv bad.csv")
       == refusal("bad.csv:12: `votes` should be only digits, but is \"1.500\"")
+
+    write_file("bad.csv", fixtures.election + "RS,Canela,2,Ana,1\t2,9\n")
+    expect run_command("run f.tally bad.csv")
+      == refusal("bad.csv:12: `votes` should be only digits, but is \"1\u{fffd}2\"")
     expect run_command("run f.tally none.csv") == refusal("none.csv: no such file or folder")
     expect run_command("run f.tally").exit_code == 2
   })
@@ -87,7 +91,7 @@ test "try takes several files, and its seed chooses the divisions" with scenario
 
     tables = [1, 1, 2].map(seed => {
       printed = run_command("try f.tally all.csv --seed {seed}").stdout
-      Text(printed.cut_text("DIVISIONS, with seed {seed}\n").1 else "")
+      Text(printed.cut_text("DIVISIONS, with seed {seed}\n").1 else panic("the seed is named"))
     })
 
     expect tables[0] == tables[1] and tables[1] != tables[2]
@@ -162,6 +166,16 @@ test "a formula file may come from Windows" with scenarios {
   with_tool(() => {
     write_file("w.tally", "\u{feff}{fixtures.declarations}{formulas}".replace("\n", "\r\n"))
     expect run_command("run w.tally all.csv") == CommandResult { stdout: expected_results }
+  })
+}
+
+test "a formula may be nearly 500 deep, or chain nearly 2,000 operators" with scenarios {
+  with_tool(() => {
+    deep = "{"abs(".repeat(490)}votes{")".repeat(490)}"
+    long = "votes{" + 0".repeat(1990)}"
+    write_file("d.tally", "{fixtures.declarations}x = sum({each(deep, long)})")
+    expect run_command("run d.tally all.csv") == CommandResult { stdout: "x  100\n" }
+    expect run_command("{each("try d.tally all.csv", "plan d.tally")}").exit_code == 0
   })
 }
 

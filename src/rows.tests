@@ -20,6 +20,22 @@ test "a row that can't be read stops the count, and is named" {
   expect shown("town;votes;swing\nItu;1;0\n{row}\nItu;1;0\n") fails BadRow { line: 3, .. }
 }
 
+test "so does one that isn't valid CSV, even as the last row" {
+  row = each("Poá,1", "Poá,1,0,5", "\"Poá,1,0", "Po\"á,1,0", "\"Poá\"x,1,0", "  ")
+  expect shown("town,votes,swing\nItu,1,0\n{row}\n") fails csv.ParseError { line: 3, .. }
+}
+
+test "no row is skipped, and an empty line isn't a row" {
+  expect shown("town,votes,swing\nItu,1,0\nItu,1,0\n\n#Poá,0,0")
+    == ["Itu|1|0", "Itu|1|0", "#Poá|0|0"]
+}
+
+test "the separator is guessed, but not which of two columns is meant" {
+  separator = each(",", ";", "\t", "|")
+  expect shown("town,votes,swing\nItu,1,2\n".replace(",", separator)) == ["Itu|1|2"]
+  expect shown("town,votes,swing, votes\nItu,1,2,3\n") fails csv.ParseError { line: 1, .. }
+}
+
 expect shown("town,votes,swing\nItu,1\n") fails csv.ParseError { line: 2, .. }
 expect shown("town,votes\n") fails BadRow { line: 1, message: "the header has no column `swing`" }
 expect shown("") fails BadRow { line: 1, .. }
