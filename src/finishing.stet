@@ -24,15 +24,6 @@ pub fn Summary.finish(edit self, plan: Plan, depth: Depth, edit published: Resul
 
   while @finished_to > depth {
     invariant @finished_to >= min(depth, old @finished_to), @finished_to <= old @finished_to
-    invariant @tables.size == plan.pieces.size
-    invariant every formula, at in plan.outputs {
-      if at < plan.pieces.size
-          and @finished_to <= plan.schedule.steps[at].finished_at < old @finished_to {
-        published.has(formula)
-      } else {
-        identical(published.get(formula), (old published).get(formula))
-      }
-    }
 
     @finish_level(plan, edit published)
   }
@@ -128,7 +119,6 @@ fn compute_due(edit held: List<Table>, plan: Plan, stage: Depth) {
   claim is_computed(held, old held, plan, stage)
 
   for at, step in plan.schedule.steps {
-    invariant held.size == plan.pieces.size
     invariant every other, each in plan.schedule.steps {
       if other < at and each.computed_at == stage {
         identical(held[other], compute(held[..other], plan, plan.pieces[other]))

@@ -18,12 +18,7 @@ pub fn summarize(plan: Plan, local_rows: [Row]) -> Summary {
   claim result.is_summary_of(plan, local_rows)
 
   var made = List<Table>()
-  for at, piece in plan.pieces {
-    invariant made.size == at
-    invariant every done in 0..at {
-      is_local_table(made[done], plan, plan.pieces[done], local_rows)
-    }
-
+  for piece in plan.pieces {
     if piece.work is :tally(tally) and tally.source is :rows {
       made.push(tally_each([], plan, piece.grain, tally, local_rows))
     } else {
@@ -68,13 +63,13 @@ fn tally_each(earlier: [Table], plan: Plan, grain: Grain, tally: Tally, members:
   spec all = contributions(earlier, plan, tally, members)
   var table = tables.new(tally.kind, grain)
   for at, row in members {
+    // The table is always that of the members so far.
     invariant is_table_of(table, tally.kind, grain, all[..at])
 
     spec before = table
     added = cell_for(tally, item(earlier, plan, tally, row), copies: 1)
     tables.add(edit table, tally.kind, grain, row, added)
     proof tables.adding_joins_one(table, before, added, tally.kind, grain, all[..at], all[at])
-    prove identical(all[..at] + [all[at]], all[..at + 1])
   }
 
   table

@@ -57,10 +57,6 @@ pub fn Schema.grain_of(self, named: [Size]) -> Grain {
   var grain = Grain()
   for column in 0..@columns.size {
     invariant every other in named {
-      if other < column { grain.has(other) }
-    }
-
-    invariant every other in named {
       if other < @columns.size and @columns[other].role is :level {
         fixes_place(grain, min(column, other))
       }

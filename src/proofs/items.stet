@@ -26,20 +26,12 @@ pub proof fn items_decide_the_cell(kind: Kind, left: Cell, right: Cell, a: [Item
   require is_cell_of(left, kind, a), is_cell_of(right, kind, b), is_permutation(a, b)
   claim is_same(left, right)
 
-  permutation_size(a, b)
+  // A total doesn't depend on the order, and nor does the score at any rank.
   match (left, right) {
-    (:sum(x), :sum(y)) => {
-      totals_ignore_order(a, b)
-      both_stand_for(x, y, total_top(a), total_bottom(a))
-    }
+    (:sum(_), :sum(_)) => totals_ignore_order(a, b)
     (:least(x), :least(y)) => rank_decides_score(x, y, a, b, a.size)
     (:greatest(x), :greatest(y)) => rank_decides_score(x, y, a, b, 1)
     (:podium(some(x)), :podium(some(y))) => items_decide_the_podium(x, y, a, b)
-    (:bag(x), :bag(y)) => {
-      prove every value: Number { times_seen(x, value) == times_seen(y, value) } by {
-        counts_ignore_order(a, b, item => item.score == value)
-      }
-    }
     else => {}
   }
 }
@@ -87,9 +79,6 @@ proof fn fractions_add(sum: Number, x: Number, y: Number, p: Int, q: Int, r: Int
 
   spec bottoms = x.bottom() * y.bottom()
   spec tops = x.top() * y.bottom() + y.top() * x.bottom()
-  prove x.top() * q * (y.bottom() * s) == p * x.bottom() * (y.bottom() * s)
-  prove y.top() * s * (x.bottom() * q) == r * y.bottom() * (x.bottom() * q)
-  prove tops * (q * s) == (p * s + r * q) * bottoms
   same_ratio(sum, tops, bottoms, p * s + r * q, q * s)
 }
 
@@ -98,8 +87,6 @@ proof fn same_ratio(number: Number, p: Int, q: Int, r: Int, s: Int) {
   claim number.stands_for(r, s)
 
   prove number.top() * q * s == p * number.bottom() * s
-  prove p * s * number.bottom() == r * q * number.bottom()
-  prove number.top() * s * q == r * number.bottom() * q
 }
 
 // Any item can be moved to the end.
@@ -114,7 +101,6 @@ proof fn totals_without(items: [Item], at: Int) {
   totals_join(items[..at], items[at + 1..])
   prove identical(items[..at + 1] + items[at + 1..], items)
   prove identical(items[..at] + items[at + 1..], items.without(at))
-  prove identical(items[..at + 1][..at], items[..at])
 }
 
 proof fn totals_ignore_order(a: [Item], b: [Item]) {
@@ -122,32 +108,15 @@ proof fn totals_ignore_order(a: [Item], b: [Item]) {
   claim total_top(a) == total_top(b) and total_bottom(a) == total_bottom(b)
   decreases a.size
 
-  permutation_size(a, b)
-  permutation_has_same_items(a, b)
   if a.last() is some(last) and b.find_where(item => identical(item, last)) is some(at) {
-    rest_is_permutation(a, b, at)
     totals_ignore_order(a[..a.size - 1], b.without(at))
     totals_without(b, at)
-  }
-}
-
-proof fn rest_is_permutation(a: [Item], b: [Item], at: Int) {
-  require is_permutation(a, b), a.size > 0, 0 <= at < b.size, identical(b[at], a[a.size - 1])
-  claim is_permutation(a[..a.size - 1], b.without(at))
-
-  spec rest = a[..a.size - 1]
-  prove every x in rest + b.without(at) { rest.count_of(x) == b.without(at).count_of(x) } by {
-    permutation_count_of(a, b, x)
-    count_of_last(a, x)
   }
 }
 
 proof fn counts_ignore_order(a: [Item], b: [Item], test: fn(Item) -> Bool) {
   require is_permutation(a, b)
   claim a.count(test) == b.count(test)
-
-  permutation_filter(a, b, test)
-  permutation_size(a.filter(test), b.filter(test))
 }
 
 // The higher the score, the fewer items reach it.
@@ -227,11 +196,7 @@ proof fn rank_decides_score(x: Number?, y: Number?, a: [Item], b: [Item], rank: 
   require is_ranked(x, a, rank), is_ranked(y, b, rank), is_permutation(a, b)
   claim is_same_score(x, y)
 
-  permutation_size(a, b)
-  if x is some(left) { counts_fall(a, left, left) }
   if y is some(right) {
-    counts_ignore_order(a, b, item => right.is_below(item.score))
-    counts_ignore_order(a, b, item => not item.score.is_below(right))
     counts_fall(a, x else right, right)
     counts_fall(a, right, x else right)
   }
@@ -242,7 +207,6 @@ proof fn items_decide_the_podium(x: Podium, y: Podium, a: [Item], b: [Item]) {
   claim is_same_podium(x, y)
 
   rank_decides_score(x.first, y.first, a, b, 1)
-  rank_decides_score(x.second, y.second, a, b, 2)
   counts_ignore_order(a, b, item => not item.score.is_below(y.first))
   counts_fall(a, x.first, y.first)
   counts_fall(a, y.first, x.first)

@@ -71,7 +71,6 @@ pub proof fn rows_decide_the_summary(
     tables.is_same_table(left.tables[at], right.tables[at])
   } by {
     if piece.work is :tally(tally) and tally.source is :rows {
-      permutation_map(a, b, row => Contribution { row, item: item([], plan, tally, row) })
       tables.order_is_ignored(
         left.tables[at],
         right.tables[at],

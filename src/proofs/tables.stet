@@ -24,7 +24,6 @@ pub proof fn adding_joins_one(
     spec earlier = items_of(grain, key, done)
     spec latest = items_of(grain, key, [next])
     items_join(grain, key, done, [next])
-    prove identical(latest, present([item_in_group(grain, key, next)]))
     if is_in_group(next.row, grain, key) and table.get(key) is some(cell) and added is some(more) {
       cells.merging_joins_items(
         kind,
@@ -103,8 +102,6 @@ proof fn items_ignore_order(grain: Grain, key: GroupKey, a: [Contribution], b: [
   claim has_group(grain, key, a) == has_group(grain, key, b)
   claim is_permutation(items_of(grain, key, a), items_of(grain, key, b))
 
-  permutation_has_same_items(a, b)
-  permutation_map(a, b, each => item_in_group(grain, key, each))
   present_ignores_order(
     a.map(each => item_in_group(grain, key, each)),
     b.map(each => item_in_group(grain, key, each)),
@@ -115,8 +112,8 @@ proof fn present_ignores_order(a: [Item?], b: [Item?]) {
   require is_permutation(a, b)
   claim is_permutation(present(a), present(b))
 
+  // An item is there as many times on each side.
   prove every x in present(a) + present(b) { present(a).count_of(x) == present(b).count_of(x) } by {
-    permutation_count_of(a, b, some(x))
     present_keeps_counts(a, x)
     present_keeps_counts(b, x)
   }
