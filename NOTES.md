@@ -3,6 +3,7 @@
 ## Open questions
 - **Who wins a tie?** SPEC.md doesn't say. Here nobody does: the leader is undefined, and the lead is 0. Brazilian law gives a tie to the older candidate, which the rows don't show.
 - **Should a flagged formula be refused?** Here it's flagged and still computed exactly, by sending the values that it needs.
+- **Should `sum(sum(votes) / all for each town)` be flagged?** Here it isn't, since it doesn't need each town's value. It's split like `sum(votes / all)`.
 
 ## Rules that must always hold
 1. However the rows are divided, and in whatever order the pieces are merged, I get exactly the result that one list of all the rows would give.
@@ -22,9 +23,11 @@
 - A formula is flagged if it takes a median, has to keep rows apart by a number column, or has to send each smaller place's value up to meet a larger place's total. That goes by how it's written. A `where` that waits for a total is split off, and so is such a factor in a `sum`, a `mean` or a `variance`, whether it ranges over rows or over groups. So with `let all = sum(votes)`, neither `sum(votes / all)` nor `sum(sum(votes) / all for each town)` is flagged.
 - There's no other algebra. `max(votes / all)` is flagged, and so is a sum of a helper that already has the factor in it. A variance that's written out by hand may be flagged, while `variance` isn't.
 - A formula for each town that reads a larger place's total gets a note, and not a flag. So does a sum of ratios.
+- The printed routines write a constant as `yes`, `no` or `undefined`. If a column or a formula there has that name, they write `(0 == 0)`, `(0 != 0)` or `(0 / 0)` instead. A control character in quoted text is printed as `�`.
 - A flag doesn't change the exit code. `try` and `run` print flags on standard error.
 - CSV has to be UTF-8, and its separator (comma, semicolon, tab or bar) is guessed. Cells are trimmed, and then names are compared exactly, so `SP` and `sp` are two states.
 - A blank cell in a declared column is refused. So is `1.500` as a count, and a decimal comma anywhere.
+- An empty line isn't a row. A row with too many or too few cells is refused, and so is a header that names a column twice.
 - Two equal rows both count. A file that's named twice is refused.
 - Printing rounds halves away from zero. Groups are sorted by their names' bytes, or by value for a number column.
 - A formula may be nested some 500 deep, and chain some 2,000 operators.
