@@ -190,3 +190,18 @@ test "helpers that keep doubling don't hang the compiler" with scenarios {
     expect run_command("run d.tally all.csv") == CommandResult { stdout: "x  6\n" }
   })
 }
+
+test "a winner isn't split in two by a space or an accent that can't be seen" with scenarios {
+  with_tool(() => {
+    header = "state,town,place,candidate,votes,registered\n"
+    write_file(
+      "w.tally",
+      "{fixtures.declarations}w per town = leader(sum(votes) for each candidate)",
+    )
+    write_file("a.csv", "{header}SP,São Paulo,1,João,30,99\nSP,São Paulo,1,Ana,40,99\n")
+    row = each("SP,São Paulo,2,João\u{a0},20,99", "SP,Sa\u{303}o Paulo,2,Joa\u{303}o,20,99")
+    write_file("b.csv", header + row)
+    expect run_command("run w.tally a.csv b.csv")
+      == CommandResult { stdout: "state  town       w\nSP     São Paulo  João\n" }
+  })
+}
