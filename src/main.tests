@@ -1,4 +1,6 @@
 // These tests run the real main on a simulated machine.
+import random { Rng }
+import unicode
 import server/scenarios { CommandResult, run_command, write_file }
 import ./fixtures
 
@@ -203,5 +205,44 @@ test "a winner isn't split in two by a space or an accent that can't be seen" wi
     write_file("b.csv", header + row)
     expect run_command("run w.tally a.csv b.csv")
       == CommandResult { stdout: "state  town       w\nSP     São Paulo  João\n" }
+  })
+}
+
+// Writes each accented letter as one character or as several, at random.
+fn respelled(text: Str, edit rng: Rng) -> Text {
+  text.char_list().map(c => if rng.chance(0.5) { unicode.nfd("{c}") } else { "{c}" }).join("")
+}
+
+fn padded(cell: Str, edit rng: Rng) -> Text {
+  spaces: List<Text> = ["", "", " ", "\t", "\u{a0}", "\u{2009}", "\u{202f}", "\u{3000}"]
+  spaces[rng.below(spaces.size)] + cell + spaces[rng.below(spaces.size)]
+}
+
+test "results don't depend on how accents are encoded, or on spaces around a cell" (seed: u32)
+    with scenarios {
+  accented = """
+    levels município labels opção counts votação
+    eleição per município = leader(sum(votação) for each opção)
+    não = sum(votação where opção == "Não")
+    """
+
+  lines: List<Text> = [
+    "município,opção,votação",
+    "Poá,Não,3",
+    "Poá,Não,3",
+    "Poá,Sim,5",
+    "Poa,Não,1",
+    "Poa,Nao,2",
+  ]
+
+  var rng = random.new(seed)
+  cells =
+    lines.map(line => line.split(',').map(cell => padded(respelled(cell, edit rng), edit rng)))
+  source = respelled(accented, edit rng)
+  with_tool(() => {
+    write_file("a.tally", source)
+    write_file("a.csv", cells.map(row => row.join(",")).join("\n"))
+    expect run_command("run a.tally a.csv")
+      == CommandResult { stdout: "município  eleição\nPoa        Nao\nPoá        Não\n\nnão  7\n" }
   })
 }
