@@ -3,6 +3,7 @@ import cli
 import csv
 import io
 import printf
+import unicode
 import ./checker
 import ./compiler
 import ./explain
@@ -48,7 +49,7 @@ fn read_text(file: cli.File) -> Text {
 }
 
 fn read_program(file: cli.File) -> Program {
-  text = read_text(file)
+  text = unicode.nfc(read_text(file))    // Its names have to match those in the rows.
   source = text.trim_prefix("\u{feff}")  // Some editors start a file with this mark.
   checker.read(source) catch e {
     message = match e {

@@ -1,5 +1,6 @@
 // Reads rows from CSV text. One row that can't be read stops the whole count.
 import csv
+import unicode
 import ./numbers
 import ./syntax { Column, Schema }
 import ./values { Value }
@@ -26,7 +27,7 @@ pub fn key_of(row: [Value], grain: [Size]) -> GroupKey {
 
 pub fn read(schema: Schema, text: Str) -> List<Row> {
   var reader = csv.named_reader(text, csv.guess_separator(text))
-  reader.rename_columns(name => name.trim())
+  reader.rename_columns(name => name_in(name))
   positions = schema.columns.map(column => {
     reader.names.find(column.name)
       else fail BadRow { line: 1, message: "the header has no column `{column.name}`" }
@@ -37,7 +38,8 @@ pub fn read(schema: Schema, text: Str) -> List<Row> {
     var row = Row()
     row.reserve(positions.size)
     for index, column in schema.columns {
-      row.push(read_cell(column, reader.row[positions[index]].trim(), reader.line, edit texts))
+      cell = unicode.trim(reader.row[positions[index]])
+      row.push(read_cell(column, cell, reader.line, edit texts))
     }
 
     rows.push(row)
@@ -46,10 +48,15 @@ pub fn read(schema: Schema, text: Str) -> List<Row> {
   rows
 }
 
+// Two regions' systems may encode the same accent differently, or pad with no-break spaces.
+fn name_in(cell: Str) -> Text { unicode.nfc(unicode.trim(cell)) }
+
 // `texts` lets the rows share one copy of each name.
 fn read_cell(column: Column, cell: Str, line: Int, edit texts: Map<Text, Value>) -> Value {
   if cell.is_empty() { fail BadRow { line, message: "`{column.name}` is blank" } }
-  if not column.role.is_numeric { return texts.get_or_insert_by(cell, () => values.text(cell)) }
+  if not column.role.is_numeric {
+    return texts.get_or_insert_by(cell, () => values.text(name_in(cell)))
+  }
 
   // In Brazil 1.500 is fifteen hundred, so a count mustn't be read as a decimal.
   if column.role is :count and not cell.bytes.all(byte => byte.is_digit()) {

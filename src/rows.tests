@@ -39,3 +39,4 @@ test "the separator is guessed, but not which of two columns is meant" {
 expect shown("town,votes,swing\nItu,1\n") fails csv.ParseError { line: 2, .. }
 expect shown("town,votes\n") fails BadRow { line: 1, message: "the header has no column `swing`" }
 expect shown("") fails BadRow { line: 1, .. }
+expect shown("town,votes,swing\n\u{a0},1,0\n") fails BadRow { line: 2, message: "`town` is blank" }
