@@ -246,3 +246,13 @@ test "results don't depend on how accents are encoded, or on spaces around a cel
       == CommandResult { stdout: "município  eleição\nPoa        Nao\nPoá        Não\n\nnão  7\n" }
   })
 }
+
+test "the header of a file that's joined to another isn't counted as a ballot" with scenarios {
+  with_tool(() => {
+    ballots = "town,candidate\nItu,Ana\nItu,Rui\n"
+    write_file("b.tally", "levels town labels candidate ballots = count()")
+    write_file("joined.csv", ballots + ballots)
+    expect run_command("{each("run", "try")} b.tally joined.csv")
+      == refusal("joined.csv:4: this is another header. Give each file separately")
+  })
+}
