@@ -40,3 +40,26 @@ expect shown("town,votes,swing\nItu,1\n") fails csv.ParseError { line: 2, .. }
 expect shown("town,votes\n") fails BadRow { line: 1, message: "the header has no column `swing`" }
 expect shown("") fails BadRow { line: 1, .. }
 expect shown("town,votes,swing\n\u{a0},1,0\n") fails BadRow { line: 2, message: "`town` is blank" }
+
+test "files that are joined into one are refused at the second header, whatever the columns" {
+  declarations = each("levels town", "levels town labels opção", "levels town counts votes")
+  schema = parser.parse("{declarations} x = 1").schema
+
+  // A row may well have some cells that are also the names of columns.
+  first = "town,opção,votes\nItu,town,1\ntown,opção,2\n"
+  expect read(schema, first).size == 2
+
+  header = each(
+    "town,opção,votes",
+    "votes,town,opção",
+    "\"town\", opção ,votes",
+    "town,opc\u{327}a\u{303}o,votes",
+  )
+
+  second = "{each("", "\u{feff}")}{header}{each("\n", "\r\n")}1,1,1\n"
+  if second.starts_with("\u{feff}\"") {
+    expect read(schema, first + second) fails csv.ParseError { line: 4, .. }
+  } else {
+    expect read(schema, first + second) fails BadRow { line: 4, .. }
+  }
+}
