@@ -27,7 +27,7 @@
 - A flag doesn't change the exit code. `try` and `run` print flags on standard error.
 - CSV has to be UTF-8, and its separator (comma, semicolon, tab or bar) is guessed. Cells are trimmed of every kind of space, and it doesn't matter whether an accented letter is encoded as one character or two, in rows or in formulas. Otherwise names are compared exactly, so `SP` and `sp` are two states, and `Poá` and `Poa` are two towns.
 - A blank cell in a declared column is refused. So is `1.500` as a count, and a decimal comma anywhere.
-- An empty line isn't a row. A row with too many or too few cells is refused, and so is a header that names a column twice.
+- An empty line isn't a row. A row with too many or too few cells is refused, and so is a header that names a column twice. A row in which every cell is a column's name is refused too, as the header of another file.
 - Two equal rows both count. A file that's named twice is refused.
 - Printing rounds halves away from zero. Groups are sorted by their names' bytes, or by value for a number column.
 - A formula may be nested some 500 deep, and chain some 2,000 operators.

@@ -42,6 +42,13 @@ pub fn read(schema: Schema, text: Str) -> List<Row> {
       row.push(read_cell(column, cell, reader.line, edit texts))
     }
 
+    if is_header(reader.row, reader.names) {
+      fail BadRow {
+        line: reader.line,
+        message: "this is another header. Give each file separately",
+      }
+    }
+
     rows.push(row)
   }
 
@@ -50,6 +57,11 @@ pub fn read(schema: Schema, text: Str) -> List<Row> {
 
 // Two regions' systems may encode the same accent differently, or pad with no-break spaces.
 fn name_in(cell: Str) -> Text { unicode.nfc(unicode.trim(cell)) }
+
+// Files that were joined end to end have a header in the middle, perhaps with a byte-order mark.
+fn is_header(cells: [Text], names: [Text]) -> Bool {
+  cells.all(cell => names.has(name_in(cell.trim_prefix("\u{feff}"))))
+}
 
 // `texts` lets the rows share one copy of each name.
 fn read_cell(column: Column, cell: Str, line: Int, edit texts: Map<Text, Value>) -> Value {
