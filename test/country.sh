@@ -44,3 +44,20 @@ grep -q '^All 11 divisions give exactly' out
 
 # However many towns a state has, it sends the same 19 values.
 grep -qE '^state to country +27 +19 ' out
+
+# The mean of 5,570 ratios has thousands of digits. Comparing each place with a multiple of it takes
+# well under a second, and gives what it does if the multiple is only worked out once.
+cat > above.tally <<'END'
+levels state, town, place
+counts votes, registered
+let electorate per place = max(registered)
+let usual = mean(sum(votes) / sum(electorate for each place) for each town)
+let limit = 1.1 * usual
+once = count(for each place where sum(votes) / electorate > limit)
+times = count(for each place where sum(votes) / electorate > 1.1 * usual)
+divided = count(for each place where sum(votes) / electorate / usual > 1.1)
+END
+
+timeout 20 "$PROGRAM" run above.tally 0.csv 1.csv 2.csv > out 2> flags \
+  || { echo "comparing places with a mean of ratios failed, or took over 20 s"; exit 1; }
+awk 'NR == 1 { once = $2 } $2 != once { exit 1 } END { if (NR != 3 || once == 0) exit 1 }' out
