@@ -56,3 +56,27 @@ test "only printing rounds" {
   expect ratio(1, 8000).rounded_text(5) == "0.00013"
   expect Number(-7).rounded_text(2) == "-7"
 }
+
+// A sum of many ratios has a numerator and a denominator that are both long. These have 30,000
+// digits.
+fn long_fraction() -> Number {
+  from_lowest_terms(Integer.from_int(3).pow(63_000), Integer.from_int(7).pow(35_500))
+}
+
+// A formula may do this for every polling place. Looking for a divisor of two long numbers each
+// time would take this test past its limit on steps.
+test "any arithmetic between a long fraction and a short one is quick, and in lowest terms" {
+  long = long_fraction()
+  operation = each("add", "subtract", "multiply", "divide")
+  for top in 1..=300 {
+    short = ratio(top - 400, 21)
+    (there, back): (Number?, Number?) = match operation {
+      "add" => (long.add(short), short.add(long).subtract(short))
+      "subtract" => (short.subtract(long), long.subtract(short).add(short))
+      "multiply" => (long.multiply(short), short.multiply(long).divide(short))
+      else => (short.divide(long), long.divide(short)?.multiply(short))
+    }
+
+    expect there is not none and back == long
+  }
+}
