@@ -107,9 +107,15 @@ pub fn Number.multiply(self, other: Number) -> Number {
     return Number(product)
   }
 
+  // As in `add`, this only takes common divisors across the two, which is quick if either is short.
   left = @fraction()
   right = other.fraction()
-  reduced(left.numerator.mul(right.numerator), left.denominator.mul(right.denominator))
+  down = common_divisor(left.numerator, right.denominator)
+  up = common_divisor(right.numerator, left.denominator)
+  from_lowest_terms(
+    divide_exactly(left.numerator, down).mul(divide_exactly(right.numerator, up)),
+    divide_exactly(left.denominator, up).mul(divide_exactly(right.denominator, down)),
+  )
 }
 
 // Returns none if `other` is zero.
@@ -119,14 +125,13 @@ pub fn Number.divide(self, other: Number) -> Number? {
     quotient.stands_for(@top() * other.bottom(), @bottom() * other.top())
   }
 
-  left = @fraction()
-  right = other.fraction()
-  if right.numerator.is_zero() { return none }
+  Fraction { numerator, denominator } = other.fraction()
+  if numerator.is_zero() { return none }
+  if numerator.negative {
+    return @multiply(from_lowest_terms(denominator.neg(), numerator.neg()))
+  }
 
-  numerator = left.numerator.mul(right.denominator)
-  denominator = left.denominator.mul(right.numerator)
-  if denominator.negative { return reduced(numerator.neg(), denominator.neg()) }
-  reduced(numerator, denominator)
+  @multiply(from_lowest_terms(denominator, numerator))
 }
 
 pub fn Number.is_less_than(self, other: Number) -> Bool {
