@@ -57,10 +57,10 @@ test "only printing rounds" {
   expect Number(-7).rounded_text(2) == "-7"
 }
 
-// A sum of many ratios has a numerator and a denominator that are both long. These have 30,000
+// A sum of many ratios has a numerator and a denominator that are both long. These have 60,000
 // digits.
 fn long_fraction() -> Number {
-  from_lowest_terms(Integer.from_int(3).pow(63_000), Integer.from_int(7).pow(35_500))
+  from_lowest_terms(Integer.from_int(3).pow(126_000), Integer.from_int(7).pow(71_000))
 }
 
 // A formula may do this for every polling place. Looking for a divisor of two long numbers each
@@ -68,8 +68,8 @@ fn long_fraction() -> Number {
 test "any arithmetic between a long fraction and a short one is quick, and in lowest terms" {
   long = long_fraction()
   operation = each("add", "subtract", "multiply", "divide")
-  for top in 1..=300 {
-    short = ratio(top - 400, 21)
+  for top in 1..=1000 {
+    short = ratio(2 * top - 1001, 21)
     (there, back): (Number?, Number?) = match operation {
       "add" => (long.add(short), short.add(long).subtract(short))
       "subtract" => (short.subtract(long), long.subtract(short).add(short))
