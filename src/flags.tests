@@ -95,6 +95,11 @@ test "lesser costs get a note" {
     .any(finding => finding.reason.contains("adds up ratios"))
 }
 
+test "counting towns isn't blamed for another formula's ratios" {
+  found = findings("x per town = sum(votes / registered) y = count(for each town)")
+  expect found.map(finding => copy finding.formula) == ["x"]
+}
+
 // Returns rows that all have different numbers, for `count` places of the depth `along` that lie in
 // one larger place. At the rows' depth, there are that many for each candidate in one polling
 // place.
