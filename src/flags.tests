@@ -135,13 +135,18 @@ fn finest_growth(program: Program) -> Depth? {
   none
 }
 
+fn showing_only(whole: Program, at: Size) -> Program {
+  var alone = copy whole
+  for other, edit formula in alone.formulas { formula.is_shown = other == at }
+  alone
+}
+
 test "if a message on any hop grows with the values below it, that formula is flagged" {
   whole = fixtures.program_of(generated.formulas(each(0..1000)))
   found = find(compiler.compile(whole))
   for at, formula in whole.formulas {
     if not formula.is_shown { continue }
-    var alone = copy whole
-    for other, edit each in alone.formulas { each.is_shown = other == at }
+    alone = showing_only(whole, at)
 
     // The formulas beside it neither hide a flag nor add one.
     own = found.filter(finding => finding.formula == formula.name)
@@ -165,4 +170,30 @@ test "the growth of a message is seen on whichever hop it happens" {
   )
 
   expect finest_growth(fixtures.program_of(helpers + formula)) == along
+}
+
+// Pieces are numbered as they're made, so their numbers are left out.
+fn said_of(program: Program, formula: Str) -> Set<Text> {
+  own = find(compiler.compile(program)).filter(finding => finding.formula == formula)
+  Set.of(own.map(finding => finding.text().split_in(digits).list().join("")))
+}
+
+const digits = ascii_set("0123456789")
+
+// These have a sum of ratios for every kind of group, which later formulas could share.
+const neighbors = """
+  a per state = sum(votes / registered)
+  b per town = mean(votes / registered)
+  c per place = variance(1 / votes)
+  d per candidate = sum(votes / registered)
+
+  """
+
+test "what's said of a formula doesn't depend on the formulas beside it" {
+  whole = fixtures.program_of(each("", neighbors) + generated.formulas(each(0..500)))
+  for at, formula in whole.formulas {
+    if formula.is_shown {
+      expect said_of(whole, formula.name) == said_of(showing_only(whole, at), formula.name)
+    }
+  }
 }
