@@ -1,5 +1,5 @@
 // Finds the formulas that can't be reduced to small summaries, and says why.
-import ./plan { Plan, Term }
+import ./plan { Plan, Term, Work }
 
 // A flag means that every individual value has to travel. A note is about a lesser cost.
 pub type Severity = flag | note
@@ -11,11 +11,14 @@ pub fn find(plan: Plan) -> List<Finding> {
   var findings = List<Finding>()
   for _, output in plan.outputs {
     formula = plan.pieces[output].name
-    for at in needed_by(plan, output) {
+    values_used = needed_by(plan, output, values_read)
+    for at in needed_by(plan, output, work => work.inputs()) {
       for reason in flags_on(plan, at) {
         findings.push_unique(Finding { formula, severity: :flag, reason })
       }
 
+      // A piece that only lists the groups may be another formula's, and so are its costs.
+      if not values_used.has(at) { continue }
       for reason in notes_on(plan, at, fractional) {
         findings.push_unique(Finding { formula, severity: :note, reason })
       }
@@ -32,14 +35,23 @@ pub fn Finding.text(self) -> Text {
   }
 }
 
-// Returns the output and all the pieces that it's made from, in order.
-fn needed_by(plan: Plan, output: Size) -> List<Size> {
+// Returns the output and all the pieces that `inputs_of` leads to from it, in order.
+fn needed_by(plan: Plan, output: Size, inputs_of: fn(Work) -> List<Size>) -> List<Size> {
   var needed = Set.of([output])
   for at in reverse 0..output + 1 {
-    if needed.has(at) { needed.extend(plan.schedule.steps[at].inputs) }
+    if needed.has(at) { needed.extend(inputs_of(plan.pieces[at].work)) }
   }
 
   needed.keys().sorted()
+}
+
+// Returns the work's inputs, without one that it only takes its groups from.
+fn values_read(work: Work) -> List<Size> {
+  match work {
+    :calculation(term, _) => term.pieces()
+    :tally(tally) if tally.source is :groups(_) => tally.score.pieces() + tally.filter.pieces()
+    :tally(_) => work.inputs()
+  }
 }
 
 fn flags_on(plan: Plan, at: Size) -> List<Text> {
