@@ -36,6 +36,12 @@ test "the separator is guessed, but not which of two columns is meant" {
   expect shown("town,votes,swing, votes\nItu,1,2,3\n") fails csv.ParseError { line: 1, .. }
 }
 
+test "a file isn't refused because another separator is more common in it" {
+  expect shown("town,\t\tvotes,\tswing\nItu,\t\t1,\t2\n") == ["Itu|1|2"]
+  expect shown("town;votes;swing;note (day, hour, name, reason, box)\nItu;1;2;late, wet\n")
+    == ["Itu|1|2"]
+}
+
 expect shown("town,votes,swing\nItu,1\n") fails csv.ParseError { line: 2, .. }
 expect shown("town,votes\n") fails BadRow { line: 1, message: "the header has no column `swing`" }
 expect shown("") fails BadRow { line: 1, .. }
