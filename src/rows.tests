@@ -69,3 +69,19 @@ test "files that are joined into one are refused at the second header, whatever 
     expect read(schema, first + second) fails BadRow { line: 4, .. }
   }
 }
+
+test "the separator is found, whatever is in the columns that aren't declared" {
+  separators: List<Text> = [",", ";", "\t", "|"]
+  separator = each(separators)
+  other = each(separators.filter(one => one != separator))
+  (heading, note) = ("a{other}".repeat(each(0, 1, 9)), "b{other}".repeat(each(0, 1, 9)))
+  quote = each("", "\"")
+  lines: List<List<Text>> = [
+    [heading, "town", "votes", "swing"],
+    [note, "Itu", "1", "2"],
+    [note, "Poá", "3", "4"],
+  ]
+
+  text = lines.map(line => line.map(cell => "{quote}{cell}{quote}").join(separator)).join("\n")
+  expect shown(text) == ["Itu|1|2", "Poá|3|4"]
+}
