@@ -26,8 +26,7 @@ pub fn key_of(row: [Value], grain: [Size]) -> GroupKey {
 }
 
 pub fn read(schema: Schema, text: Str) -> List<Row> {
-  var reader = csv.named_reader(text, csv.guess_separator(text))
-  reader.rename_columns(name => name_in(name))
+  var reader = read_header(text, find_separator(schema, text))
   positions = schema.columns.map(column => {
     reader.names.find(column.name)
       else fail BadRow { line: 1, message: "the header has no column `{column.name}`" }
@@ -53,6 +52,25 @@ pub fn read(schema: Schema, text: Str) -> List<Row> {
   }
 
   rows
+}
+
+fn read_header(text: Str, separator: csv.Separator) -> csv.Reader {
+  var reader = csv.named_reader(text, separator)
+  reader.rename_columns(name => name_in(name))
+  reader
+}
+
+// The right separator shows every declared column in the header. If none does, the likeliest one
+// gives the best account of what's wrong.
+fn find_separator(schema: Schema, text: Str) -> csv.Separator {
+  likeliest = csv.guess_separator(text)
+  choices: List<csv.Separator> = [likeliest, ',', ';', '\t', '|']
+  for separator in choices {
+    reader = read_header(text, separator) catch _ { continue }
+    if schema.columns.all(column => reader.names.has(column.name)) { return separator }
+  }
+
+  likeliest
 }
 
 // Two regions' systems may encode the same accent differently, or pad with no-break spaces.
