@@ -256,3 +256,20 @@ test "the header of a file that's joined to another isn't counted as a ballot" w
       == refusal("joined.csv:4: this is another header. Give each file separately")
   })
 }
+
+test "two places whose names only read alike when joined aren't the same leader" with scenarios {
+  with_tool(() => {
+    same = "same = leader(sum(votes) for each place) == leader(max(registered) for each place)"
+    write_file("s.tally", fixtures.declarations + same)
+    write_file(
+      "s.csv",
+      """
+        state,town,place,candidate,votes,registered
+        SP,Itu,Pirapitingui / Escola 1,Ana,9,10
+        SP,Itu / Pirapitingui,Escola 1,Ana,1,20
+        """,
+    )
+
+    expect run_command("run s.tally s.csv") == CommandResult { stdout: "same  no\n" }
+  })
+}
