@@ -31,3 +31,13 @@ test "a division by zero is undefined, and so is what's made from it" {
 
 expect path([text("PI"), text("Bom Jesus")]) == text("PI / Bom Jesus")
 expect path([whole(13)]) == whole(13)
+
+test "two groups have the same name only if they agree in every column" {
+  names: List<Text> = ["a", "a / a", "a /", "/ a", "/"]
+  keys = names.flat_map(first => names.map(second => [text(first), text(second)]))
+  for a in keys {
+    for b in keys {
+      expect Operator.equal.apply(path(a), path(b)) == :truth(a == b)
+    }
+  }
+}
