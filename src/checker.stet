@@ -35,6 +35,7 @@ fn Checker.type_of(self, expression: Expression, scope: Scope) -> Type {
   match expression.node {
     :constant(:number(_)) => :number
     :constant(:text(_)) => :text
+    :constant(:path(_)) => :path
     :constant(:truth(_) | :undefined) => :truth
     :column(column) => {
       @require_fixed(@program.schema.columns[column].name, [column], expression.at, scope)

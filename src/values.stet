@@ -3,7 +3,13 @@ import ./numbers { Number, Places }
 
 // A value is undefined after a division by zero, for the leader of a tie, and so on. Many rows hold
 // the same text, so they share it.
-pub type Value = undefined | truth(Bool) | number(Number) | text(Frozen<Text>)
+pub type Value =
+  | undefined
+  | truth(Bool)
+  | number(Number)
+  | text(Frozen<Text>)
+  // Its parts are only joined to be printed, since one may have a slash.
+  | path(Frozen<List<Text>>)
 
 // An operator with a higher `binding` is applied first.
 pub table Operator | symbol: Str | binding: Int {
@@ -37,7 +43,7 @@ pub fn of_number(take number: Number?) -> Value { :number(number else return :un
 // Names a group by several values, as in "PI / Bom Jesus".
 pub fn path(parts: [Value]) -> Value {
   if parts is [only] { return only }
-  text(parts.map(part => part.exact_text()).join(" / "))
+  :path(Frozen.of(parts.map(part => part.exact_text())))
 }
 
 pub fn Value.is_true(self) -> Bool { self is :truth(true) }
@@ -48,6 +54,7 @@ pub fn Value.exact_text(self) -> Text {
     :truth(truth) => if truth { "yes" } else { "no" }
     :number(number) => number.exact_text()
     :text(text) => text.value
+    :path(parts) => parts.join(" / ")
   }
 }
 

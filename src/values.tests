@@ -29,7 +29,7 @@ test "a division by zero is undefined, and so is what's made from it" {
   expect Unary.is_defined.apply(whole(0)) == :truth(true)
 }
 
-expect path([text("PI"), text("Bom Jesus")]) == text("PI / Bom Jesus")
+expect path([text("PI"), text("Bom Jesus")]).exact_text() == "PI / Bom Jesus"
 expect path([whole(13)]) == whole(13)
 
 test "two groups have the same name only if they agree in every column" {
