@@ -54,6 +54,13 @@ pub fn Schema.grain_of(self, named: [Size]) -> Grain {
     }
   }
 
+  // No group is split by a column that wasn't asked for.
+  claim every column in result {
+    named.has(column) or any other in named {
+      column < other < @columns.size and @columns[other].role is :level
+    }
+  }
+
   var grain = Grain()
   for column in 0..@columns.size {
     invariant every other in named {
