@@ -4,6 +4,12 @@
 - **Who wins a tie?** SPEC.md doesn't say. Here nobody does: the leader is undefined, and the lead is 0. Brazilian law gives a tie to the older candidate, which the rows don't show.
 - **Should a flagged formula be refused?** Here it's flagged and still computed exactly, by sending the values that it needs.
 - **Should `sum(sum(votes) / all for each town)` be flagged?** Here it isn't, since it doesn't need each town's value. It's split like `sum(votes / all)`.
+- **Are `JOÃO` and `João` one candidate?** Here they're two, with no warning, and so are names that differ by a zero-width character. If regions spell a name differently, its votes are split and the wrong candidate may win. The program could instead ignore case, or refuse such near matches.
+- **Should repeated or cut-off data be refused?** Here a copy of a file is counted again, since equal rows may be two ballots. A file that's cut inside its last cell is read as it stands, so 40 votes become 4. Refusing these would take a declared key for rows, and a line break at the end of every file.
+- **Should a label be flagged if it has a value for every row?** Here no label is, since `plan` sees no rows. So `count(for each voter)` sends every voter's name, and `plan` says that no formula needs every individual value. A formula file would need a way to say which labels have many values.
+- **Are flags drawn in the right place?** `x per place, candidate = sum(votes) / all` sends every row's votes to the country, and gets only a note. `max(sum(votes) / all for each town)` and `median(sum(votes) for each candidate)` are flagged, though small summaries could give them.
+- **May a sum of ratios be slow?** Here it's exact, so a mean of 5,570 towns' turnouts has thousands of digits. Adding or multiplying two such numbers for every town or place takes `run` 5 to 30 seconds, and `try` about twelve times that. A `let` avoids it if the result is the same everywhere. The compiler could do that by itself.
+- **Should a group's own number be rounded?** Here it is, unless `--exact` is given, so the groups 1.231 and 1.234 are both printed as 1.23.
 
 ## Rules that must always hold
 1. However the rows are divided, and in whatever order the pieces are merged, I get exactly the result that one list of all the rows would give.
