@@ -273,3 +273,61 @@ test "two places whose names only read alike when joined aren't the same leader"
     expect run_command("run s.tally s.csv") == CommandResult { stdout: "same  no\n" }
   })
 }
+
+const contest = """
+  levels state, town
+  labels candidate
+  counts votes
+  total per candidate = sum(votes)
+  winner = leader(sum(votes) for each candidate)
+
+  """
+
+fn write_votes(name: Str, lines: Str) { write_file(name, "state,town,candidate,votes\n{lines}") }
+
+fn clash(first_part: Str) -> CommandResult {
+  refusal("{first_part}, which differs only in case or invisible characters")
+}
+
+test "a winner's votes aren't split by case, or by a character that can't be seen" with scenarios {
+  with_tool(() => {
+    command = each("run", "try")
+    write_file("w.tally", contest)
+    write_votes("sp.csv", "SP,Poá,João,30\nSP,Poá,Maria,40\n")
+    write_votes("rj.csv", "RJ,Magé,JOÃO,30\nRJ,Magé,Maria,10\n")
+    expect run_command("{command} w.tally sp.csv rj.csv")
+      == clash(`rj.csv:2: candidate is "JOÃO", but sp.csv:2 has "João"`)
+
+    write_votes(
+      "all.csv",
+      "SP,Poá,João,30\nSP,Poá,Maria,40\nRJ,Magé,Jo\u{200b}ão,30\nRJ,Magé,Maria,10\n",
+    )
+    expect run_command("{command} w.tally all.csv")
+      == clash(`all.csv:4: candidate is "Jo<U+200B>ão", but all.csv:2 has "João"`)
+  })
+}
+
+test "towns only clash within a state, and accents tell them apart" with scenarios {
+  with_tool(() => {
+    write_file(
+      "t.tally",
+      "levels state, town labels candidate counts votes total per town = sum(votes)",
+    )
+    write_votes("a.csv", "PI,Bom Jesus,Ana,5\nSP,Poá,Ana,7\n")
+    write_votes("b.csv", "RS,BOM JESUS,Ana,11\nSP,Poa,Ana,13\n")
+    expect run_command("run t.tally a.csv b.csv") == CommandResult {
+      stdout: """
+        state  town       total
+        PI     Bom Jesus      5
+        RS     BOM JESUS     11
+        SP     Poa           13
+        SP     Poá            7
+
+        """,
+    }
+
+    write_votes("b.csv", "RS,Canela,Ana,2\nPI,BOM JESUS,Ana,11\n")
+    expect run_command("run t.tally a.csv b.csv")
+      == clash(`b.csv:3: town is "BOM JESUS", but a.csv:2 has "Bom Jesus"`)
+  })
+}
