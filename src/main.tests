@@ -331,3 +331,83 @@ test "towns only clash within a state, and accents tell them apart" with scenari
       == clash(`b.csv:3: town is "BOM JESUS", but a.csv:2 has "Bom Jesus"`)
   })
 }
+
+// Each line has ways to write one name, as it's in a file and as a message shows it. Names on
+// different lines are different names.
+const names: List<List<(Text, Text)>> = [
+  [
+    ("Poá", "Poá"),
+    ("POÁ", "POÁ"),
+    ("poa\u{301}", "poá"),
+    ("Poa\u{34f}\u{301}", "Poa<U+034F>\u{301}"),
+  ],
+  [("Poa", "Poa"), ("\u{feff}Poa", "<U+FEFF>Poa"), ("Poa \u{200b}", "Poa <U+200B>")],
+  [("Po a", "Po a"), ("pO\u{ad} A\u{e0001}", "pO<U+00AD> A<U+E0001>")],
+  [("Weiß", "Weiß"), ("WEISS", "WEISS"), ("\u{202e}Weiß", "<U+202E>Weiß")],
+]
+
+type Written { name: Size, way: Size }
+
+// `cells` are a state, a town, a place and a candidate.
+type DrawnRow { file: Text, line: Int, cells: List<Written> }
+
+fn Written.text(self) -> Text { names[@name][@way].0 }
+
+fn Written.shown(self) -> Text { names[@name][@way].1 }
+
+fn draw_name(edit rng: Rng, odd_chance: F64) -> Written {
+  name = rng.below(names.size)
+  Written { name, way: if rng.chance(odd_chance) { rng.below(names[name].size) } else { 0 } }
+}
+
+// Deals rows out to a.csv, b.csv and c.csv. One column has odd spellings, so that a clash in
+// another can't hide what's done with them.
+fn write_drawn_rows(edit rng: Rng) -> List<DrawnRow> {
+  odd_column = rng.below(4)
+  var drawn = List<DrawnRow>()
+  for file in ["a.csv", "b.csv", "c.csv"] {
+    var text = "state,town,place,candidate,votes,registered\n"
+    for at in 0..rng.below(3 + 4 * (odd_column % 3)) {
+      cells = List.filled_by(4, column => {
+        draw_name(edit rng, if column == odd_column { 0.5 } else { 0.0 })
+      })
+
+      text.add("{cells.map(cell => cell.text()).join(",")},1,1\n")
+      drawn.push(DrawnRow { file, line: at + 2, cells })
+    }
+
+    write_file(file, text)
+  }
+
+  drawn
+}
+
+// Compares every row with every other, and returns all the refusals that would be true.
+fn true_clashes(drawn: [DrawnRow]) -> List<CommandResult> {
+  var found = List<CommandResult>()
+  for column, title in ["state", "town", "place", "candidate"] {
+    for a in drawn {
+      for b in drawn {
+        (one, other) = (a.cells[column], b.cells[column])
+        is_together = title == "candidate" or a.cells[..column] == b.cells[..column]
+        if is_together and one.name == other.name and one.way != other.way {
+          here = "{a.file}:{a.line}: {title} is \"{one.shown()}\""
+          found.push(clash("{here}, but {b.file}:{b.line} has \"{other.shown()}\""))
+        }
+      }
+    }
+  }
+
+  found
+}
+
+test "a count is refused just if two names clash, however the rows are divided" with scenarios {
+  var rng = random.new(each(0..300))
+  with_tool(() => {
+    clashes = true_clashes(write_drawn_rows(edit rng))
+    for command in ["run f.tally a.csv b.csv c.csv", "try f.tally c.csv b.csv a.csv --rounds 0"] {
+      outcome = run_command(command)
+      expect if clashes.is_empty() { outcome.exit_code == 0 } else { clashes.has(outcome) }
+    }
+  })
+}
