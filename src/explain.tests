@@ -93,7 +93,7 @@ fn expect_as_listed(printed: Str, schema: Schema, all_rows: [Row], message: Mess
 test "servers that follow the routines send what's listed, and finish each formula where it says" {
   seed = each(0..200)
   program = fixtures.program_of(generated.formulas(seed))
-  all_rows = rows.read(program.schema, generated.election(seed + 3000))
+  all_rows = rows.read(program.schema, generated.election(seed + 3000)).rows
   printed = report(compiler.compile(program))
   lines = printed.lines().map(line => line.trim_suffix("FLAGGED").trim())
 

@@ -25,7 +25,7 @@ pub const election = """
 
 pub fn program_of(formulas: Str) -> Program { checker.read(declarations + formulas) }
 
-pub fn rows_of(program: Program) -> List<Row> { rows.read(program.schema, election) }
+pub fn rows_of(program: Program) -> List<Row> { rows.read(program.schema, election).rows }
 
 // Puts the exact results on one line.
 pub fn one_line(program: Program, found: Results) -> Text {

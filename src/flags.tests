@@ -110,7 +110,7 @@ fn spread_rows(program: Program, along: Depth, count: Int) -> List<Row> {
     for candidate in 0..2 { text.add("{place},n{candidate},{7 * at + candidate},{at}\n") }
   }
 
-  rows.read(program.schema, text)
+  rows.read(program.schema, text).rows
 }
 
 fn message_size(plan: Plan, local_rows: [Row], finished_to: Depth) -> Int {

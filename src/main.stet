@@ -12,6 +12,7 @@ import ./numbers { Places }
 import ./plan { Plan }
 import ./results { Results }
 import ./rows { BadRow, Row }
+import ./spellings { Spellings }
 import ./summary
 import ./syntax { Mistake, Program }
 import ./trials
@@ -72,9 +73,9 @@ fn refuse_repeats(files: [cli.File]) {
   }
 }
 
-fn read_rows(program: Program, file: cli.File) -> List<Row> {
+fn read_rows(program: Program, file: cli.File, edit seen: Spellings) -> List<Row> {
   text = read_text(file)
-  rows.read(program.schema, text) catch e {
+  sheet = rows.read(program.schema, text) catch e {
     message = match e {
       BadRow(row) => "{file.path()}:{row.line}: {printf.replace_control_chars(row.message)}"
       csv.ParseError(error) => "{file.path()}:{error.line}: {error.kind.message()}"
@@ -82,6 +83,13 @@ fn read_rows(program: Program, file: cli.File) -> List<Row> {
 
     fail BadInput { message }
   }
+
+  name = Frozen.of("{file.path()}")
+  for at, row in sheet.rows {
+    seen.add_row(row, name, sheet.lines[at]) catch e { fail BadInput { message: e.describe() } }
+  }
+
+  take sheet.rows
 }
 
 // Reports flags on standard error, for a command that doesn't print the plan.
@@ -101,7 +109,8 @@ fn print_plan(formulas: cli.File) -> Output {
 fn try_divisions(formulas: cli.File, files: [cli.File], options: Try) -> Output {
   program = read_program(formulas)
   refuse_repeats(files)
-  all_rows = files.flat_map(file => read_rows(program, file))
+  var seen = Spellings(program.schema)
+  all_rows = files.flat_map(file => read_rows(program, file, edit seen))
   compare(program, compile_and_warn(program), all_rows, options)
 }
 
@@ -115,9 +124,9 @@ fn run(formulas: cli.File, files: [cli.File], options: Run) -> Output {
   program = read_program(formulas)
   refuse_repeats(files)
   plan = compile_and_warn(program)
-  var country = summary.summarize(plan, []), found = Results()
+  var country = summary.summarize(plan, []), found = Results(), seen = Spellings(program.schema)
   for file in files {
-    country.merge(summary.summarize(plan, read_rows(program, file)))
+    country.merge(summary.summarize(plan, read_rows(program, file, edit seen)))
   }
 
   country.finish(plan, 0, edit found)
@@ -145,6 +154,7 @@ fn main() -> u8 {
 
   // If a file of rows is refused, so is the whole count, and no results are printed.
   claim if rows.read failed _ { result == 2 and io.write_stdout never called }
+  claim if Spellings.add_row failed _ { result == 2 and io.write_stdout never called }
 
   command = cli.read<Command>("tallies") catch e { return cli.report(e) }
   output = match command {

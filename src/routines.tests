@@ -82,7 +82,7 @@ test "a finished value is passed on as it is" {
 
 // Has servers follow what `plan` prints, on each of the usual divisions.
 fn expect_results_of_one_list(program: Program, csv: Str, seed: Int) {
-  all_rows = rows.read(program.schema, csv)
+  all_rows = rows.read(program.schema, csv).rows
   printed = explain.report(compiler.compile(program))
   expected = one_list.evaluate(program, all_rows)
   var rng = random.new(seed)

@@ -11,6 +11,9 @@ pub type Row = List<Value>
 // The values that a group's rows have in the columns of its grain.
 pub type GroupKey = List<Value>
 
+// The rows of one file, and the line on which each starts.
+pub data Sheet { rows: List<Row>, lines: List<Int> }
+
 pub data BadRow { line: Int, message: Text }
 
 // A row is in a group only if it has the group's value in every column of the grain.
@@ -25,14 +28,14 @@ pub fn key_of(row: [Value], grain: [Size]) -> GroupKey {
   grain.map(column => copy row[column])
 }
 
-pub fn read(schema: Schema, text: Str) -> List<Row> {
+pub fn read(schema: Schema, text: Str) -> Sheet {
   var reader = read_header(text, find_separator(schema, text))
   positions = schema.columns.map(column => {
     reader.names.find(column.name)
       else fail BadRow { line: 1, message: "the header has no column `{column.name}`" }
   })
 
-  var rows = List<Row>(), texts = Map<Text, Value>()
+  var rows = List<Row>(), lines = List<Int>(), texts = Map<Text, Value>()
   while reader.next() {
     var row = Row()
     row.reserve(positions.size)
@@ -49,9 +52,10 @@ pub fn read(schema: Schema, text: Str) -> List<Row> {
     }
 
     rows.push(row)
+    lines.push(reader.line)
   }
 
-  rows
+  Sheet { rows, lines }
 }
 
 fn read_header(text: Str, separator: csv.Separator) -> csv.Reader {

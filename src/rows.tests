@@ -2,7 +2,7 @@ import ./parser
 
 fn shown(text: Str) -> List<Text> {
   schema = parser.parse("levels town counts votes numbers swing x = 1").schema
-  read(schema, text).map(row => row.map(value => value.exact_text()).join("|"))
+  read(schema, text).rows.map(row => row.map(value => value.exact_text()).join("|"))
 }
 
 test "columns are found by name, and the others are ignored" {
@@ -53,7 +53,7 @@ test "files that are joined into one are refused at the second header, whatever 
 
   // A row may well have some cells that are also the names of columns.
   first = "town,opção,votes\nItu,town,1\ntown,opção,2\n"
-  expect read(schema, first).size == 2
+  expect read(schema, first).rows.size == 2
 
   header = each(
     "town,opção,votes",

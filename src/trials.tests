@@ -31,7 +31,7 @@ test "a group that's missing or made up is a difference too" {
 
 fn all_agree(formula_seed: Int, row_seed: Int) -> Bool {
   program = fixtures.program_of(generated.formulas(formula_seed))
-  all_rows = rows.read(program.schema, generated.election(row_seed))
+  all_rows = rows.read(program.schema, generated.election(row_seed)).rows
   try_divisions(program, compiler.compile(program), all_rows, row_seed, 1).all_agree
 }
 
@@ -62,7 +62,7 @@ const uneven_places = """
 
 test "the traffic table is as worked out by hand, whichever message comes last" {
   program = fixtures.program_of("x per candidate = sum(votes)")
-  all_rows = rows.read(program.schema, uneven_places)
+  all_rows = rows.read(program.schema, uneven_places).rows
   text = try_divisions(program, compiler.compile(program), all_rows, each(0..8), 0).text
   expect text.contains("""
     hop               messages  largest  in all
@@ -82,7 +82,7 @@ test "the traffic is that of servers that follow the printed routines" {
   seed = each(0..100)
   program = fixtures.program_of(generated.formulas(seed))
   (plan, all_rows) =
-    (compiler.compile(program), rows.read(program.schema, generated.election(seed)))
+    (compiler.compile(program), rows.read(program.schema, generated.election(seed)).rows)
   var rng = random.new(seed)
   top = Division.cut(3).arrange(program.schema, all_rows, edit rng)
 
