@@ -411,3 +411,15 @@ test "a count is refused just if two names clash, however the rows are divided" 
     }
   })
 }
+
+test "a formula's \"Blank\" doesn't silently miss the rows' blank" with scenarios {
+  with_tool(() => {
+    write_file(
+      "v.tally",
+      "levels state, town\nlabels candidate\ncounts votes\nvalid = sum(votes where candidate != \"Blank\")",
+    )
+    write_votes("sp.csv", "SP,Poá,João,30\nSP,Poá,Maria,40\nSP,Poá,blank,9\n")
+    expect run_command("{each("run", "try")} v.tally sp.csv")
+      == clash(`sp.csv:4: candidate is "blank", but v.tally:4 has "Blank"`)
+  })
+}
