@@ -362,14 +362,14 @@ fn draw_name(edit rng: Rng, odd_chance: F64) -> Written {
 
 // Deals rows out to a.csv, b.csv and c.csv. One column has odd spellings, so that a clash in
 // another can't hide what's done with them.
-fn write_drawn_rows(edit rng: Rng) -> List<DrawnRow> {
+fn write_drawn_rows(edit rng: Rng, odd_chance: F64) -> List<DrawnRow> {
   odd_column = rng.below(4)
   var drawn = List<DrawnRow>()
   for file in ["a.csv", "b.csv", "c.csv"] {
     var text = "state,town,place,candidate,votes,registered\n"
     for at in 0..rng.below(3 + 4 * (odd_column % 3)) {
       cells = List.filled_by(4, column => {
-        draw_name(edit rng, if column == odd_column { 0.5 } else { 0.0 })
+        draw_name(edit rng, if column == odd_column { odd_chance } else { 0.0 })
       })
 
       text.add("{cells.map(cell => cell.text()).join(",")},1,1\n")
@@ -401,15 +401,17 @@ fn true_clashes(drawn: [DrawnRow]) -> List<CommandResult> {
   found
 }
 
+// With no clashes, the count has to succeed.
+fn expect_one_of(clashes: [CommandResult], tally: Str) {
+  for command in ["run {tally} a.csv b.csv c.csv", "try {tally} c.csv b.csv a.csv --rounds 0"] {
+    outcome = run_command(command)
+    expect if clashes.is_empty() { outcome.exit_code == 0 } else { clashes.has(outcome) }
+  }
+}
+
 test "a count is refused just if two names clash, however the rows are divided" with scenarios {
   var rng = random.new(each(0..300))
-  with_tool(() => {
-    clashes = true_clashes(write_drawn_rows(edit rng))
-    for command in ["run f.tally a.csv b.csv c.csv", "try f.tally c.csv b.csv a.csv --rounds 0"] {
-      outcome = run_command(command)
-      expect if clashes.is_empty() { outcome.exit_code == 0 } else { clashes.has(outcome) }
-    }
-  })
+  with_tool(() => expect_one_of(true_clashes(write_drawn_rows(edit rng, 0.5)), "f.tally"))
 }
 
 test "a formula's \"Blank\" doesn't silently miss the rows' blank" with scenarios {
@@ -421,5 +423,64 @@ test "a formula's \"Blank\" doesn't silently miss the rows' blank" with scenario
     write_votes("sp.csv", "SP,Poá,João,30\nSP,Poá,Maria,40\nSP,Poá,blank,9\n")
     expect run_command("{each("run", "try")} v.tally sp.csv")
       == clash(`sp.csv:4: candidate is "blank", but v.tally:4 has "Blank"`)
+  })
+}
+
+// Each has a comparison, COND, in another part of an expression.
+const places_to_compare: List<Text> = [
+  "NAME = count(where COND)",
+  "NAME = count(where not (COND))",
+  "NAME = count(where votes > 0 and COND or votes < 0)",
+  "NAME = sum(if COND then 1 else 0)",
+  "NAME = count(where if votes > 0 then COND else votes < 0)",
+  "NAME = count(where if votes > 0 then votes < 0 else COND)",
+  "NAME = 1 + max(count(where COND) for each state)",
+  "NAME per place, candidate = (COND) == (1 < 2)",
+  "let NAME_unused per place, candidate = COND NAME = count()",
+]
+
+test "a quoted name is refused just if it clashes with one in its column" with scenarios {
+  var rng = random.new(each(0..300))
+  with_tool(() => {
+    drawn = write_drawn_rows(edit rng, 0.05)
+    column = rng.below(4)
+    title = ["state", "town", "place", "candidate"][column]
+    var source = copy fixtures.declarations, clashes = true_clashes(drawn)
+    for line in 4..=5 {
+      quote = draw_name(edit rng, 0.4)
+      (text, operator) = ("\"{quote.text()}\"", ["==", "!="][rng.below(2)])
+      sides: List<Text> = if rng.chance(0.5) { [title, text] } else { [text, title] }
+      formula = places_to_compare[rng.below(places_to_compare.size)]
+      source.add(
+        formula.replace("NAME", "x{line}").replace("COND", sides.join(" {operator} ")) + "\n"
+      )
+
+      for row in drawn {
+        cell = row.cells[column]
+        if cell.name == quote.name and cell.way != quote.way {
+          here = "{row.file}:{row.line}: {title} is \"{cell.shown()}\""
+          clashes.push(clash("{here}, but q.tally:{line} has \"{quote.shown()}\""))
+        }
+      }
+    }
+
+    write_file("q.tally", source)
+    expect_one_of(clashes, "q.tally")
+  })
+}
+
+test "a quoted name is left alone unless it's a near match in the column that it meets"
+    with scenarios {
+  formula = each(
+    `x = count(where town == "ANA")`,
+    `x = count(where candidate == "Ana ")`,
+    `x = count(where candidate == "Bia" or candidate == "BIA")`,
+    `x = count(where leader(sum(votes) for each candidate) == "ANA")`,
+    `x = count(where "ANA" == "Ana")`,
+  )
+
+  with_tool(() => {
+    write_file("q.tally", fixtures.declarations + formula)
+    expect run_command("run q.tally all.csv") == CommandResult { stdout: "x  0\n" }
   })
 }
