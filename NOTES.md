@@ -32,7 +32,7 @@
 - The printed routines write a constant as `yes`, `no` or `undefined`. If a column or a formula there has that name, they write `(0 == 0)`, `(0 != 0)` or `(0 / 0)` instead. A control character in quoted text is printed as `�`.
 - A flag doesn't change the exit code. `try` and `run` print flags on standard error.
 - CSV has to be UTF-8, and its separator (comma, semicolon, tab or bar) is the one that shows every declared column in the header. Cells are trimmed of every kind of space, and it doesn't matter whether an accented letter is encoded as one character or two, in rows or in formulas.
-- Case is compared by Unicode's default full folding, so `Weiß` clashes with `WEISS`. A name with a space that only an invisible character keeps from being trimmed clashes with the trimmed name. Only the first clash is reported.
+- Case is compared by Unicode's default full folding, so `Weiß` clashes with `WEISS`. A name with a space that only an invisible character keeps from being trimmed clashes with the trimmed name. A quoted text isn't trimmed, so `"blank "` neither equals `blank` nor clashes with it. Only the first clash is reported.
 - A blank cell in a declared column is refused. So is `1.500` as a count, and a decimal comma anywhere.
 - An empty line isn't a row. A row with too many or too few cells is refused, and so is a header that names a column twice. A row in which every cell is a column's name is refused too, as the header of another file.
 - Two equal rows both count. A file that's named twice is refused.

@@ -12,7 +12,7 @@ import ./numbers { Places }
 import ./plan { Plan }
 import ./results { Results }
 import ./rows { BadRow, Row }
-import ./spellings { Spellings }
+import ./spellings { Quotes, Spellings }
 import ./summary
 import ./syntax { Mistake, Program }
 import ./trials
@@ -40,6 +40,8 @@ Command is cli.Cli { try_divisions as "try" }
 Try is cli.Cli
 Run is cli.Cli
 
+type Formulas { program: Program, quotes: Quotes }
+
 type Output { text: Text, exit_code: u8 = 0 }
 
 // Something is wrong with a file that the user named.
@@ -49,10 +51,10 @@ fn read_text(file: cli.File) -> Text {
   io.read_text(file.path()) catch e { fail BadInput { message: "{e.unquoted()}" } }
 }
 
-fn read_program(file: cli.File) -> Program {
+fn read_formulas(file: cli.File) -> Formulas {
   text = unicode.nfc(read_text(file))    // Its names have to match those in the rows.
   source = text.trim_prefix("\u{feff}")  // Some editors start a file with this mark.
-  checker.read(source) catch e {
+  program = checker.read(source) catch e {
     message = match e {
       Mistake(mistake) => "{file.path()}:{mistake.describe(source)}"
       TooDeep(_) => "{file.path()}: a formula is nested too deeply. Split it up with `let`"
@@ -60,6 +62,8 @@ fn read_program(file: cli.File) -> Program {
 
     fail BadInput { message }
   }
+
+  Formulas { quotes: spellings.find_quotes(program, source, Frozen.of("{file.path()}")), program }
 }
 
 // A file that's named twice, as by two overlapping wildcards, would be counted twice.
@@ -103,13 +107,13 @@ fn compile_and_warn(program: Program) -> Plan {
 }
 
 fn print_plan(formulas: cli.File) -> Output {
-  Output { text: explain.report(compiler.compile(read_program(formulas))) }
+  Output { text: explain.report(compiler.compile(read_formulas(formulas).program)) }
 }
 
 fn try_divisions(formulas: cli.File, files: [cli.File], options: Try) -> Output {
-  program = read_program(formulas)
+  Formulas { program, quotes } = read_formulas(formulas)
   refuse_repeats(files)
-  var seen = Spellings(program.schema)
+  var seen = Spellings(program.schema, quotes)
   all_rows = files.flat_map(file => read_rows(program, file, edit seen))
   compare(program, compile_and_warn(program), all_rows, options)
 }
@@ -121,10 +125,12 @@ fn compare(program: Program, plan: Plan, all_rows: [Row], options: Try) -> Outpu
 
 // Each file is summarized by itself, as it would be on its own server.
 fn run(formulas: cli.File, files: [cli.File], options: Run) -> Output {
-  program = read_program(formulas)
+  Formulas { program, quotes } = read_formulas(formulas)
   refuse_repeats(files)
   plan = compile_and_warn(program)
-  var country = summary.summarize(plan, []), found = Results(), seen = Spellings(program.schema)
+  var country = summary.summarize(plan, [])
+  var found = Results()
+  var seen = Spellings(program.schema, quotes)
   for file in files {
     country.merge(summary.summarize(plan, read_rows(program, file, edit seen)))
   }

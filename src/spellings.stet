@@ -1,8 +1,9 @@
 // Refuses names that differ only in letter case or in invisible characters. The rows can't say
 // whether such spellings mean one name, and counting them apart would split its votes.
 import printf
+import scan
 import unicode
-import ./syntax { Schema }
+import ./syntax { Expression, Program, Schema }
 import ./values { Value }
 
 // A name as it's written, and where.
@@ -14,15 +15,21 @@ pub data Clash { column: Text, one: Spelling, other: Spelling }
 // The first level and the labels have the whole country, which is 0.
 type Scope { column: Size, place: Size }
 
+// The texts that the formulas compare directly with a column, by that column and their plain form.
+pub type Quotes = Map<(Size, Text), List<Spelling>>
+
 // The names in all the rows so far. `numbers` gives each a number, and saves working out its plain
 // form for every row. `firsts` has the spelling that each plain form was first seen in.
 pub type Spellings {
   schema: Schema,
+  quotes: Quotes,
   numbers: Map<(Scope, Frozen<Text>), Size> = Map(),
   firsts: Map<(Scope, Text), Spelling> = Map(),
 }
 
-pub fn Spellings.new(take schema: Schema) -> Spellings { Spellings { schema } }
+pub fn Spellings.new(take schema: Schema, take quotes: Quotes) -> Spellings {
+  Spellings { schema, quotes }
+}
 
 pub fn Spellings.add_row(edit self, row: [Value], file: Frozen<Text>, line: Int) {
   var place: Size = 0
@@ -44,14 +51,54 @@ fn Spellings.add_name(
   if @numbers.get((scope, name)) is some(number) { return number }
 
   spelling = Spelling { name, file, line }
-  key = (scope, plain(name.value))
-  if @firsts.get(key) is some(first) {
-    fail Clash { column: @schema.columns[scope.column].name, one: spelling, other: first }
+  plain_name = plain(name.value)
+  if @rival_of(scope, name.value, plain_name) is some(other) {
+    fail Clash { column: @schema.columns[scope.column].name, one: spelling, other }
   }
 
-  @firsts[key] = spelling
+  @firsts[(scope, plain_name)] = spelling
   @numbers[(scope, name)] = @firsts.size
   @firsts.size
+}
+
+// Returns a spelling that a new name clashes with.
+fn Spellings.rival_of(self, scope: Scope, name: Str, plain_name: Str) -> Spelling? {
+  if @firsts.get((scope, plain_name)) is some(first) { return first }
+
+  // Spaces around a quoted text are neither case nor invisible, so they alone make no clash.
+  quotes = try @quotes.get((scope.column, plain_name))
+  quotes.first_where(quote => unicode.trim(quote.name.value) != name)
+}
+
+pub fn find_quotes(program: Program, source: Str, file: Frozen<Text>) -> Quotes {
+  lines = scan.LineIndex.new(source)
+  var quotes = Quotes()
+  for formula in program.formulas {
+    for (column, name, at) in comparisons(formula.body) {
+      spelling = Spelling { name, file, line: lines.line_at(at) }
+      quotes.get_or_insert((column, plain(name.value)), []).push(spelling)
+    }
+  }
+
+  quotes
+}
+
+// Returns the column, the quoted text and its offset, wherever an operator has those two operands.
+// The checker only allows that for `==` and `!=`.
+fn comparisons(expression: Expression) -> List<(Size, Frozen<Text>, Size)> {
+  match expression.node {
+    :constant(_) | :column(_) | :formula(_) => []
+    :unary(_, operand) => comparisons(operand)
+    :binary(_, left, right) => match (left.node, right.node) {
+      (:column(column), :constant(:text(name))) => [(column, name, right.at)]
+      (:constant(:text(name)), :column(column)) => [(column, name, left.at)]
+      else => comparisons(left) + comparisons(right)
+    }
+    :choice(condition, if_true, if_false) => {
+      comparisons(condition) + comparisons(if_true) + comparisons(if_false)
+    }
+    :aggregate(aggregate) => comparisons(aggregate.value) + comparisons(aggregate.filter)
+  }
 }
 
 // The invisible characters go first, since one may hide a space at the end of the name, or stand

@@ -2,7 +2,7 @@ import ./parser
 
 // Returns the message, or none if the two can be counted side by side.
 fn clash_of(first: Str, second: Str) -> Text? {
-  var seen = Spellings(parser.parse("levels town x = 1").schema)
+  var seen = Spellings(parser.parse("levels town x = 1").schema, Quotes())
   for at, name in [first, second] {
     seen.add_row([values.text(unicode.nfc(name))], Frozen.of("a.csv"), at + 2) catch e {
       return e.describe()
@@ -37,7 +37,8 @@ test "names that differ in anything else don't clash" {
 }
 
 test "a column's names don't clash with another's" {
-  var seen = Spellings(parser.parse("levels state, town labels party, candidate x = 1").schema)
+  var seen =
+    Spellings(parser.parse("levels state, town labels party, candidate x = 1").schema, Quotes())
   names: List<Text> = ["Rio", "RIO", "rio", "riO"]
   seen.add_row(names.map(name => values.text(name)), Frozen.of("a.csv"), 2)
 }
