@@ -484,3 +484,16 @@ test "a quoted name is left alone unless it's a near match in the column that it
     expect run_command("run q.tally all.csv") == CommandResult { stdout: "x  0\n" }
   })
 }
+
+fn cut_short(file: Str) -> CommandResult {
+  refusal("{file}: this file may be cut short, since it doesn't end with a line break")
+}
+
+test "40 votes aren't read as 4 if a transfer stops early" with scenarios {
+  with_tool(() => {
+    write_file("w.tally", contest)
+    write_votes("sp.csv", "SP,Poá,João,30\nSP,Poá,Maria,40\n")
+    write_votes("rj.csv", "RJ,Magé,João,30\nRJ,Magé,Maria,4")
+    expect run_command("{each("run", "try")} w.tally sp.csv rj.csv") == cut_short("rj.csv")
+  })
+}
