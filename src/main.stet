@@ -162,6 +162,9 @@ fn main() -> u8 {
   claim if rows.read failed _ { result == 2 and io.write_stdout never called }
   claim if Spellings.add_row failed _ { result == 2 and io.write_stdout never called }
 
+  // No rows are taken from a file that stops partway through a line.
+  claim before rows.read(_, text) { text.ends_with("\n") }
+
   command = cli.read<Command>("tallies") catch e { return cli.report(e) }
   output = match command {
     :plan(formulas) => print_plan(formulas)

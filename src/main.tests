@@ -497,3 +497,42 @@ test "40 votes aren't read as 4 if a transfer stops early" with scenarios {
     expect run_command("{each("run", "try")} w.tally sp.csv rj.csv") == cut_short("rj.csv")
   })
 }
+
+test "a file that's cut anywhere but at the end of a line gives no results" with scenarios {
+  ending = each("\n", "\r\n")
+  lines: List<Text> = [
+    "\u{feff}state,town,votes,candidate",
+    "SP,Poá,30,João",
+    "",
+    "SP,\"Poá\",40,\"Maria",
+    "José\"",
+    "SP,Poá,125,Zé",
+  ]
+
+  whole = lines.map(line => line + ending).join("")
+  command = "{each("run", "try")} w.tally {each("cut.csv", "cut.csv all.csv", "all.csv cut.csv")}"
+  with_tool(() => {
+    write_file("w.tally", contest)
+    for size in 0..=whole.size {
+      kept = whole.bytes[..size]
+      write_file("cut.csv", kept)
+      outcome = run_command(command)
+      if kept.last() != '\n' {
+        expect outcome == cut_short("cut.csv")
+      } else if kept.ends_with("Maria{ending}") {
+        expect outcome == refusal("cut.csv:4: a quote isn't closed")
+      } else {
+        expect outcome.exit_code == 0
+      }
+    }
+  })
+}
+
+test "a whole file in another encoding isn't said to be cut short" with scenarios {
+  with_tool(() => {
+    latin_1: List<u8> = ['P', 'o', 0xe1, '\n']
+    utf_16: List<u8> = [0xff, 0xfe, 'P', 0, '\n', 0]
+    write_file("other.csv", each(latin_1, utf_16))
+    expect run_command("run f.tally other.csv") == refusal("other.csv: it isn't UTF-8 text")
+  })
+}
