@@ -77,8 +77,24 @@ fn refuse_repeats(files: [cli.File]) {
   }
 }
 
+// The end is looked at before the bytes are decoded, since a cut may fall inside a character.
+fn read_csv(file: cli.File) -> Text {
+  claim if succeeds { result.ends_with("\n") }
+
+  bytes = io.read(file.path()) catch e { fail BadInput { message: "{e.unquoted()}" } }
+  not_utf8 = BadInput { message: "{io.error(file.path(), :not_utf8).unquoted()}" }
+  if bytes.starts_with([0xff, 0xfe]) { fail not_utf8 }  // This UTF-16 ends its lines with a zero.
+  if not bytes.ends_with("\n") {
+    fail BadInput {
+      message: "{file.path()}: this file may be cut short, since it doesn't end with a line break",
+    }
+  }
+
+  bytes.into_text() else fail not_utf8
+}
+
 fn read_rows(program: Program, file: cli.File, edit seen: Spellings) -> List<Row> {
-  text = read_text(file)
+  text = read_csv(file)
   sheet = rows.read(program.schema, text) catch e {
     message = match e {
       BadRow(row) => "{file.path()}:{row.line}: {printf.replace_control_chars(row.message)}"

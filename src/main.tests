@@ -46,8 +46,8 @@ test "run prints the results" with scenarios {
 test "a town may be spread over several files, in any order" with scenarios {
   with_tool(() => {
     lines = fixtures.election.lines()
-    write_file("a.csv", lines[..5].join("\n"))
-    write_file("b.csv", "{lines[0]}\n{lines[5..].join("\n")}")
+    write_file("a.csv", lines[..5].join("\n") + "\n")
+    write_file("b.csv", "{lines[0]}\n{lines[5..].join("\n")}\n")
     expect run_command("run f.tally a.csv b.csv") == CommandResult { stdout: expected_results }
     expect run_command("run f.tally b.csv a.csv") == CommandResult { stdout: expected_results }
   })
@@ -202,7 +202,7 @@ test "a winner isn't split in two by a space or an accent that can't be seen" wi
     )
     write_file("a.csv", "{header}SP,São Paulo,1,João,30,99\nSP,São Paulo,1,Ana,40,99\n")
     row = each("SP,São Paulo,2,João\u{a0},20,99", "SP,Sa\u{303}o Paulo,2,Joa\u{303}o,20,99")
-    write_file("b.csv", header + row)
+    write_file("b.csv", "{header}{row}\n")
     expect run_command("run w.tally a.csv b.csv")
       == CommandResult { stdout: "state  town       w\nSP     São Paulo  João\n" }
   })
@@ -241,7 +241,7 @@ test "results don't depend on how accents are encoded, or on spaces around a cel
   source = respelled(accented, edit rng)
   with_tool(() => {
     write_file("a.tally", source)
-    write_file("a.csv", cells.map(row => row.join(",")).join("\n"))
+    write_file("a.csv", cells.map(row => row.join(",") + "\n").join(""))
     expect run_command("run a.tally a.csv")
       == CommandResult { stdout: "município  eleição\nPoa        Nao\nPoá        Não\n\nnão  7\n" }
   })
@@ -267,6 +267,7 @@ test "two places whose names only read alike when joined aren't the same leader"
         state,town,place,candidate,votes,registered
         SP,Itu,Pirapitingui / Escola 1,Ana,9,10
         SP,Itu / Pirapitingui,Escola 1,Ana,1,20
+
         """,
     )
 
