@@ -537,3 +537,18 @@ test "a whole file in another encoding isn't said to be cut short" with scenario
     expect run_command("run f.tally other.csv") == refusal("other.csv: it isn't UTF-8 text")
   })
 }
+
+fn copy_warning(later: Str, earlier: Str) -> Text {
+  "tallies: warning: {later} has the same bytes as {earlier}, and both are counted\n"
+}
+
+test "a state's votes aren't doubled by a copy of its file without a word" with scenarios {
+  with_tool(() => {
+    write_file("w.tally", contest)
+    for name in ["sp.csv", "sp (1).csv"] { write_votes(name, "SP,Poá,João,30\nSP,Poá,Maria,40\n") }
+    expect run_command("run w.tally sp.csv 'sp (1).csv'") == CommandResult {
+      stdout: "candidate  total\nJoão          60\nMaria         80\n\nwinner  Maria\n",
+      stderr: copy_warning("sp (1).csv", "sp.csv"),
+    }
+  })
+}
