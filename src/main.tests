@@ -552,3 +552,36 @@ test "a state's votes aren't doubled by a copy of its file without a word" with 
     }
   })
 }
+
+test "each copy of an earlier file with rows gets a warning, and nothing else does" with scenarios {
+  // Some have the same size, or the same rows in other bytes. Each is listed with its row count.
+  contents: List<(Text, Int)> = [
+    ("town\nItu\n", 1),
+    ("town\nIpu\n", 1),
+    ("town\r\nItu\r\n", 1),
+    ("\u{feff}town\nItu\n", 1),
+    ("town\nItu\nItu\n", 2),
+    ("town\n", 0),
+    ("town\n\n", 0),
+  ]
+
+  chosen = [each(0..contents.size), each(0..contents.size), each(0..contents.size)]
+  with_tool(() => {
+    write_file("n.tally", "levels town n = count()")
+    var warnings = "", total = 0
+    for at, choice in chosen {
+      (text, row_count) = contents[choice]
+      write_file("{at}.csv", text)
+      total += row_count
+      if row_count > 0 and chosen[..at].find(choice) is some(earlier) {
+        warnings.add(copy_warning("{at}.csv", "{earlier}.csv"))
+      }
+    }
+
+    expect run_command("run n.tally 0.csv 1.csv 2.csv")
+      == CommandResult { stdout: "n  {total}\n", stderr: warnings }
+
+    CommandResult { exit_code, stdout, stderr } = run_command("try n.tally 0.csv 1.csv 2.csv")
+    expect exit_code == 0 and stdout.contains("\nn  {total}\n") and stderr == warnings
+  })
+}
