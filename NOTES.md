@@ -4,7 +4,6 @@
 - **Who wins a tie?** SPEC.md doesn't say. Here nobody does: the leader is undefined, and the lead is 0. Brazilian law gives a tie to the older candidate, which the rows don't show.
 - **Should a flagged formula be refused?** Here it's flagged and still computed exactly, by sending the values that it needs.
 - **Should `sum(sum(votes) / all for each town)` be flagged?** Here it isn't, since it doesn't need each town's value. It's split like `sum(votes / all)`.
-- **Should repeated data be refused?** Here a copy of a file is counted again, since equal rows may be two ballots.
 - **Should a label be flagged if it has a value for every row?** Here no label is, since `plan` sees no rows. So `count(for each voter)` sends every voter's name, and `plan` says that no formula needs every individual value. A formula file would need a way to say which labels have many values.
 - **Are flags drawn in the right place?** `x per place, candidate = sum(votes) / all` sends every row's votes to the country, and gets only a note. `max(sum(votes) / all for each town)` and `median(sum(votes) for each candidate)` are flagged, though small summaries could give them.
 - **May a sum of ratios be slow?** Here it's exact, so a mean of 5,570 towns' turnouts has thousands of digits. Adding or multiplying two such numbers for every town or place takes `run` 5 to 30 seconds, and `try` about twelve times that. A `let` avoids it if the result is the same everywhere. The compiler could do that by itself.
@@ -37,6 +36,6 @@
 - A blank cell in a declared column is refused. So is `1.500` as a count, and a decimal comma anywhere.
 - A line break is LF or CR LF. An empty file, and a header with no line break after it, are refused as cut short.
 - An empty line isn't a row. A row with too many or too few cells is refused, and so is a header that names a column twice. A row in which every cell is a column's name is refused too, as the header of another file.
-- Two equal rows both count. A file that's named twice is refused.
+- Two equal rows both count. A file that's named twice is refused. Each copy of a file gets its own warning, which names the first file with those bytes.
 - Printing rounds halves away from zero. Groups are sorted by their names' bytes, or by value for a number column.
 - A formula may be nested some 500 deep, and chain some 2,000 operators.

@@ -3,6 +3,7 @@ import cli
 import csv
 import io
 import printf
+import sha256
 import unicode
 import ./checker
 import ./compiler
@@ -41,6 +42,9 @@ Try is cli.Cli
 Run is cli.Cli
 
 type Formulas { program: Program, quotes: Quotes }
+
+// What's remembered of the CSV files that have been read. `files` has their names by their hashes.
+type Seen { spellings: Spellings, files: Map<[u8; 32], Text> = Map() }
 
 type Output { text: Text, exit_code: u8 = 0 }
 
@@ -93,7 +97,7 @@ fn read_csv(file: cli.File) -> Text {
   bytes.into_text() else fail not_utf8
 }
 
-fn read_rows(program: Program, file: cli.File, edit seen: Spellings) -> List<Row> {
+fn read_rows(program: Program, file: cli.File, edit seen: Seen) -> List<Row> {
   text = read_csv(file)
   sheet = rows.read(program.schema, text) catch e {
     message = match e {
@@ -106,10 +110,23 @@ fn read_rows(program: Program, file: cli.File, edit seen: Spellings) -> List<Row
 
   name = Frozen.of("{file.path()}")
   for at, row in sheet.rows {
-    seen.add_row(row, name, sheet.lines[at]) catch e { fail BadInput { message: e.describe() } }
+    seen.spellings.add_row(row, name, sheet.lines[at]) catch e {
+      fail BadInput { message: e.describe() }
+    }
   }
 
+  if not sheet.rows.is_empty() { seen.warn_of_copy(name.value, text) }
   take sheet.rows
+}
+
+// A copy isn't refused, since equal rows may be two ballots.
+fn Seen.warn_of_copy(edit self, name: Str, text: Str) {
+  hash = sha256.sha256(text)
+  if @files.get(hash) is some(earlier) {
+    io.print_error("tallies: warning: {name} has the same bytes as {earlier}, and both are counted")
+  } else {
+    @files[hash] = name
+  }
 }
 
 // Reports flags on standard error, for a command that doesn't print the plan.
@@ -129,7 +146,7 @@ fn print_plan(formulas: cli.File) -> Output {
 fn try_divisions(formulas: cli.File, files: [cli.File], options: Try) -> Output {
   Formulas { program, quotes } = read_formulas(formulas)
   refuse_repeats(files)
-  var seen = Spellings(program.schema, quotes)
+  var seen = Seen { spellings: Spellings(program.schema, quotes) }
   all_rows = files.flat_map(file => read_rows(program, file, edit seen))
   compare(program, compile_and_warn(program), all_rows, options)
 }
@@ -146,7 +163,7 @@ fn run(formulas: cli.File, files: [cli.File], options: Run) -> Output {
   plan = compile_and_warn(program)
   var country = summary.summarize(plan, [])
   var found = Results()
-  var seen = Spellings(program.schema, quotes)
+  var seen = Seen { spellings: Spellings(program.schema, quotes) }
   for file in files {
     country.merge(summary.summarize(plan, read_rows(program, file, edit seen)))
   }
