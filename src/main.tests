@@ -585,3 +585,23 @@ test "each copy of an earlier file with rows gets a warning, and nothing else do
     expect exit_code == 0 and stdout.contains("\nn  {total}\n") and stderr == warnings
   })
 }
+
+test "the groups 1.231 and 1.234 aren't printed under one name" with scenarios {
+  with_tool(() => {
+    write_file("g.tally", "levels state\nnumbers x\nthird per x = count() / 3\n")
+    write_file("g.csv", "state,x\nSP,1.231\nSP,1.234\nRJ,1.2340\nSP,-0.001\nSP,2\nSP,2.5\n")
+    table = """
+      x       third
+      -0.001   0.33
+      1.231    0.33
+      1.234    0.67
+      2        0.33
+      2.50     0.33
+
+      """
+
+    expect run_command("run g.tally g.csv") == CommandResult { stdout: table }
+    expect run_command("try g.tally g.csv").stdout.contains(table)
+    expect run_command("run g.tally g.csv --exact").stdout.contains("\n617/500      2/3\n")
+  })
+}
