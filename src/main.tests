@@ -600,7 +600,10 @@ test "the groups 1.231 and 1.234 aren't printed under one name" with scenarios {
 
       """
 
-    expect run_command("run g.tally g.csv") == CommandResult { stdout: table }
+    CommandResult { exit_code, stdout, stderr } = run_command("run g.tally g.csv")
+    expect exit_code == 0 and stdout == table
+    expect stderr.lines() is [flag]
+      and flag.starts_with("FLAG: `third` needs every individual value")
     expect run_command("try g.tally g.csv").stdout.contains(table)
     expect run_command("run g.tally g.csv --exact").stdout.contains("\n617/500      2/3\n")
   })
