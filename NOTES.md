@@ -7,7 +7,6 @@
 - **Should a label be flagged if it has a value for every row?** Here no label is, since `plan` sees no rows. So `count(for each voter)` sends every voter's name, and `plan` says that no formula needs every individual value. A formula file would need a way to say which labels have many values.
 - **Are flags drawn in the right place?** `x per place, candidate = sum(votes) / all` sends every row's votes to the country, and gets only a note. `max(sum(votes) / all for each town)` and `median(sum(votes) for each candidate)` are flagged, though small summaries could give them.
 - **May a sum of ratios be slow?** Here it's exact, so a mean of 5,570 towns' turnouts has thousands of digits. Adding or multiplying two such numbers for every town or place takes `run` 5 to 30 seconds, and `try` about twelve times that. A `let` avoids it if the result is the same everywhere. The compiler could do that by itself.
-- **Should a group's own number be rounded?** Here it is, unless `--exact` is given, so the groups 1.231 and 1.234 are both printed as 1.23.
 
 ## Rules that must always hold
 1. However the rows are divided, and in whatever order the pieces are merged, I get exactly the result that one list of all the rows would give.
@@ -19,6 +18,7 @@
 7. A row that can't be read stops the count. It's never skipped or guessed at.
 8. Votes are never split between two spellings that differ only in case or invisible characters, however the rows are divided among files or ordered.
 9. A file that's cut anywhere but at the end of a line never gives results.
+10. Different numbers in a `per` column never print alike.
 
 ## Other rules
 - As in SQL, an aggregate skips undefined values, and a `where` keeps only what's true. Anything else that's made from an undefined value is undefined, unless the other side of an `and` or an `or` settles it.
@@ -37,5 +37,5 @@
 - A line break is LF or CR LF. An empty file, and a header with no line break after it, are refused as cut short.
 - An empty line isn't a row. A row with too many or too few cells is refused, and so is a header that names a column twice. A row in which every cell is a column's name is refused too, as the header of another file.
 - Two equal rows both count. A file that's named twice is refused. Each copy of a file gets its own warning, which names the first file with those bytes.
-- Printing rounds halves away from zero. Groups are sorted by their names' bytes, or by value for a number column.
+- Printing rounds halves away from zero. A leader among the values of a number column is a formula's value, so it's rounded too. Groups are sorted by their names' bytes, or by value for a number column.
 - A formula may be nested some 500 deep, and chain some 2,000 operators.

@@ -161,7 +161,9 @@ pub fn Number.exact_text(self) -> Text {
 
 // Returns a whole number's digits, and any other number to these places, with halves away from
 // zero.
-pub fn Number.rounded_text(self, places: Places) -> Text {
+pub fn Number.rounded_text(self, places: Size) -> Text {
+  require places >= 1
+
   fraction = @fraction()
   if fraction.is_whole() { return fraction.numerator.decimal() }
 
@@ -171,6 +173,16 @@ pub fn Number.rounded_text(self, places: Places) -> Text {
   digits = rounded.decimal().pad_start(places + 1, '0')
   sign = if fraction.numerator.negative { "-" } else { "" }
   "{sign}{digits[..digits.size - places]}.{digits[digits.size - places..]}"
+}
+
+// Like `rounded_text`, but with as many more places as it takes to be exact. It's only for a number
+// that was read from decimals, since one such as 1/3 would take endlessly many.
+pub fn Number.unrounded_text(self, min_places: Places) -> Text {
+  // The denominator is a product of twos and fives, and has fewer of either than it has bits.
+  places = max(Int(min_places), @fraction().denominator.magnitude.bit_length())
+  (whole, after) = @rounded_text(places).cut('.')
+  decimals = after else return whole
+  "{whole}.{decimals.trim_end_chars("0").pad_end(min_places, '0')}"
 }
 
 fn Number.fraction(self) -> Fraction {

@@ -31,7 +31,7 @@ pub fn report(program: Program, results: Results, precision: Precision) -> Text 
     var lines: List<List<Text>> = [program.schema.names(grain) + names]
     for key in sorted_keys(results[formulas[0]]) {
       lines.push(
-        key.map(value => show(value, precision))
+        key.map(value => show_key(value, precision))
           + formulas.map(index => show(results[index][key], precision))
       )
     }
@@ -62,6 +62,15 @@ fn show(value: Value, precision: Precision) -> Text {
     :rounded(places) => value.rounded_text(places)
     :exact => value.exact_text()
   }
+}
+
+// A number that names a group is never rounded, or two groups could be printed alike.
+fn show_key(value: Value, precision: Precision) -> Text {
+  if value is :number(number) and precision is :rounded(places) {
+    return number.unrounded_text(places)
+  }
+
+  value.exact_text()
 }
 
 fn alignment(groups: Map<GroupKey, Value>) -> Align {
