@@ -1,12 +1,7 @@
 # Notes
 
 ## Open questions
-- **Who wins a tie?** SPEC.md doesn't say. Here nobody does: the leader is undefined, and the lead is 0. Brazilian law gives a tie to the older candidate, which the rows don't show.
-- **Should a flagged formula be refused?** Here it's flagged and still computed exactly, by sending the values that it needs.
-- **Should `sum(sum(votes) / all for each town)` be flagged?** Here it isn't, since it doesn't need each town's value. It's split like `sum(votes / all)`.
-- **Should a label be flagged if it has a value for every row?** Here no label is, since `plan` sees no rows. So `count(for each voter)` sends every voter's name, and `plan` says that no formula needs every individual value. A formula file would need a way to say which labels have many values.
-- **Are flags drawn in the right place?** `x per place, candidate = sum(votes) / all` sends every row's votes to the country, and gets only a note. `max(sum(votes) / all for each town)` and `median(sum(votes) for each candidate)` are flagged, though small summaries could give them.
-- **May a sum of ratios be slow?** Here it's exact, so a mean of 5,570 towns' turnouts has thousands of digits. Adding or multiplying two such numbers for every town or place takes `run` 5 to 30 seconds, and `try` about twelve times that. A `let` avoids it if the result is the same everywhere. The compiler could do that by itself.
+- **Should more quoted texts be checked for a near match?** Here only one that's compared directly with a column is. So `winner == "joão"`, or a text that's put in a `let` first, is silently never equal to `João`. Neither is `"João "`, with a space.
 
 ## Rules that must always hold
 1. However the rows are divided, and in whatever order the pieces are merged, I get exactly the result that one list of all the rows would give.
@@ -21,16 +16,18 @@
 10. Different numbers in a `per` column never print alike.
 
 ## Other rules
+- A tie has no winner. Its leader is undefined, and its lead is 0.
 - As in SQL, an aggregate skips undefined values, and a `where` keeps only what's true. Anything else that's made from an undefined value is undefined, unless the other side of an `and` or an `or` settles it.
 - A sum or a count of nothing is 0. Any other aggregate of nothing is undefined, and so is the `lead` of a candidate who has no rival in the rows.
 - A group exists only if it has a row, so a candidate with no row in a town doesn't take part there. The country always exists.
 - An aggregate inside another, as in `count(where votes > mean(votes))`, covers the same group's rows, whatever the outer `where` says.
 - The leader among towns is named with its state, as in `PI / Bom Jesus`, and can't be compared with a bare name.
 - A formula is flagged if it takes a median, has to keep rows apart by a number column, or has to send each smaller place's value up to meet a larger place's total. That goes by how it's written. A `where` that waits for a total is split off, and so is such a factor in a `sum`, a `mean` or a `variance`, whether it ranges over rows or over groups. So with `let all = sum(votes)`, neither `sum(votes / all)` nor `sum(sum(votes) / all for each town)` is flagged.
-- There's no other algebra. `max(votes / all)` is flagged, and so is a sum of a helper that already has the factor in it. A variance that's written out by hand may be flagged, while `variance` isn't.
-- A formula for each town that reads a larger place's total gets a note, and not a flag. So does a sum of ratios.
+- There's no other algebra. `max(votes / all)` and `max(sum(votes) / all for each town)` are flagged, and so is a sum of a helper that already has the factor in it. Every median is flagged, even one over candidates. A variance that's written out by hand may be flagged, while `variance` isn't.
+- A formula for each town that reads a larger place's total gets a note, and not a flag, even if it's `per place, candidate`. So does a sum of ratios.
+- A sum of ratios stays exact, even where that's slow.
 - The printed routines write a constant as `yes`, `no` or `undefined`. If a column or a formula there has that name, they write `(0 == 0)`, `(0 != 0)` or `(0 / 0)` instead. A control character in quoted text is printed as `�`.
-- A flag doesn't change the exit code. `try` and `run` print flags on standard error.
+- A flagged formula is still computed exactly, by sending the values that it needs. A flag doesn't change the exit code. `try` and `run` print flags on standard error.
 - CSV has to be UTF-8, and its separator (comma, semicolon, tab or bar) is the one that shows every declared column in the header. Cells are trimmed of every kind of space, and it doesn't matter whether an accented letter is encoded as one character or two, in rows or in formulas.
 - Case is compared by Unicode's default full folding, so `Weiß` clashes with `WEISS`. A name with a space that only an invisible character keeps from being trimmed clashes with the trimmed name. A quoted text isn't trimmed, so `"blank "` neither equals `blank` nor clashes with it. Only the first clash is reported.
 - A blank cell in a declared column is refused. So is `1.500` as a count, and a decimal comma anywhere.

@@ -74,6 +74,15 @@ test "there's no other algebra" {
   expect findings(formula).any(finding => finding.severity is :flag)
 }
 
+test "a label is taken to have few values, except by a median" {
+  expect findings("labels voter x = count(for each voter)").is_empty()
+  expect findings("x = median(sum(votes) for each candidate)").map(each => each.severity) == [:flag]
+}
+
+test "a share for each place and candidate gets only a note" {
+  expect findings("x per place, candidate = sum(votes) / all").map(each => each.severity) == [:note]
+}
+
 test "only the formula that needs the values is flagged" {
   expect findings("x = median(town_votes for each town) y = max(town_votes for each town)")
       .map(each => each.text())
