@@ -3,8 +3,11 @@
 import printf
 import scan
 import unicode
+import ./rows { Row }
 import ./syntax { Expression, Program, Schema }
 import ./values { Value }
+
+part proofs/spellings
 
 // A name as it's written, and where.
 pub data Spelling { name: Frozen<Text>, file: Frozen<Text>, line: Int }
@@ -26,17 +29,30 @@ pub type Spellings {
   numbers: Map<(Scope, Frozen<Text>), Size> = Map(),
   firsts: Map<(Scope, Text), Spelling> = Map(),
 }
+  claim every key, _ in @numbers { @firsts.get((key.0, plain(key.1.value)))?.name == key.1 }
 
 pub fn Spellings.new(take schema: Schema, take quotes: Quotes) -> Spellings {
   Spellings { schema, quotes }
 }
 
 pub fn Spellings.add_row(edit self, row: [Value], file: Frozen<Text>, line: Int) {
+  // An accepted row is never forgotten, so `accepted_rows_never_clash` covers any two of them.
+  claim if succeeds { @has_row(row) }
+  claim every earlier: Row {
+    if succeeds and (old self).has_row(earlier) { @has_row(earlier) }
+  } by {
+    numbers_are_kept(old self, self, earlier, earlier.size)
+  }
+
   var place: Size = 0
   for column, value in row {
+    invariant @extends(old self) and @number_after(row, column) == place
+
     :text(name) = value else continue
     if @schema.columns[column].role is not :level { place = 0 }
+    spec before = self
     place = @add_name(Scope { column, place }, name, file, line)
+    proof numbers_are_kept(before, self, row, column)
   }
 }
 
@@ -48,6 +64,9 @@ fn Spellings.add_name(
   file: Frozen<Text>,
   line: Int,
 ) -> Size {
+  claim @extends(old self)
+  claim if succeeds { @numbers.get((scope, name)) == result }
+
   if @numbers.get((scope, name)) is some(number) { return number }
 
   spelling = Spelling { name, file, line }
