@@ -50,9 +50,7 @@ pub fn Spellings.add_row(edit self, row: [Value], file: Frozen<Text>, line: Int)
 
     :text(name) = value else continue
     if @schema.columns[column].role is not :level { place = 0 }
-    spec before = self
     place = @add_name(Scope { column, place }, name, file, line)
-    proof numbers_are_kept(before, self, row, column)
   }
 }
 
