@@ -45,6 +45,14 @@ grep -q '^All 11 divisions give exactly' out
 # However many towns a state has, it sends the same 19 values.
 grep -qE '^state to country +27 +19 ' out
 
+# One odd spelling of the very first town is found after 400,000 rows, with both of its lines.
+{ cat 2.csv; echo "s0,T0,18,Ana,1,200"; } > odd.csv
+code=0
+"$PROGRAM" run "$formulas" 0.csv 1.csv odd.csv > out 2> error || code=$?
+[ "$code" -eq 2 ]
+[ ! -s out ]
+grep -qF "odd.csv:$(($(wc -l < odd.csv))): town is \"T0\", but 0.csv:2 has \"t0\"" error
+
 # The mean of 5,570 ratios has thousands of digits. Comparing each place with a multiple of it takes
 # well under a second, and gives what it does if the multiple is only worked out once.
 cat > above.tally <<'END'
