@@ -1,7 +1,8 @@
 # Notes
 
 ## Open questions
-- **Should more quoted texts be checked for a near match?** Here only one that's compared directly with a column is. So `winner == "joão"`, or a text that's put in a `let` first, is silently never equal to `João`. Neither is `"João "`, with a space.
+- **How should a table show that some of its values were printed earlier?** If `winner` is finished in each town and `share per town` at the country, `finish` has a share for every town, but a winner only for some. Here they still share one table, as in `run`, and the other winners' cells are blank.
+- **Is `merge --whole town` bad input if every summary is already finished to the state?** Here it isn't, since there's no mix and what it says is true. It prints nothing, and the states stay finished.
 
 ## Rules that must always hold
 1. However the rows are divided, and in whatever order the pieces are merged, I get exactly the result that one list of all the rows would give.
@@ -14,6 +15,10 @@
 8. Votes are never split between two spellings that differ only in case or invisible characters, however the rows are divided among files or ordered.
 9. A file that's cut anywhere but at the end of a line never gives results.
 10. Different numbers in a `per` column never print alike.
+11. However rows are divided among parts, merged and finished early, the commands of a count that `finish` accepts have together printed each of `run`'s values exactly once.
+12. No part is counted twice, and no finished place takes in more rows.
+13. A damaged summary, or one of other formulas, never gives results.
+14. A command that fails, in any way, leaves its `--out` file as it was, or absent.
 
 ## Other rules
 - A tie has no winner. Its leader is undefined, and its lead is 0.
@@ -27,12 +32,20 @@
 - A formula for each town that reads a larger place's total gets a note, and not a flag, even if it's `per place, candidate`. So does a sum of ratios.
 - A sum of ratios stays exact, even where that's slow.
 - The printed routines write a constant as `yes`, `no` or `undefined`. If a column or a formula there has that name, they write `(0 == 0)`, `(0 != 0)` or `(0 / 0)` instead. A control character in quoted text is printed as `�`.
-- A flagged formula is still computed exactly, by sending the values that it needs. A flag doesn't change the exit code. `try` and `run` print flags on standard error.
+- A flagged formula is still computed exactly, by sending the values that it needs. A flag doesn't change the exit code. Every command but `plan` prints flags on standard error.
 - CSV has to be UTF-8, and its separator (comma, semicolon, tab or bar) is the one that shows every declared column in the header. Cells are trimmed of every kind of space, and it doesn't matter whether an accented letter is encoded as one character or two, in rows or in formulas.
 - Case is compared by Unicode's default full folding, so `Weiß` clashes with `WEISS`. A name with a space that only an invisible character keeps from being trimmed clashes with the trimmed name. A quoted text isn't trimmed, so `"blank "` neither equals `blank` nor clashes with it. Only the first clash is reported.
+- Only a quoted text that's compared directly with a column is checked for a clash. So `winner == "joão"`, or a text that's put in a `let` first, is silently never equal to `João`.
 - A blank cell in a declared column is refused. So is `1.500` as a count, and a decimal comma anywhere.
 - A line break is LF or CR LF. An empty file, and a header with no line break after it, are refused as cut short.
 - An empty line isn't a row. A row with too many or too few cells is refused, and so is a header that names a column twice. A row in which every cell is a column's name is refused too, as the header of another file.
 - Two equal rows both count. A file that's named twice is refused. Each copy of a file gets its own warning, which names the first file with those bytes.
 - Printing rounds halves away from zero. A leader among the values of a number column is a formula's value, so it's rounded too. Groups are sorted by their names' bytes, or by value for a number column.
 - A formula may be nested some 500 deep, and chain some 2,000 operators.
+- Two formula files are the same if they parse alike. So needless parentheses, `1.0` for `1` and `per state, town` for `per town` aren't differences. Another name, another order, a space inside quotes and a `let` that nothing uses all are.
+- Part names also count as one if they differ only in spaces at their ends, or in how an accent is encoded. A summary that's named twice is refused as a part that comes twice.
+- A summary keeps every value of every label, even one that no formula uses, since those may clash. So it does grow with a label that has a new value on each row.
+- The warning about a file in two parts uses the names that `summarize` was given, and adds the parts if those names are the same. Later merges don't repeat it. If either copy's places are finished, the summaries are refused instead.
+- A summary with no rows is a part like any other. A formula that a command has no values for is left out, but with no rows at all the headings are printed, as by `run`.
+- `--out` has to be a regular file, or a link to one. The results are printed once the new summary is on the disk, and before it takes that name. So if a command prints results and then exits with 3, they don't count, and it has to be run again.
+- If two commands write the same `--out` at once, the last to finish wins.
