@@ -1,9 +1,12 @@
 // Exact fractions of any size. Floats won't do, because their sum depends on the order in which
 // they're added.
 import big { Integer }
+import bytes { Bytes }
 
 // Each number has just one form, so `==` compares values and a number can be a Map's key.
 pub type Number { form: Form }
+
+pub Number is Bytes
 
 // Nearly all of a count's numbers are whole and fit in an Int, and those allocate nothing.
 type Form = small(Int) | large(Frozen<Fraction>)
@@ -11,6 +14,8 @@ type Form = small(Int) | large(Frozen<Fraction>)
 // It's kept in lowest terms.
 type Fraction { numerator: Integer, denominator: Integer }
   where not denominator.negative and not denominator.is_zero()
+
+pub Fraction is Bytes
 
 // How many digits to print after the decimal point.
 pub type Places = u16 where it >= 1

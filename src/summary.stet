@@ -1,5 +1,6 @@
 // The three routines: summarize some rows, merge two summaries, and finish the places that a
 // summary holds whole. The last is in finishing.stet.
+import bytes { Bytes }
 import ./cells { Cell, Item }
 import ./plan { Piece, Plan, Tally, Term }
 import ./results { Results }
@@ -13,6 +14,8 @@ part finishing, proofs/summary
 // All that travels between servers: a table for each of the plan's pieces. One that hasn't been
 // computed yet, or has been dropped, is empty. The places of depth `finished_to` are finished.
 pub type Summary { pub readonly tables: List<Table>, pub readonly finished_to: Depth }
+
+pub Summary is Bytes
 
 pub fn summarize(plan: Plan, local_rows: [Row]) -> Summary {
   claim result.is_summary_of(plan, local_rows)

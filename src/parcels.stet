@@ -1,0 +1,40 @@
+// A parcel is what a summary file holds: a summary, and what's needed to check it against others.
+import bytes { Bytes }
+import sha256
+import ./fingerprints { Fingerprint }
+import ./summary { Summary }
+
+pub data Parcel { formulas: Fingerprint, summary: Summary }
+
+Parcel is Bytes { is_saved = true }
+
+pub table Fault  | message: Str {
+  not_a_summary  | "this isn't a summary"
+  damaged        | "this summary is damaged or cut short"
+  other_formulas | "this summary was made from other formulas"
+}
+
+// A file is this line, the parcel, and a checksum of both. Tables are known by their positions in
+// the plan, so raise the number if the compiler ever makes another plan of the same formulas.
+const heading = "tallies summary 1\n"
+const checksum_size = 32
+
+pub fn Parcel.pack(self) -> List<u8> {
+  var file = copy heading.bytes
+  bytes.encode_to(self, edit file)
+  checksum = sha256.sha256(file)
+  file.extend(checksum)
+  file
+}
+
+pub fn unpack(file: [u8], formulas: Fingerprint) -> Parcel {
+  if not file.starts_with(heading) and not heading.bytes.starts_with(file) {
+    fail Fault.not_a_summary
+  }
+
+  end = file.size - checksum_size
+  if end < heading.size or sha256.sha256(file[..end]) != file[end..] { fail Fault.damaged }
+  parcel = bytes.try_decode<Parcel>(file[heading.size..end]) else fail Fault.not_a_summary
+  if parcel.formulas != formulas { fail Fault.other_formulas }
+  parcel
+}
