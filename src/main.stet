@@ -1,6 +1,7 @@
 // The command line. Only this module reads files or prints.
 import cli
 import csv
+import file_changes
 import io
 import printf
 import sha256
@@ -8,8 +9,10 @@ import unicode
 import ./checker
 import ./compiler
 import ./explain
+import ./fingerprints
 import ./flags
 import ./numbers { Places }
+import ./parcels { Parcel }
 import ./plan { Plan }
 import ./results { Results }
 import ./rows { BadRow, Row }
@@ -18,12 +21,16 @@ import ./summary
 import ./syntax { Mistake, Program }
 import ./trials
 
+part regions
+
 // Splits whole-country formulas into local summaries, a merging step and a final calculation.
 type Command =
   | plan(formulas: cli.File)  // print the three routines, and what travels between servers
   // try the routines on different divisions of the rows
   | try_divisions(formulas: cli.File, csv: Files, Try)
   | run(formulas: cli.File, csv: Files, Run)  // summarize each file, merge, and print the results
+  // write the summary of one part of the count
+  | summarize(formulas: cli.File, csv: Files, Summarize)
 
 type Files = List<cli.File> where it.size > 0
 
@@ -37,16 +44,22 @@ data Run {
   exact: Bool,                              // print fractions in full, as in 200/3
 }
 
+data Summarize {
+  name: Text,     // the part's name
+  out: cli.File,  // where to write the summary
+}
+
 Command is cli.Cli { try_divisions as "try" }
 Try is cli.Cli
 Run is cli.Cli
+Summarize is cli.Cli { name as "--name NAME" }
 
 type Formulas { program: Program, quotes: Quotes }
 
 // What's remembered of the CSV files that have been read. `files` has their names by their hashes.
 type Seen { spellings: Spellings, files: Map<[u8; 32], Text> = Map() }
 
-type Output { text: Text, exit_code: u8 = 0 }
+type Output { text: Text, exit_code: u8 = 0, summary: Packed? = none }
 
 // Something is wrong with a file that the user named.
 type BadInput { message: Text }
@@ -180,10 +193,16 @@ fn run(formulas: cli.File, files: [cli.File], options: Run) -> Output {
 
 // Returns the exit code.
 fn deliver(output: Output) -> u8 {
-  io.write_stdout(output.text) catch e { return io.report(3, "tallies: output was lost: {e}") }
+  if output.summary is some(packed) {
+    save_and_print(packed, output.text) catch e { return report_loss(e) }
+  } else {
+    io.write_stdout(output.text) catch e { return report_loss(e) }
+  }
 
   output.exit_code
 }
+
+fn report_loss(error: io.Error) -> u8 { io.report(3, "tallies: output was lost: {error}") }
 
 fn main() -> u8 {
   // `try` never reports success if a division disagreed.
@@ -203,9 +222,15 @@ fn main() -> u8 {
     :plan(formulas) => print_plan(formulas)
     :try_divisions(formulas, files, options) => try_divisions(formulas, files, options)
     :run(formulas, files, options) => run(formulas, files, options)
+    :summarize(formulas, files, options) => summarize(formulas, files, options.out.path())
   } catch e {
-    io.print_error("tallies: {e.message}")
-    return 2
+    match e {
+      BadInput(bad) => {
+        io.print_error("tallies: {bad.message}")
+        return 2
+      }
+      io.Error(error) => return report_loss(error)
+    }
   }
 
   deliver(output)

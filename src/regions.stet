@@ -1,0 +1,43 @@
+// The commands that count regions apart, and pass their summaries as files.
+part of main
+
+// A summary that's ready to be written.
+type Packed { path: Path, bytes: List<u8> }
+
+fn summarize(formulas: cli.File, files: [cli.File], out: Path) -> Output {
+  Formulas { program, quotes } = read_formulas(formulas)
+  refuse_repeats(files)
+  refuse_overwriting([formulas] + files, out)
+  plan = compile_and_warn(program)
+  var parcel = Parcel { formulas: fingerprints.of(program), summary: summary.summarize(plan, []) }
+  var seen = Seen { spellings: Spellings(program.schema, quotes) }
+  for file in files {
+    parcel.summary.merge(summary.summarize(plan, read_rows(program, file, edit seen)))
+  }
+
+  Output { text: "", summary: Packed { path: out, bytes: parcel.pack() } }
+}
+
+// The inputs have been looked at already, so an io.Error here means that `out` can't be written.
+fn refuse_overwriting(inputs: [cli.File], out: Path) {
+  for input in inputs {
+    if io.is_same_file(input.path(), out) {
+      fail BadInput { message: "{out}: --out would overwrite {input.path()}" }
+    }
+  }
+}
+
+// The results are printed after all of the summary is on the disk, and before it takes its name. So
+// a full disk prints nothing, and lost results leave the old file to run the command on again.
+fn save_and_print(packed: Packed, text: Str) {
+  file_changes.save_by_writer(packed.path, durable: false, writer => {
+    writer.add(packed.bytes)
+    writer.sync()
+    io.write_stdout(text)
+  })
+
+  // The file has been replaced, so it's too late to fail.
+  io.sync_parent(packed.path) catch e {
+    io.print_error("tallies: warning: {packed.path} may not survive a power cut: {e.unquoted()}")
+  }
+}
