@@ -11,10 +11,11 @@ import ./compiler
 import ./explain
 import ./fingerprints
 import ./flags
+import ./gathering { Gathering }
 import ./numbers { Places }
 import ./parcels { Parcel }
 import ./plan { Plan }
-import ./results { Results }
+import ./results { Precision, Results }
 import ./rows { BadRow, Row }
 import ./spellings { Quotes, Spellings }
 import ./summary
@@ -31,6 +32,10 @@ type Command =
   | run(formulas: cli.File, csv: Files, Run)  // summarize each file, merge, and print the results
   // write the summary of one part of the count
   | summarize(formulas: cli.File, csv: Files, Summarize)
+  // write one summary of all the parts in several
+  | merge(formulas: cli.File, summary: Files, Merge)
+  // merge summaries, finish the country, and print the results
+  | finish(formulas: cli.File, summary: Files, Run)
 
 type Files = List<cli.File> where it.size > 0
 
@@ -49,10 +54,15 @@ data Summarize {
   out: cli.File,  // where to write the summary
 }
 
+data Merge {
+  out: cli.File,  // where to write the summary
+}
+
 Command is cli.Cli { try_divisions as "try" }
 Try is cli.Cli
 Run is cli.Cli
 Summarize is cli.Cli { name as "--name NAME" }
+Merge is cli.Cli
 
 type Formulas { program: Program, quotes: Quotes }
 
@@ -182,13 +192,11 @@ fn run(formulas: cli.File, files: [cli.File], options: Run) -> Output {
   }
 
   country.finish(plan, 0, edit found)
-  Output {
-    text: results.report(
-      program,
-      found,
-      if options.exact { :exact } else { :rounded(options.decimals) },
-    ),
-  }
+  Output { text: results.report(program, found, options.precision()) }
+}
+
+fn Run.precision(self) -> Precision {
+  if @exact { :exact } else { :rounded(@decimals) }
 }
 
 // Returns the exit code.
@@ -222,7 +230,10 @@ fn main() -> u8 {
     :plan(formulas) => print_plan(formulas)
     :try_divisions(formulas, files, options) => try_divisions(formulas, files, options)
     :run(formulas, files, options) => run(formulas, files, options)
-    :summarize(formulas, files, options) => summarize(formulas, files, options.out.path())
+    :summarize(formulas, files, options) =>
+      summarize(formulas, files, options.name, options.out.path())
+    :merge(formulas, files, options) => merge(formulas, files, options.out.path())
+    :finish(formulas, files, options) => finish(formulas, files, options)
   } catch e {
     match e {
       BadInput(bad) => {

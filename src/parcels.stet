@@ -4,20 +4,21 @@ import sha256
 import ./fingerprints { Fingerprint }
 import ./summary { Summary }
 
-pub data Parcel { formulas: Fingerprint, summary: Summary }
+pub data Parcel { formulas: Fingerprint, summary: Summary, parts: List<Text> }
 
 Parcel is Bytes { is_saved = true }
 
-pub table Fault  | message: Str {
-  not_a_summary  | "this isn't a summary"
-  damaged        | "this summary is damaged or cut short"
-  other_formulas | "this summary was made from other formulas"
-}
+pub type Fault = not_a_summary | damaged | other_formulas
 
 // A file is this line, the parcel, and a checksum of both. Tables are known by their positions in
 // the plan, so raise the number if the compiler ever makes another plan of the same formulas.
 const heading = "tallies summary 1\n"
 const checksum_size = 32
+
+pub fn Parcel.merge(edit self, other: Parcel) {
+  @summary.merge(other.summary)
+  @parts.extend(other.parts)
+}
 
 pub fn Parcel.pack(self) -> List<u8> {
   var file = copy heading.bytes

@@ -9,7 +9,7 @@ fn parcel_of(formulas: Str, csv: Str, depth: Size) -> Parcel {
   plan = compiler.compile(program)
   var held = summary.summarize(plan, rows.read(program.schema, csv).rows), found = Results()
   held.finish(plan, depth, edit found)
-  Parcel { formulas: fingerprints.of(program), summary: held }
+  Parcel { formulas: fingerprints.of(program), summary: held, parts: ["north"] }
 }
 
 test "a parcel is read back as it was written, at every level" {

@@ -4,18 +4,61 @@ part of main
 // A summary that's ready to be written.
 type Packed { path: Path, bytes: List<u8> }
 
-fn summarize(formulas: cli.File, files: [cli.File], out: Path) -> Output {
+fn summarize(formulas: cli.File, files: [cli.File], name: Str, out: Path) -> Output {
   Formulas { program, quotes } = read_formulas(formulas)
   refuse_repeats(files)
   refuse_overwriting([formulas] + files, out)
   plan = compile_and_warn(program)
-  var parcel = Parcel { formulas: fingerprints.of(program), summary: summary.summarize(plan, []) }
+  var parcel = Parcel {
+    formulas: fingerprints.of(program),
+    summary: summary.summarize(plan, []),
+    parts: [name],
+  }
+
   var seen = Seen { spellings: Spellings(program.schema, quotes) }
   for file in files {
     parcel.summary.merge(summary.summarize(plan, read_rows(program, file, edit seen)))
   }
 
   Output { text: "", summary: Packed { path: out, bytes: parcel.pack() } }
+}
+
+fn merge(formulas: cli.File, files: [cli.File], out: Path) -> Output {
+  program = read_formulas(formulas).program
+  refuse_overwriting([formulas], out)
+  _ = compile_and_warn(program)
+  parcel = gather(formulas, program, files).combine()
+  Output { text: "", summary: Packed { path: out, bytes: parcel.pack() } }
+}
+
+fn finish(formulas: cli.File, files: [cli.File], options: Run) -> Output {
+  program = read_formulas(formulas).program
+  plan = compile_and_warn(program)
+  var country = gather(formulas, program, files).combine(), found = Results()
+  country.summary.finish(plan, 0, edit found)
+  Output { text: results.report(program, found, options.precision()) }
+}
+
+fn gather(formulas: cli.File, program: Program, files: [cli.File]) -> Gathering {
+  fingerprint = fingerprints.of(program)
+  var gathered = Gathering()
+  for file in files {
+    bytes = io.read(file.path()) catch e { fail BadInput { message: "{e.unquoted()}" } }
+    parcel = parcels.unpack(bytes, fingerprint) catch fault {
+      problem = match fault {
+        :not_a_summary => "this isn't a summary"
+        :damaged => "this summary is damaged or cut short"
+        :other_formulas =>
+          "this summary was made from other formulas than those in {formulas.path()}"
+      }
+
+      fail BadInput { message: "{file.path()}: {problem}" }
+    }
+
+    gathered.add(parcel, "{file.path()}") catch e { fail BadInput { message: e.message } }
+  }
+
+  gathered
 }
 
 // The inputs have been looked at already, so an io.Error here means that `out` can't be written.

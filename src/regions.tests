@@ -29,6 +29,17 @@ fn refused(message: Str) -> CommandResult {
   CommandResult { exit_code: 2, stderr: "tallies: {message}\n" }
 }
 
+// Runs a command that has to succeed without a word.
+fn quietly(command: Str) { expect run_command(command) == CommandResult {} }
+
+// Both commands have to refuse these summaries, and `merge` has to leave its file alone.
+fn expect_refusal(summaries: Str, message: Str) {
+  write_file("out.sum", "old")
+  expect run_command("finish e.tally {summaries}") == refused(message)
+  expect run_command("merge e.tally {summaries} --out out.sum") == refused(message)
+  expect read_file("out.sum") == "old"
+}
+
 test "summarize writes a summary, and prints no results" with scenarios {
   with_regions(() => {
     write_file("a.sum", "old")
@@ -66,5 +77,88 @@ test "a summary that can't be written gives the exit code 3" with scenarios {
       exit_code: 3,
       stderr: "tallies: output was lost: \"none/a.sum\": no such file or folder\n",
     }
+  })
+}
+
+test "summaries that are merged and finished give run's results" with scenarios {
+  with_regions(() => {
+    for at in 1..=4 {
+      quietly("summarize e.tally {at}.csv --name part{at} --out {at}.sum")
+    }
+
+    quietly("merge e.tally 3.sum 1.sum --out 1.sum")
+    quietly("merge e.tally 1.sum 4.sum --out 5.sum")
+    options = each("", "--exact", "--decimals 5")
+    expected = run_command("run e.tally 1.csv 2.csv 3.csv 4.csv {options}")
+    expect expected.exit_code == 0
+    expect run_command("finish e.tally 2.sum 5.sum {options}") == expected
+  })
+}
+
+test "each command reports a flag" with scenarios {
+  with_regions(() => {
+    write_file("e.tally", election + "middle = median(votes)")
+    expected = run_command("run e.tally 1.csv")
+    expect expected.stderr.starts_with("FLAG: `middle`")
+    for command in ["summarize e.tally 1.csv --name north", "merge e.tally a.sum"] {
+      expect run_command("{command} --out a.sum") == CommandResult { stderr: expected.stderr }
+    }
+
+    expect run_command("finish e.tally a.sum") == expected
+  })
+}
+
+test "a part can't come twice, even inside a merged summary or with other rows" with scenarios {
+  with_regions(() => {
+    quietly("summarize e.tally 1.csv --name north --out a.sum")
+    quietly("summarize e.tally 2.csv --name south --out b.sum")
+    quietly("summarize e.tally 3.csv --name south --out later.sum")
+    quietly("merge e.tally a.sum b.sum --out both.sum")
+    quietly("merge e.tally both.sum --out both.sum")
+    expect_refusal("a.sum b.sum ./a.sum", `./a.sum: the part "north" is already in a.sum`)
+    expect_refusal("both.sum b.sum", `b.sum: the part "south" is already in both.sum`)
+    expect_refusal("later.sum both.sum", `both.sum: the part "south" is already in later.sum`)
+  })
+}
+
+test "part names that clash count as one, but accents tell them apart" with scenarios {
+  with_regions(() => {
+    (name, shown) = each(
+      ("PARÁ", "PARÁ"),
+      ("Pa\u{200b}rá", "Pa<U+200B>rá"),
+      ("Para\u{301}", "Para\u{301}"),
+      ("Pará ", "Pará "),
+    )
+
+    quietly("summarize e.tally 1.csv --name Pará --out a.sum")
+    quietly("summarize e.tally 2.csv --name '{name}' --out b.sum")
+    expect_refusal("a.sum b.sum", "b.sum: the part \"{shown}\" is already in a.sum, as \"Pará\"")
+    quietly("summarize e.tally 2.csv --name Para --out b.sum")
+    quietly("merge e.tally a.sum b.sum --out a.sum")
+  })
+}
+
+test "a summary is refused if it's damaged, of other formulas, or not one at all" with scenarios {
+  with_regions(() => {
+    write_file("other.tally", election.replace("100", "1000"))
+    quietly("summarize e.tally 1.csv --name north --out a.sum")
+    quietly("summarize other.tally 2.csv --name south --out b.sum")
+    write_file("cut.sum", (read_file_bytes("a.sum") else panic("it was written"))[..each(0, 9, 99)])
+    expect_refusal("a.sum cut.sum", "cut.sum: this summary is damaged or cut short")
+    expect_refusal("a.sum 2.csv", "2.csv: this isn't a summary")
+    expect_refusal("a.sum none.sum", "none.sum: no such file or folder")
+    expect_refusal(
+      "a.sum b.sum",
+      "b.sum: this summary was made from other formulas than those in e.tally",
+    )
+  })
+}
+
+test "merge doesn't overwrite the formulas either" with scenarios {
+  with_regions(() => {
+    quietly("summarize e.tally 1.csv --name north --out a.sum")
+    expect run_command("merge e.tally a.sum --out e.tally")
+      == refused("e.tally: --out would overwrite e.tally")
+    expect read_file("e.tally") == election
   })
 }

@@ -120,7 +120,7 @@ fn comparisons(expression: Expression) -> List<(Size, Frozen<Text>, Size)> {
 
 // The invisible characters go first, since one may hide a space at the end of the name, or stand
 // between a letter and its accent.
-fn plain(name: Str) -> Text {
+pub fn plain(name: Str) -> Text {
   var visible = ""
   for c in name.chars {
     if not unicode.is_default_ignorable(c) { visible.push_char(c) }
@@ -135,7 +135,7 @@ pub fn Clash.describe(self) -> Text {
     + "which differs only in case or invisible characters"
 }
 
-fn revealed(name: Str) -> Text {
+pub fn revealed(name: Str) -> Text {
   parts = name.char_list().map(c => {
     if unicode.is_default_ignorable(c) { "<U+{Int(c).hex(4).upper_ascii()}>" } else { "{c}" }
   })
