@@ -1,18 +1,27 @@
 // Brings parcels together, and refuses any that can't be counted with the others.
 import ./parcels { Parcel }
-import ./spellings
+import ./spellings { Quotes, Spellings }
+import ./syntax { Schema }
+import ./values { Value }
 
 // `parts` has each part's name and file, by the name's plain form.
-pub type Gathering { merged: Parcel?, parts: Map<Text, Part> = Map() }
+pub type Gathering { merged: Parcel?, parts: Map<Text, Part> = Map(), spellings: Spellings }
 
 type Part { name: Text, file: Text }
 
 pub data Conflict { message: Text }
 
-pub fn Gathering.new() -> Gathering { Gathering { merged: none } }
+// The formulas' quoted texts were checked when each part was summarized.
+pub fn Gathering.new(take schema: Schema) -> Gathering {
+  Gathering { merged: none, spellings: Spellings(schema, Quotes()) }
+}
 
 pub fn Gathering.add(edit self, take parcel: Parcel, file: Str) {
   @add_parts(parcel.parts, file)
+  add_names(edit @spellings, parcel, Frozen.of(Text(file))) catch e {
+    fail Conflict { message: e.describe() }
+  }
+
   if edit @merged is some(merged) { merged.merge(parcel) } else { @merged = parcel }
 }
 
@@ -32,6 +41,14 @@ fn Gathering.add_parts(edit self, names: [Text], file: Str) {
     }
 
     @parts[plain_name] = Part { name, file }
+  }
+}
+
+// A place is checked as the start of a row, and a label as a row with no other name in it.
+fn add_names(edit seen: Spellings, parcel: Parcel, file: Frozen<Text>) {
+  for place in parcel.places { seen.add_row(place, file, none) }
+  for (column, name) in parcel.labels {
+    seen.add_row(List.filled(column, Value.undefined) + [name], file, none)
   }
 }
 

@@ -2,9 +2,21 @@
 import bytes { Bytes }
 import sha256
 import ./fingerprints { Fingerprint }
+import ./plan { Plan }
+import ./rows { Row }
 import ./summary { Summary }
+import ./values { Value }
 
-pub data Parcel { formulas: Fingerprint, summary: Summary, parts: List<Text> }
+// A place's name, after those of the larger places that it's in.
+pub type Place = List<Value>
+
+pub data Parcel {
+  formulas: Fingerprint,
+  summary: Summary,
+  parts: List<Text>,
+  places: Set<Place>,          // The smallest places that have rows.
+  labels: Set<(Size, Value)>,  // Each label column's names.
+}
 
 Parcel is Bytes { is_saved = true }
 
@@ -15,9 +27,33 @@ pub type Fault = not_a_summary | damaged | other_formulas
 const heading = "tallies summary 1\n"
 const checksum_size = 32
 
+// Starts a part, with no rows yet.
+pub fn Parcel.new(plan: Plan, formulas: Fingerprint, name: Str) -> Parcel {
+  Parcel {
+    formulas,
+    summary: summary.summarize(plan, []),
+    parts: [name],
+    places: Set(),
+    labels: Set(),
+  }
+}
+
+pub fn Parcel.add_rows(edit self, plan: Plan, added: [Row]) {
+  @summary.merge(summary.summarize(plan, added))
+  levels = plan.schema.level_count()
+  for row in added {
+    @places.add(row[..levels])
+    for column in levels..row.size {
+      if row[column] is :text(_) { @labels.add((column, row[column])) }
+    }
+  }
+}
+
 pub fn Parcel.merge(edit self, other: Parcel) {
   @summary.merge(other.summary)
   @parts.extend(other.parts)
+  @places.add_all(other.places)
+  @labels.add_all(other.labels)
 }
 
 pub fn Parcel.pack(self) -> List<u8> {

@@ -7,9 +7,10 @@ import ./rows
 fn parcel_of(formulas: Str, csv: Str, depth: Size) -> Parcel {
   program = fixtures.program_of(formulas)
   plan = compiler.compile(program)
-  var held = summary.summarize(plan, rows.read(program.schema, csv).rows), found = Results()
-  held.finish(plan, depth, edit found)
-  Parcel { formulas: fingerprints.of(program), summary: held, parts: ["north"] }
+  var parcel = Parcel(plan, fingerprints.of(program), "north"), found = Results()
+  parcel.add_rows(plan, rows.read(program.schema, csv).rows)
+  parcel.summary.finish(plan, depth, edit found)
+  parcel
 }
 
 test "a parcel is read back as it was written, at every level" {

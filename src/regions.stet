@@ -9,17 +9,9 @@ fn summarize(formulas: cli.File, files: [cli.File], name: Str, out: Path) -> Out
   refuse_repeats(files)
   refuse_overwriting([formulas] + files, out)
   plan = compile_and_warn(program)
-  var parcel = Parcel {
-    formulas: fingerprints.of(program),
-    summary: summary.summarize(plan, []),
-    parts: [name],
-  }
-
+  var parcel = Parcel(plan, fingerprints.of(program), name)
   var seen = Seen { spellings: Spellings(program.schema, quotes) }
-  for file in files {
-    parcel.summary.merge(summary.summarize(plan, read_rows(program, file, edit seen)))
-  }
-
+  for file in files { parcel.add_rows(plan, read_rows(program, file, edit seen)) }
   Output { text: "", summary: Packed { path: out, bytes: parcel.pack() } }
 }
 
@@ -41,7 +33,7 @@ fn finish(formulas: cli.File, files: [cli.File], options: Run) -> Output {
 
 fn gather(formulas: cli.File, program: Program, files: [cli.File]) -> Gathering {
   fingerprint = fingerprints.of(program)
-  var gathered = Gathering()
+  var gathered = Gathering(program.schema)
   for file in files {
     bytes = io.read(file.path()) catch e { fail BadInput { message: "{e.unquoted()}" } }
     parcel = parcels.unpack(bytes, fingerprint) catch fault {

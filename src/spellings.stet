@@ -9,8 +9,8 @@ import ./values { Value }
 
 part proofs/spellings
 
-// A name as it's written, and where.
-pub data Spelling { name: Frozen<Text>, file: Frozen<Text>, line: Int }
+// A name as it's written, and where. A summary has no lines.
+pub data Spelling { name: Frozen<Text>, file: Frozen<Text>, line: Int? }
 
 pub data Clash { column: Text, one: Spelling, other: Spelling }
 
@@ -35,7 +35,7 @@ pub fn Spellings.new(take schema: Schema, take quotes: Quotes) -> Spellings {
   Spellings { schema, quotes }
 }
 
-pub fn Spellings.add_row(edit self, row: [Value], file: Frozen<Text>, line: Int) {
+pub fn Spellings.add_row(edit self, row: [Value], file: Frozen<Text>, line: Int?) {
   // An accepted row is never forgotten, so `accepted_rows_never_clash` covers any two of them.
   claim if succeeds { @has_row(row) }
   claim every earlier: Row {
@@ -60,7 +60,7 @@ fn Spellings.add_name(
   scope: Scope,
   name: Frozen<Text>,
   file: Frozen<Text>,
-  line: Int,
+  line: Int?,
 ) -> Size {
   claim @extends(old self)
   claim if succeeds { @numbers.get((scope, name)) == result }
@@ -130,9 +130,13 @@ pub fn plain(name: Str) -> Text {
 }
 
 pub fn Clash.describe(self) -> Text {
-  "{@one.file}:{@one.line}: {@column} is \"{revealed(@one.name.value)}\", "
-    + "but {@other.file}:{@other.line} has \"{revealed(@other.name.value)}\", "
+  "{@one.position()}: {@column} is \"{revealed(@one.name.value)}\", "
+    + "but {@other.position()} has \"{revealed(@other.name.value)}\", "
     + "which differs only in case or invisible characters"
+}
+
+fn Spelling.position(self) -> Text {
+  if @line is some(line) { "{@file}:{line}" } else { @file.value }
 }
 
 pub fn revealed(name: Str) -> Text {
