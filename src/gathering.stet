@@ -1,5 +1,5 @@
 // Brings parcels together, and refuses any that can't be counted with the others.
-import ./parcels { Parcel }
+import ./parcels { Duplicate, Parcel }
 import ./spellings { Quotes, Spellings }
 import ./syntax { Schema }
 import ./values { Value }
@@ -16,13 +16,16 @@ pub fn Gathering.new(take schema: Schema) -> Gathering {
   Gathering { merged: none, spellings: Spellings(schema, Quotes()) }
 }
 
-pub fn Gathering.add(edit self, take parcel: Parcel, file: Str) {
+// Returns the files of rows that this parcel shares with earlier ones.
+pub fn Gathering.add(edit self, take parcel: Parcel, file: Str) -> List<Duplicate> {
   @add_parts(parcel.parts, file)
   add_names(edit @spellings, parcel, Frozen.of(Text(file))) catch e {
     fail Conflict { message: e.describe() }
   }
 
-  if edit @merged is some(merged) { merged.merge(parcel) } else { @merged = parcel }
+  if edit @merged is some(merged) { return merged.merge(parcel) }
+  @merged = parcel
+  []
 }
 
 fn Gathering.add_parts(edit self, names: [Text], file: Str) {

@@ -13,7 +13,7 @@ import ./fingerprints
 import ./flags
 import ./gathering { Gathering }
 import ./numbers { Places }
-import ./parcels { Parcel }
+import ./parcels { Duplicate, Parcel, RowFile }
 import ./plan { Plan }
 import ./results { Precision, Results }
 import ./rows { BadRow, Row }
@@ -146,10 +146,14 @@ fn read_rows(program: Program, file: cli.File, edit seen: Seen) -> List<Row> {
 fn Seen.warn_of_copy(edit self, name: Str, text: Str) {
   hash = sha256.sha256(text)
   if @files.get(hash) is some(earlier) {
-    io.print_error("tallies: warning: {name} has the same bytes as {earlier}, and both are counted")
+    print_copy_warning(name, earlier)
   } else {
     @files[hash] = name
   }
+}
+
+fn print_copy_warning(later: Str, earlier: Str) {
+  io.print_error("tallies: warning: {later} has the same bytes as {earlier}, and both are counted")
 }
 
 // Reports flags on standard error, for a command that doesn't print the plan.

@@ -14,9 +14,14 @@ pub data Parcel {
   formulas: Fingerprint,
   summary: Summary,
   parts: List<Text>,
-  places: Set<Place>,          // The smallest places that have rows.
-  labels: Set<(Size, Value)>,  // Each label column's names.
+  places: Set<Place>,                         // The smallest places that have rows.
+  labels: Set<(Size, Value)>,                 // Each label column's names.
+  row_files: Map<[u8; 32], RowFile> = Map(),  // The first file that had each hash.
 }
+
+pub data RowFile { name: Text, part_name: Text }
+
+pub data Duplicate { later: RowFile, earlier: RowFile }
 
 Parcel is Bytes { is_saved = true }
 
@@ -49,11 +54,23 @@ pub fn Parcel.add_rows(edit self, plan: Plan, added: [Row]) {
   }
 }
 
-pub fn Parcel.merge(edit self, other: Parcel) {
+// Returns the files of rows that are in both.
+pub fn Parcel.merge(edit self, other: Parcel) -> List<Duplicate> {
   @summary.merge(other.summary)
   @parts.extend(other.parts)
   @places.add_all(other.places)
   @labels.add_all(other.labels)
+
+  var duplicates = List<Duplicate>()
+  for hash, file in other.row_files {
+    if @row_files.get(hash) is some(earlier) {
+      duplicates.push(Duplicate { later: file, earlier })
+    } else {
+      @row_files[hash] = file
+    }
+  }
+
+  duplicates
 }
 
 pub fn Parcel.pack(self) -> List<u8> {

@@ -12,6 +12,10 @@ fn summarize(formulas: cli.File, files: [cli.File], name: Str, out: Path) -> Out
   var parcel = Parcel(plan, fingerprints.of(program), name)
   var seen = Seen { spellings: Spellings(program.schema, quotes) }
   for file in files { parcel.add_rows(plan, read_rows(program, file, edit seen)) }
+  for hash, file in seen.files {
+    parcel.row_files[hash] = RowFile { name: file, part_name: name }
+  }
+
   Output { text: "", summary: Packed { path: out, bytes: parcel.pack() } }
 }
 
@@ -47,10 +51,21 @@ fn gather(formulas: cli.File, program: Program, files: [cli.File]) -> Gathering 
       fail BadInput { message: "{file.path()}: {problem}" }
     }
 
-    gathered.add(parcel, "{file.path()}") catch e { fail BadInput { message: e.message } }
+    duplicates = gathered.add(parcel, "{file.path()}") catch e {
+      fail BadInput { message: e.message }
+    }
+
+    for duplicate in duplicates { warn_of_duplicate(duplicate) }
   }
 
   gathered
+}
+
+// Two regions may well call their files the same.
+fn warn_of_duplicate(duplicate: Duplicate) {
+  Duplicate { later, earlier } = duplicate
+  if later.name != earlier.name { return print_copy_warning(later.name, earlier.name) }
+  print_copy_warning("{later.name} in {later.part_name}", "{earlier.name} in {earlier.part_name}")
 }
 
 // The inputs have been looked at already, so an io.Error here means that `out` can't be written.
