@@ -28,11 +28,14 @@ pub fn report(program: Program, results: Results, precision: Precision) -> Text 
       continue
     }
 
+    // A formula lacks the groups that an earlier command printed. The later it's finished, the
+    // fewer those are, so the fullest formula has the groups of all the others.
+    fullest = formulas.max_by(index => results[index].size) else panic("a table has a formula")
     var lines: List<List<Text>> = [program.schema.names(grain) + names]
-    for key in sorted_keys(results[formulas[0]]) {
+    for key in sorted_keys(results[fullest]) {
       lines.push(
         key.map(value => show_key(value, precision))
-          + formulas.map(index => show(results[index][key], precision))
+          + formulas.map(index => show_cell(results[index], key, precision))
       )
     }
 
@@ -62,6 +65,10 @@ fn show(value: Value, precision: Precision) -> Text {
     :rounded(places) => value.rounded_text(places)
     :exact => value.exact_text()
   }
+}
+
+fn show_cell(groups: Map<GroupKey, Value>, key: GroupKey, precision: Precision) -> Text {
+  if groups.get(key) is some(value) { show(value, precision) } else { "" }
 }
 
 // A number that names a group is never rounded, or two groups could be printed alike.

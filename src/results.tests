@@ -59,3 +59,15 @@ test "so is a power of a half or a fifth, and one with more places than can be a
 test "a formula's value is rounded, even if it's the group's own number" {
   expect printed("x per swing = swing", "state,swing\nSP,0.25\n") == "swing    x\n0.25   0.3\n"
 }
+
+test "a value that isn't among the results has a blank cell" {
+  program = checker.read("levels state x per state = 1 y per state = 2 z per state = 3")
+  var found = one_list.evaluate(program, rows.read(program.schema, "state\nRJ\nSP\n").rows)
+  for formula in [0, 2] { _ = found[formula].swap_remove([values.text("RJ")]) }
+  expect report(program, found, :exact) == """
+    state  x  y  z
+    RJ        2
+    SP     1  2  3
+
+    """
+}
