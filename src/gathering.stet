@@ -1,61 +1,113 @@
 // Brings parcels together, and refuses any that can't be counted with the others.
-import ./parcels { Duplicate, Parcel }
+import ./parcels { Duplicate, Parcel, Place }
+import ./plan { Plan }
+import ./results { Results }
 import ./spellings { Quotes, Spellings }
-import ./syntax { Schema }
+import ./syntax { Depth, Schema }
 import ./values { Value }
 
-// `parts` has each part's name and file, by the name's plain form.
-pub type Gathering { merged: Parcel?, parts: Map<Text, Part> = Map(), spellings: Spellings }
+// A summary's file, as it's named in a message.
+type File = Frozen<Text>
 
-type Part { name: Text, file: Text }
+pub type Gathering {
+  schema: Schema,
+  batches: Map<Depth, Batch> = Map(),
+  parts: Map<Text, Part> = Map(),      // By their names' plain forms.
+  entered: Map<Place, File> = Map(),   // The places that have rows, at every level.
+  finished: Map<Place, File> = Map(),  // Those that have been finished, and not the ones in them.
+  spellings: Spellings,
+}
+
+// All the parcels that are finished to one depth. No more is finished until every parcel has come.
+type Batch { merged: Parcel, first_file: File }
+
+type Part { name: Text, file: File }
 
 pub data Conflict { message: Text }
 
 // The formulas' quoted texts were checked when each part was summarized.
-pub fn Gathering.new(take schema: Schema) -> Gathering {
-  Gathering { merged: none, spellings: Spellings(schema, Quotes()) }
+pub fn Gathering.new(schema: Schema) -> Gathering {
+  Gathering { schema, spellings: Spellings(schema, Quotes()) }
 }
 
 // Returns the files of rows that this parcel shares with earlier ones.
-pub fn Gathering.add(edit self, take parcel: Parcel, file: Str) -> List<Duplicate> {
+pub fn Gathering.add(edit self, take parcel: Parcel, file: Frozen<Text>) -> List<Duplicate> {
   @add_parts(parcel.parts, file)
-  add_names(edit @spellings, parcel, Frozen.of(Text(file))) catch e {
-    fail Conflict { message: e.describe() }
-  }
+  @add_places(parcel, file)
+  add_names(edit @spellings, parcel, file) catch e { fail Conflict { message: e.describe() } }
 
-  if edit @merged is some(merged) { return merged.merge(parcel) }
-  @merged = parcel
+  depth = parcel.summary.finished_to
+  if edit @batches.get(depth) is some(batch) { return batch.merged.merge(parcel) }
+  @batches[depth] = Batch { merged: parcel, first_file: file }
   []
 }
 
-fn Gathering.add_parts(edit self, names: [Text], file: Str) {
+fn Gathering.add_parts(edit self, names: [Text], file: File) {
   for name in names {
+    added = Part { name, file }
     plain_name = spellings.plain(name)
-    if @parts.get(plain_name) is some(earlier) {
-      spelled = if earlier.name == name {
-        ""
-      } else {
-        ", as \"{spellings.revealed(earlier.name)}\""
-      }
+    if @parts.get(plain_name) is some(earlier) { fail repeated_part(added, earlier) }
+    @parts[plain_name] = added
+  }
+}
 
-      fail Conflict {
-        message: "{file}: the part \"{spellings.revealed(name)}\" is already in {earlier.file}{spelled}",
+fn repeated_part(later: Part, earlier: Part) -> Conflict {
+  (one, other) = (spellings.revealed(later.name), spellings.revealed(earlier.name))
+  spelled = if one == other { "" } else { ", as \"{other}\"" }
+  Conflict { message: "{later.file}: the part \"{one}\" is already in {earlier.file}{spelled}" }
+}
+
+fn Gathering.add_places(edit self, parcel: Parcel, file: File) {
+  is_finished = parcel.summary.finished_to <= @schema.level_count()
+  for place in parcel.places {
+    if is_finished and @entered.get(place) is some(other) { fail @reopened(place, file, other) }
+    for depth in 1..=place.size {
+      if @finished.get(place[..depth]) is some(other) {
+        fail @reopened(place[..depth], other, file)
       }
     }
+  }
 
-    @parts[plain_name] = Part { name, file }
+  for place in parcel.places {
+    if is_finished { @finished[place] = file }
+    for depth in 1..=place.size { _ = @entered.get_or_insert(place[..depth], file) }
+  }
+}
+
+fn Gathering.reopened(self, place: [Value], finisher: File, other: File) -> Conflict {
+  (level, name) = (@schema.level_name(place.size), values.path(place).exact_text())
+  Conflict {
+    message: "{other}: this has rows in the {level} \"{spellings.revealed(name)}\", "
+      + "which is finished in {finisher}",
   }
 }
 
 // A place is checked as the start of a row, and a label as a row with no other name in it.
-fn add_names(edit seen: Spellings, parcel: Parcel, file: Frozen<Text>) {
+fn add_names(edit seen: Spellings, parcel: Parcel, file: File) {
   for place in parcel.places { seen.add_row(place, file, none) }
   for (column, name) in parcel.labels {
     seen.add_row(List.filled(column, Value.undefined) + [name], file, none)
   }
 }
 
-// Returns one parcel of all the parts.
-pub fn Gathering.combine(take self) -> Parcel {
-  (take @merged) else panic("a command has at least one summary")
+// Returns one parcel of all the parts, in which the places of this depth are finished.
+pub fn Gathering.combine(take self, plan: Plan, whole: Depth, edit published: Results) -> Parcel {
+  var batches = (take @batches).into_list()
+  batches.sort_by(((depth, _)) => -depth)
+  if batches is [(_, least), .., (depth, most)] and depth < whole {
+    level = plan.schema.level_name(depth)
+    fail Conflict {
+      message: "{most.first_file} has finished each {level} and {least.first_file} hasn't, "
+        + "so merging them needs --whole {level}, or a larger level",
+    }
+  }
+
+  var combined = batches.remove(0).1.merged
+  for (depth, batch) in batches {
+    combined.finish(plan, depth, edit published)
+    _ = combined.merge(batch.merged)  // A finished parcel has no files of rows.
+  }
+
+  combined.finish(plan, whole, edit published)
+  combined
 }

@@ -11,7 +11,7 @@ import ./compiler
 import ./explain
 import ./fingerprints
 import ./flags
-import ./gathering { Gathering }
+import ./gathering { Conflict, Gathering }
 import ./numbers { Places }
 import ./parcels { Duplicate, Parcel, RowFile }
 import ./plan { Plan }
@@ -19,7 +19,7 @@ import ./results { Precision, Results }
 import ./rows { BadRow, Row }
 import ./spellings { Quotes, Spellings }
 import ./summary
-import ./syntax { Mistake, Program }
+import ./syntax { Depth, Mistake, Program }
 import ./trials
 
 part regions
@@ -31,9 +31,9 @@ type Command =
   | try_divisions(formulas: cli.File, csv: Files, Try)
   | run(formulas: cli.File, csv: Files, Run)  // summarize each file, merge, and print the results
   // write the summary of one part of the count
-  | summarize(formulas: cli.File, csv: Files, Summarize)
+  | summarize(formulas: cli.File, csv: Files, Naming, Sending, Run)
   // write one summary of all the parts in several
-  | merge(formulas: cli.File, summary: Files, Merge)
+  | merge(formulas: cli.File, summary: Files, Sending, Run)
   // merge summaries, finish the country, and print the results
   | finish(formulas: cli.File, summary: Files, Run)
 
@@ -49,20 +49,20 @@ data Run {
   exact: Bool,                              // print fractions in full, as in 200/3
 }
 
-data Summarize {
-  name: Text,     // the part's name
-  out: cli.File,  // where to write the summary
+data Naming {
+  name: Text,  // the part's name
 }
 
-data Merge {
+data Sending {
   out: cli.File,  // where to write the summary
+  whole: Text?,   // these are all the rows of each such place, so finish those places
 }
 
 Command is cli.Cli { try_divisions as "try" }
 Try is cli.Cli
 Run is cli.Cli
-Summarize is cli.Cli { name as "--name NAME" }
-Merge is cli.Cli
+Naming is cli.Cli { name as "--name NAME" }
+Sending is cli.Cli { whole as "--whole LEVEL" }
 
 type Formulas { program: Program, quotes: Quotes }
 
@@ -214,6 +214,11 @@ fn deliver(output: Output) -> u8 {
   output.exit_code
 }
 
+fn refuse(message: Str) -> u8 {
+  io.print_error("tallies: {message}")
+  2
+}
+
 fn report_loss(error: io.Error) -> u8 { io.report(3, "tallies: output was lost: {error}") }
 
 fn main() -> u8 {
@@ -234,17 +239,16 @@ fn main() -> u8 {
     :plan(formulas) => print_plan(formulas)
     :try_divisions(formulas, files, options) => try_divisions(formulas, files, options)
     :run(formulas, files, options) => run(formulas, files, options)
-    :summarize(formulas, files, options) =>
-      summarize(formulas, files, options.name, options.out.path())
-    :merge(formulas, files, options) => merge(formulas, files, options.out.path())
+    :summarize(formulas, files, naming, sending, options) => {
+      summarize(formulas, files, naming.name, sending, options)
+    }
+    :merge(formulas, files, sending, options) => { merge(formulas, files, sending, options) }
     :finish(formulas, files, options) => finish(formulas, files, options)
   } catch e {
-    match e {
-      BadInput(bad) => {
-        io.print_error("tallies: {bad.message}")
-        return 2
-      }
-      io.Error(error) => return report_loss(error)
+    return match e {
+      BadInput(bad) => refuse(bad.message)
+      Conflict(conflict) => refuse(conflict.message)
+      io.Error(error) => report_loss(error)
     }
   }
 

@@ -3,8 +3,10 @@ import bytes { Bytes }
 import sha256
 import ./fingerprints { Fingerprint }
 import ./plan { Plan }
+import ./results { Results }
 import ./rows { Row }
 import ./summary { Summary }
+import ./syntax { Depth }
 import ./values { Value }
 
 // A place's name, after those of the larger places that it's in.
@@ -14,7 +16,7 @@ pub data Parcel {
   formulas: Fingerprint,
   summary: Summary,
   parts: List<Text>,
-  places: Set<Place>,                         // The smallest places that have rows.
+  places: Set<Place>,                         // The finished places, or else the smallest ones.
   labels: Set<(Size, Value)>,                 // Each label column's names.
   row_files: Map<[u8; 32], RowFile> = Map(),  // The first file that had each hash.
 }
@@ -71,6 +73,18 @@ pub fn Parcel.merge(edit self, other: Parcel) -> List<Duplicate> {
   }
 
   duplicates
+}
+
+// Finishes the places of this depth, and forgets what's inside them. Any other parcel with rows
+// there is refused, so their names can't clash, and no file of their rows can be counted again.
+pub fn Parcel.finish(edit self, plan: Plan, depth: Depth, edit published: Results) {
+  if depth >= @summary.finished_to { return }
+
+  @summary.finish(plan, depth, edit published)
+  var larger = Set<Place>()
+  for place in @places { larger.add(place[..depth]) }
+  @places = larger
+  @row_files.clear()
 }
 
 pub fn Parcel.pack(self) -> List<u8> {

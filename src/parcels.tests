@@ -9,7 +9,7 @@ fn parcel_of(formulas: Str, csv: Str, depth: Size) -> Parcel {
   plan = compiler.compile(program)
   var parcel = Parcel(plan, fingerprints.of(program), "north"), found = Results()
   parcel.add_rows(plan, rows.read(program.schema, csv).rows)
-  parcel.summary.finish(plan, depth, edit found)
+  parcel.finish(plan, depth, edit found)
   parcel
 }
 

@@ -4,35 +4,69 @@ part of main
 // A summary that's ready to be written.
 type Packed { path: Path, bytes: List<u8> }
 
-fn summarize(formulas: cli.File, files: [cli.File], name: Str, out: Path) -> Output {
+fn summarize(
+  formulas: cli.File,
+  files: [cli.File],
+  name: Str,
+  sending: Sending,
+  options: Run,
+) -> Output {
   Formulas { program, quotes } = read_formulas(formulas)
+  whole = whole_depth(formulas, program, sending.whole)
   refuse_repeats(files)
-  refuse_overwriting([formulas] + files, out)
+  refuse_overwriting([formulas] + files, sending.out.path())
   plan = compile_and_warn(program)
-  var parcel = Parcel(plan, fingerprints.of(program), name)
+  var parcel = Parcel(plan, fingerprints.of(program), name), found = Results()
   var seen = Seen { spellings: Spellings(program.schema, quotes) }
   for file in files { parcel.add_rows(plan, read_rows(program, file, edit seen)) }
   for hash, file in seen.files {
     parcel.row_files[hash] = RowFile { name: file, part_name: name }
   }
 
-  Output { text: "", summary: Packed { path: out, bytes: parcel.pack() } }
+  parcel.finish(plan, whole, edit found)
+  Output {
+    text: report_finished(program, parcel, found, options),
+    summary: Packed { path: sending.out.path(), bytes: parcel.pack() },
+  }
 }
 
-fn merge(formulas: cli.File, files: [cli.File], out: Path) -> Output {
+fn merge(formulas: cli.File, files: [cli.File], sending: Sending, options: Run) -> Output {
   program = read_formulas(formulas).program
-  refuse_overwriting([formulas], out)
-  _ = compile_and_warn(program)
-  parcel = gather(formulas, program, files).combine()
-  Output { text: "", summary: Packed { path: out, bytes: parcel.pack() } }
+  whole = whole_depth(formulas, program, sending.whole)
+  refuse_overwriting([formulas], sending.out.path())
+  plan = compile_and_warn(program)
+  var found = Results()
+  parcel = gather(formulas, program, files).combine(plan, whole, edit found)
+  Output {
+    text: report_finished(program, parcel, found, options),
+    summary: Packed { path: sending.out.path(), bytes: parcel.pack() },
+  }
 }
 
 fn finish(formulas: cli.File, files: [cli.File], options: Run) -> Output {
   program = read_formulas(formulas).program
   plan = compile_and_warn(program)
-  var country = gather(formulas, program, files).combine(), found = Results()
-  country.summary.finish(plan, 0, edit found)
-  Output { text: results.report(program, found, options.precision()) }
+  var found = Results()
+  country = gather(formulas, program, files).combine(plan, 0, edit found)
+  Output { text: report_finished(program, country, found, options) }
+}
+
+// With no --whole, nothing larger than a row is known to be whole.
+fn whole_depth(formulas: cli.File, program: Program, whole: Text?) -> Depth {
+  levels = program.schema.columns[..program.schema.level_count()].map(column => copy column.name)
+  name = whole else return levels.size + 1
+  level = levels.find(unicode.nfc(name)) else fail BadInput {
+    message: "--whole {name} isn't a level in {formulas.path()}, which has {levels.join(", ")}",
+  }
+
+  level + 1
+}
+
+// A formula whose places were all finished earlier is left out. But a count with no rows at all
+// gets the bare headings that `run` prints.
+fn report_finished(program: Program, parcel: Parcel, take found: Results, options: Run) -> Text {
+  if not parcel.places.is_empty() { found.retain((_, groups) => not groups.is_empty()) }
+  results.report(program, found, options.precision())
 }
 
 fn gather(formulas: cli.File, program: Program, files: [cli.File]) -> Gathering {
@@ -51,11 +85,9 @@ fn gather(formulas: cli.File, program: Program, files: [cli.File]) -> Gathering 
       fail BadInput { message: "{file.path()}: {problem}" }
     }
 
-    duplicates = gathered.add(parcel, "{file.path()}") catch e {
-      fail BadInput { message: e.message }
+    for duplicate in gathered.add(parcel, Frozen.of("{file.path()}")) {
+      warn_of_duplicate(duplicate)
     }
-
-    for duplicate in duplicates { warn_of_duplicate(duplicate) }
   }
 
   gathered

@@ -233,3 +233,155 @@ test "the warning names the parts if the files' names are the same, and needs a 
       == warning("1.csv in b", "1.csv in a") + warning("1.csv in c", "1.csv in a")
   })
 }
+
+fn expect_printed(command: Str, stdout: Str) {
+  expect run_command(command) == CommandResult { stdout }
+}
+
+test "a state is finished early, and the capital prints only the rest" with scenarios {
+  with_regions(() => {
+    capital = "# The copy in the capital\n\n{election}".replace(
+      "100 * sum(votes) / all",
+      "100*sum( votes )/all  # in percent",
+    )
+    write_file("capital.tally", capital.replace("\n", "\r\n"))
+    quietly("summarize e.tally 1.csv --name north --out a.sum")
+    quietly("summarize e.tally 2.csv --name south --out b.sum")
+    expect_printed(
+      "merge e.tally b.sum a.sum --whole state --out a.sum",
+      "state  town  winner\nSP     Itu   Rui\nSP     Poá   Rui\n",
+    )
+
+    quietly("summarize e.tally 3.csv --name coast --out c.sum")
+    expect_printed(
+      "finish capital.tally a.sum c.sum",
+      """
+        state  town  winner
+        RJ     Magé  Ana
+
+        candidate  share  towns_won
+        Ana        56.18          1
+        Rui        43.82          2
+
+        """,
+    )
+
+    expect_printed(
+      "summarize e.tally 4.csv --name coast --whole town --out d.sum",
+      "state  town  winner\nSP     Mauá  undefined\n",
+    )
+
+    expect run_command("finish e.tally c.sum d.sum")
+      == refused(`d.sum: the part "coast" is already in c.sum`)
+    expect run_command("finish e.tally d.sum a.sum")
+      == refused(`d.sum: this has rows in the state "SP", which is finished in a.sum`)
+  })
+}
+
+// Summarizes N.csv as N.sum, whatever that prints.
+fn summarize_part(number: Int, options: Str = "") {
+  command = "summarize e.tally {number}.csv --name part{number} --out {number}.sum {options}"
+  expect run_command(command).exit_code == 0
+}
+
+test "a finished town takes in no more rows, whichever summary comes first" with scenarios {
+  with_regions(() => {
+    summarize_part(1, "--whole town")
+    summarize_part(2)
+    expect_refusal(
+      each("1.sum 2.sum", "2.sum 1.sum"),
+      `2.sum: this has rows in the town "SP / Poá", which is finished in 1.sum`,
+    )
+
+    summarize_part(2, "--whole town")
+    expect_refusal(
+      "1.sum 2.sum",
+      `1.sum: this has rows in the town "SP / Poá", which is finished in 2.sum`,
+    )
+  })
+}
+
+test "merge takes a mix of levels only if --whole is large enough" with scenarios {
+  with_regions(() => {
+    summarize_part(1, "--whole town")
+    summarize_part(3, "--whole state")
+    summarize_part(4)
+    for (inputs, level, most, least) in [
+      ("4.sum 1.sum", "town", 1, 4),
+      ("3.sum 1.sum", "state", 3, 1),
+      ("1.sum 3.sum --whole town", "state", 3, 1),
+      ("1.sum 3.sum 4.sum --whole town", "state", 3, 4),
+    ] {
+      expect run_command("merge e.tally {inputs} --out out.sum") == refused(
+        "{most}.sum has finished each {level} and {least}.sum hasn't, "
+          + "so merging them needs --whole {level}, or a larger level"
+      )
+    }
+
+    expect read_file("out.sum") is none
+    for inputs in ["4.sum 1.sum --whole town", "1.sum 3.sum 4.sum --whole state"] {
+      expect_printed(
+        "merge e.tally {inputs} --out out.sum",
+        "state  town  winner\nSP     Mauá  undefined\n",
+      )
+    }
+  })
+}
+
+test "summaries of one level need no --whole, and stay finished" with scenarios {
+  with_regions(() => {
+    summarize_part(1, "--whole state")
+    summarize_part(3, "--whole state")
+    summarize_part(4)
+    quietly("merge e.tally 3.sum 1.sum --out a.sum {each("", "--whole town", "--whole state")}")
+    expect_refusal(
+      "4.sum a.sum",
+      `4.sum: this has rows in the state "SP", which is finished in a.sum`,
+    )
+  })
+}
+
+test "--whole has to be a declared level" with scenarios {
+  with_regions(() => {
+    summarize_part(1)
+    command = each("summarize e.tally 1.csv --name north", "merge e.tally 1.sum")
+    level = each("country", "candidate", "Town", "winner")
+    expect run_command("{command} --whole {level} --out a.sum")
+      == refused("--whole {level} isn't a level in e.tally, which has state, town")
+  })
+}
+
+test "a table has blanks for the values that were printed before" with scenarios {
+  with_regions(() => {
+    write_file(
+      "e.tally",
+      election + "rows per town = count() / 3 weight per town = sum(votes) / all",
+    )
+    expect_printed(
+      "summarize e.tally 3.csv --name coast --whole town --out 3.sum --exact",
+      "state  town  winner  rows\nRJ     Magé  Ana      2/3\n",
+    )
+
+    summarize_part(2)
+    expect run_command("finish e.tally 2.sum 3.sum").stdout.starts_with("""
+      state  town  winner  rows  weight
+      RJ     Magé                  0.64
+      SP     Poá   Rui     0.67    0.36
+
+      """)
+    expect run_command("merge e.tally 2.sum --whole town --out 2.sum --decimals 1").stdout
+      .ends_with("  0.7\n")
+  })
+}
+
+test "a part may have no rows" with scenarios {
+  with_regions(() => {
+    write_rows("0.csv", "")
+    summarize_part(0)
+    expect run_command("finish e.tally 0.sum") == run_command("run e.tally 0.csv")
+
+    summarize_part(3, "--whole state")
+    expect run_command("finish e.tally 0.sum 3.sum").stdout.starts_with("candidate  share")
+    quietly("merge e.tally 0.sum 3.sum --whole state --out a.sum")
+  })
+}
