@@ -48,4 +48,5 @@
 - The warning about a file in two parts uses the names that `summarize` was given, and adds the parts if those names are the same. Later merges don't repeat it. If either copy's places are finished, the summaries are refused instead.
 - A summary with no rows is a part like any other. A formula that a command has no values for is left out, but with no rows at all the headings are printed, as by `run`.
 - `--out` has to be a regular file, or a link to one. The results are printed once the new summary is on the disk, and before it takes that name. So if a command prints results and then exits with 3, they don't count, and it has to be run again.
+- If the disk fails once the summary has its name, the command still succeeds, since the old file is gone. It warns that a power cut may bring the old one back. If it can't even read the file to see which it is, it says so and exits with 3. That's the one exception to rule 14.
 - If two commands write the same `--out` at once, the last to finish wins.

@@ -205,11 +205,8 @@ fn Run.precision(self) -> Precision {
 
 // Returns the exit code.
 fn deliver(output: Output) -> u8 {
-  if output.summary is some(packed) {
-    save_and_print(packed, output.text) catch e { return report_loss(e) }
-  } else {
-    io.write_stdout(output.text) catch e { return report_loss(e) }
-  }
+  if output.summary is some(packed) { return save_and_print(packed, output.text) }
+  io.write_stdout(output.text) catch e { return report_loss(e) }
 
   output.exit_code
 }

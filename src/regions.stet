@@ -111,15 +111,28 @@ fn refuse_overwriting(inputs: [cli.File], out: Path) {
 
 // The results are printed after all of the summary is on the disk, and before it takes its name. So
 // a full disk prints nothing, and lost results leave the old file to run the command on again.
-fn save_and_print(packed: Packed, text: Str) {
-  file_changes.save_by_writer(packed.path, durable: false, writer => {
+// Returns the exit code.
+fn save_and_print(packed: Packed, text: Str) -> u8 {
+  var is_printed = false
+  file_changes.save_by_writer(packed.path, writer => {
     writer.add(packed.bytes)
     writer.sync()
     io.write_stdout(text)
-  })
-
-  // The file has been replaced, so it's too late to fail.
-  io.sync_parent(packed.path) catch e {
-    io.print_error("tallies: warning: {packed.path} may not survive a power cut: {e.unquoted()}")
+    is_printed = true
+  }) catch e {
+    return if is_printed { report_late_failure(packed, e) } else { report_loss(e) }
   }
+
+  0
+}
+
+// A save can fail after it has replaced the file, and then it's too late for the command to fail.
+fn report_late_failure(packed: Packed, error: io.Error) -> u8 {
+  found = io.read(packed.path) catch e {
+    if e.reason is :missing { return report_loss(error) }
+    return io.report(3, "tallies: can't tell whether the summary was written: {error}")
+  }
+
+  if found != packed.bytes { return report_loss(error) }
+  io.report(0, "tallies: warning: the summary may not survive a power cut: {error}")
 }

@@ -1,6 +1,9 @@
 // These tests run the real main on a simulated machine.
 import random { Rng }
-import server/scenarios { CommandResult, read_file, read_file_bytes, run_command, write_file }
+import server/scenarios {
+  CommandResult, check_concurrent, power_loss, read_file, read_file_bytes, run_command,
+  set_disk_fault, start_command, write_file,
+}
 import ./fixtures
 import ./generated
 
@@ -386,6 +389,97 @@ test "a part may have no rows" with scenarios {
     summarize_part(3, "--whole state")
     expect run_command("finish e.tally 0.sum 3.sum").stdout.starts_with("candidate  share")
     quietly("merge e.tally 0.sum 3.sum --whole state --out a.sum")
+  })
+}
+
+// It replaces one of its own inputs, so the old file is all that there is to try again with.
+const closing_merge = "merge e.tally 1.sum 2.sum --whole state --out 1.sum"
+const closing_results = "state  town  winner\nSP     Itu   Rui\nSP     Poá   Rui\n"
+
+const cant_tell = "tallies: can't tell whether the summary was written"
+
+fn with_two_summaries(scene: fn()) {
+  with_regions(() => {
+    for number in 1..=2 { summarize_part(number) }
+    scene()
+  })
+}
+
+test "results that can't be printed leave the old summary, or none" with scenarios {
+  with_two_summaries(() => {
+    before = read_file_bytes("1.sum")
+    process = start_command(
+      each(closing_merge, "summarize e.tally 3.csv --name coast --whole town --out 3.sum")
+    )
+    process.close_output()
+    expect process.wait_for_exit(1m) == 3
+    expect read_file_bytes("1.sum") == before and read_file_bytes("3.sum") is none
+    expect_printed(closing_merge, closing_results)
+  })
+}
+
+test "a summary that can't be written leaves the old one, and no results" with scenarios {
+  with_two_summaries(() => {
+    before = read_file_bytes("1.sum")
+    set_disk_fault(:full)
+    CommandResult { exit_code, stdout, .. } = run_command(closing_merge)
+    expect exit_code == 3 and stdout == "" and read_file_bytes("1.sum") == before
+    set_disk_fault(:ok)
+    expect_printed(closing_merge, closing_results)
+  })
+}
+
+test "whatever fails, the summary is only replaced by a whole one whose results were printed"
+    with scenarios {
+  with_two_summaries(() => {
+    expect_printed("merge e.tally 1.sum 2.sum --whole state --out new.sum", closing_results)
+    (before, after) = (read_file_bytes("1.sum"), read_file_bytes("new.sum"))
+    (outcome, found) = simulate(() => (run_command(closing_merge), read_file_bytes("1.sum")))
+    is_done = found == after and outcome.stdout == closing_results
+    match outcome.exit_code {
+      0 => expect is_done
+      137 | 143 => expect is_done or found == before  // It was killed.
+      // The save failed at its end, and so did reading the file back. It says so, if it can.
+      3 if is_done => expect outcome.stderr.starts_with(cant_tell) or outcome.stderr == ""
+      else => expect outcome.exit_code is 2 | 3 and found == before
+    }
+
+    // After a failed sync the simulation cuts the power, which may undo the rename.
+    expect read_file_bytes("1.sum") == found or read_file_bytes("1.sum") == before
+  })
+}
+
+test "a save that fails after its rename is a success, unless that can't be told" with scenarios {
+  (faults, exit_code, warned) = each(
+    ("", 0, "tallies: warning: the summary may not survive a power cut"),
+    (", error(Fs.read, 4, failed(other))", 3, cant_tell),
+  )
+
+  with_two_summaries(() => {
+    outcome = simulate(
+      replay: "error(Disk.close, 1, failed(other)){faults}",
+      () => run_command(closing_merge),
+    )
+    expect outcome.exit_code == exit_code and outcome.stderr.starts_with(warned)
+  })
+}
+
+test "a summary that was written outlasts a power cut" with scenarios {
+  with_two_summaries(() => {
+    expect_printed(closing_merge, closing_results)
+    written = read_file_bytes("1.sum")
+    power_loss()
+    expect read_file_bytes("1.sum") == written
+  })
+}
+
+test "two commands that write one file at once leave one's summary" with scenarios {
+  with_two_summaries(() => {
+    check_concurrent(
+      "summarize e.tally 3.csv --name coast --out out.sum",
+      "merge e.tally 1.sum 2.sum --whole town --out out.sum",
+      reads: ["finish e.tally out.sum"],
+    )
   })
 }
 
