@@ -32,6 +32,8 @@ pub fn Gathering.new(schema: Schema) -> Gathering {
 
 // Returns the files of rows that this parcel shares with earlier ones.
 pub fn Gathering.add(edit self, take parcel: Parcel, file: Frozen<Text>) -> List<Duplicate> {
+  claim if succeeds { Spellings.add_row never failed }
+
   @add_parts(parcel.parts, file)
   @add_places(parcel, file)
   add_names(edit @spellings, parcel, file) catch e { fail Conflict { message: e.describe() } }

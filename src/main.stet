@@ -121,6 +121,8 @@ fn read_csv(file: cli.File) -> Text {
 }
 
 fn read_rows(program: Program, file: cli.File, edit seen: Seen) -> List<Row> {
+  claim if succeeds { rows.read never failed and Spellings.add_row never failed }
+
   text = read_csv(file)
   sheet = rows.read(program.schema, text) catch e {
     message = match e {
@@ -227,6 +229,19 @@ fn main() -> u8 {
   // If a file of rows is refused, so is the whole count, and no results are printed.
   claim if rows.read failed _ { result == 2 and io.write_stdout never called }
   claim if Spellings.add_row failed _ { result == 2 and io.write_stdout never called }
+
+  // The same goes for a summary, and nothing is saved either.
+  claim if parcels.unpack failed _ or Gathering.add failed _ {
+    result == 2 and io.write_stdout never called and save_and_print never called
+  }
+
+  // A summary is only counted once it has been checked against these formulas.
+  claim before Gathering.add(_, parcel, _) { last parcels.unpack returned parcel }
+  claim before parcels.unpack(_, wanted) { fingerprints.of returned wanted }
+
+  // No file is changed unless all of the input was accepted.
+  claim never uses files except [files.read, save_and_print]
+  claim if result == 2 { save_and_print never called }
 
   // No rows are taken from a file that stops partway through a line.
   claim before rows.read(_, text) { text.ends_with("\n") }

@@ -96,6 +96,16 @@ pub fn Parcel.pack(self) -> List<u8> {
 }
 
 pub fn unpack(file: [u8], formulas: Fingerprint) -> Parcel {
+  // The checksum covers every other byte, and the parcel is read from just those.
+  claim if succeeds {
+    checked = file.size - checksum_size
+    heading.size <= checked
+      and sha256.sha256(file[..checked]) == file[checked..]
+      and bytes.try_decode<Parcel>(file[heading.size..checked]) == result
+  }
+
+  claim if succeeds { result.formulas == formulas }
+
   if not file.starts_with(heading) and not heading.bytes.starts_with(file) {
     fail Fault.not_a_summary
   }

@@ -11,6 +11,8 @@ fn summarize(
   sending: Sending,
   options: Run,
 ) -> Output {
+  claim if succeeds { rows.read never failed and Spellings.add_row never failed }
+
   Formulas { program, quotes } = read_formulas(formulas)
   whole = whole_depth(formulas, program, sending.whole)
   refuse_repeats(files)
@@ -70,6 +72,10 @@ fn report_finished(program: Program, parcel: Parcel, take found: Results, option
 }
 
 fn gather(formulas: cli.File, program: Program, files: [cli.File]) -> Gathering {
+  claim if succeeds {
+    parcels.unpack never failed and Gathering.add never failed and Spellings.add_row never failed
+  }
+
   fingerprint = fingerprints.of(program)
   var gathered = Gathering(program.schema)
   for file in files {
@@ -113,6 +119,8 @@ fn refuse_overwriting(inputs: [cli.File], out: Path) {
 // a full disk prints nothing, and lost results leave the old file to run the command on again.
 // Returns the exit code.
 fn save_and_print(packed: Packed, text: Str) -> u8 {
+  claim result == 0 or result == 3
+
   var is_printed = false
   file_changes.save_by_writer(packed.path, writer => {
     writer.add(packed.bytes)
