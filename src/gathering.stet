@@ -6,6 +6,8 @@ import ./spellings { Quotes, Spellings }
 import ./syntax { Depth, Schema }
 import ./values { Value }
 
+part proofs/gathering
+
 // A summary's file, as it's named in a message.
 type File = Frozen<Text>
 
@@ -32,6 +34,18 @@ pub fn Gathering.new(schema: Schema) -> Gathering {
 
 // Returns the files of rows that this parcel shares with earlier ones.
 pub fn Gathering.add(edit self, take parcel: Parcel, file: Frozen<Text>) -> List<Duplicate> {
+  // An accepted parcel is never forgotten. So however many come between them, no two share a part,
+  // and neither has rows in a place that the other has finished.
+  claim if succeeds { @has(old parcel) }
+  claim every earlier: Parcel {
+    if succeeds and (old self).has(earlier) {
+      @has(earlier)
+        and share_no_part(earlier.parts, (old parcel).parts)
+        and stays_out_of(@schema, old parcel, earlier)
+        and stays_out_of(@schema, earlier, old parcel)
+    }
+  }
+
   claim if succeeds { Spellings.add_row never failed }
 
   @add_parts(parcel.parts, file)
@@ -45,6 +59,13 @@ pub fn Gathering.add(edit self, take parcel: Parcel, file: Frozen<Text>) -> List
 }
 
 fn Gathering.add_parts(edit self, names: [Text], file: File) {
+  claim every known, _ in old @parts { @parts.has(known) }
+  claim if succeeds {
+    every name in names {
+      @parts.has(spellings.plain(name)) and not (old @parts).has(spellings.plain(name))
+    }
+  }
+
   for name in names {
     added = Part { name, file }
     plain_name = spellings.plain(name)
@@ -59,21 +80,41 @@ fn repeated_part(later: Part, earlier: Part) -> Conflict {
   Conflict { message: "{later.file}: the part \"{one}\" is already in {earlier.file}{spelled}" }
 }
 
+fn Gathering.check_place(self, place: Place, is_closed: Bool, file: File) {
+  claim fails
+    == ((is_closed and @entered.has(place))
+      or any closed, _ in @finished { is_inside(place, closed) })
+
+  if is_closed and @entered.get(place) is some(other) { fail @reopened(place, file, other) }
+  for last in 0..place.size {
+    larger = place[..last + 1]
+    if @finished.get(larger) is some(other) { fail @reopened(larger, other, file) }
+  }
+}
+
 fn Gathering.add_places(edit self, parcel: Parcel, file: File) {
-  is_finished = parcel.summary.finished_to <= @schema.level_count()
-  for place in parcel.places {
-    if is_finished and @entered.get(place) is some(other) { fail @reopened(place, file, other) }
-    for depth in 1..=place.size {
-      if @finished.get(place[..depth]) is some(other) {
-        fail @reopened(place[..depth], other, file)
-      }
+  claim every known, _ in old @entered { @entered.has(known) }
+  claim every known, _ in old @finished { @finished.has(known) }
+  claim if succeeds { @has_places(parcel) }
+  claim if succeeds {
+    every place in parcel.places {
+      not (is_finished(@schema, parcel) and (old @entered).has(place))
+        and every closed, _ in old @finished { not is_inside(place, closed) }
     }
   }
 
+  is_closed = parcel.summary.finished_to <= @schema.level_count()
+  for place in parcel.places { @check_place(place, is_closed, file) }
   for place in parcel.places {
-    if is_finished { @finished[place] = file }
-    for depth in 1..=place.size { _ = @entered.get_or_insert(place[..depth], file) }
+    if is_closed { @finished[place] = file }
+    enter(edit @entered, place, file)
   }
+}
+
+fn enter(edit entered: Map<Place, File>, place: Place, file: File) {
+  claim is_entered(entered, place) and every known, _ in old entered { entered.has(known) }
+
+  for last in 0..place.size { _ = entered.get_or_insert(place[..last + 1], file) }
 }
 
 fn Gathering.reopened(self, place: [Value], finisher: File, other: File) -> Conflict {
