@@ -46,6 +46,14 @@ pub fn Gathering.add(edit self, take parcel: Parcel, file: Frozen<Text>) -> List
     }
   }
 
+  claim if succeeds {
+    every name in (old parcel).parts { @is_merged(name) }
+  }
+
+  claim every name: Text {
+    if (old self).is_merged(name) { @is_merged(name) }
+  }
+
   claim if succeeds { Spellings.add_row never failed }
 
   @add_parts(parcel.parts, file)
@@ -135,6 +143,11 @@ fn add_names(edit seen: Spellings, parcel: Parcel, file: File) {
 
 // Returns one parcel of all the parts, in which the places of this depth are finished.
 pub fn Gathering.combine(take self, plan: Plan, whole: Depth, edit published: Results) -> Parcel {
+  // No part is left off the list, so none can be counted again later.
+  claim every name: Text {
+    if succeeds and (old self).is_merged(name) { result.parts.has(name) }
+  }
+
   var batches = (take @batches).into_list()
   batches.sort_by(((depth, _)) => -depth)
   if batches is [(_, least), .., (depth, most)] and depth < whole {
@@ -145,12 +158,23 @@ pub fn Gathering.combine(take self, plan: Plan, whole: Depth, edit published: Re
     }
   }
 
+  var combined = merge_upward(batches, plan, edit published)
+  combined.finish(plan, whole, edit published)
+  combined
+}
+
+// The batches are in order, from the least finished. Each is merged once the rest have caught up.
+fn merge_upward(take batches: List<(Depth, Batch)>, plan: Plan, edit published: Results) -> Parcel {
+  claim every (_, batch) in old batches { has_parts_of(result, batch) }
+
+  spec all = batches
   var combined = batches.remove(0).1.merged
-  for (depth, batch) in batches {
+  for at, (depth, batch) in batches {
+    invariant every (_, done) in all[..at + 1] { has_parts_of(combined, done) }
+
     combined.finish(plan, depth, edit published)
     _ = combined.merge(batch.merged)  // A finished parcel has no files of rows.
   }
 
-  combined.finish(plan, whole, edit published)
   combined
 }

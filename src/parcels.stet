@@ -46,6 +46,9 @@ pub fn Parcel.new(plan: Plan, formulas: Fingerprint, name: Str) -> Parcel {
 }
 
 pub fn Parcel.add_rows(edit self, plan: Plan, added: [Row]) {
+  claim @parts == old @parts and every place in old @places { @places.has(place) }
+  claim every row in added { @places.has(row[..plan.schema.level_count()]) }
+
   @summary.merge(summary.summarize(plan, added))
   levels = plan.schema.level_count()
   for row in added {
@@ -58,6 +61,11 @@ pub fn Parcel.add_rows(edit self, plan: Plan, added: [Row]) {
 
 // Returns the files of rows that are in both.
 pub fn Parcel.merge(edit self, other: Parcel) -> List<Duplicate> {
+  claim @parts == old @parts + other.parts
+  claim every place: Place {
+    @places.has(place) == ((old @places).has(place) or other.places.has(place))
+  }
+
   @summary.merge(other.summary)
   @parts.extend(other.parts)
   @places.add_all(other.places)
@@ -78,6 +86,11 @@ pub fn Parcel.merge(edit self, other: Parcel) -> List<Duplicate> {
 // Finishes the places of this depth, and forgets what's inside them. Any other parcel with rows
 // there is refused, so their names can't clash, and no file of their rows can be counted again.
 pub fn Parcel.finish(edit self, plan: Plan, depth: Depth, edit published: Results) {
+  claim @parts == old @parts and @summary.finished_to == min(depth, old @summary.finished_to)
+  claim every place in old @places {
+    @places.has(if depth < old @summary.finished_to { place[..depth] } else { place[..] })
+  }
+
   if depth >= @summary.finished_to { return }
 
   @summary.finish(plan, depth, edit published)

@@ -15,6 +15,14 @@ spec fn Gathering.has_places(self, parcel: Parcel) -> Bool {
   }
 }
 
+spec fn Gathering.is_merged(self, part_name: Text) -> Bool {
+  any _, batch in @batches { batch.merged.parts.has(part_name) }
+}
+
+spec fn has_parts_of(parcel: Parcel, batch: Batch) -> Bool {
+  every name in batch.merged.parts { parcel.parts.has(name) }
+}
+
 spec fn is_entered(entered: Map<Place, File>, place: Place) -> Bool {
   every larger: Place {
     if is_inside(place, larger) { entered.has(larger) }
