@@ -1,4 +1,5 @@
 // These tests run the real main on a simulated machine.
+import codec
 import random { Rng }
 import server/scenarios {
   CommandResult, check_concurrent, power_loss, read_file, read_file_bytes, run_command,
@@ -389,6 +390,44 @@ test "a part may have no rows" with scenarios {
     summarize_part(3, "--whole state")
     expect run_command("finish e.tally 0.sum 3.sum").stdout.starts_with("candidate  share")
     quietly("merge e.tally 0.sum 3.sum --whole state --out a.sum")
+  })
+}
+
+// The first version wrote these for 1.csv with `--whole town`, and for 3.csv.
+const saved_towns = """
+  dGFsbGllcyBzdW1tYXJ5IDEKhvQRLC+3V1CpL7cY/GBiYsHY80JTUMHY80RQb8OhYsHY80JTUMHY80NJdHWCTS84jWlgYGBk
+  YcHY80NBbmHB5ueBH4fBSFYYI2HB2PNDUnVpwebngR+HwUhWEmJgwebngR+HwUhWGDVgYGRhwdjzQ0FuYcHm54Efh8FIVgFh
+  wdjzQ1J1acHm54Efh8FIVgFgAmJiAsHY80NBbmFiAsHY80NSdWlYIDZaXzsNTtGeNJv91hMfF9XDbLJqMNF4TBTShe1HTeOV
+  YUVub3J0aLQzQSGHrJDOkspeVrXN3IBAQdunHNfcg1BK7itjzZ94
+  """
+
+const saved_rows = """
+  dGFsbGllcyBzdW1tYXJ5IDEKhvQRLC+3V1CpL7cY/GJYIN8PauH6olwUWypZjTR+5EuGY+PHKltDO5NZOeleU/bPgt8wj1RF
+  My5jc3ZFY29hc3RhYsHY80JSSsHY80VNYWfDqYJNLziNaWRjwdjzQlJKwdjzRU1hZ8OpwdjzQ0FuYcHm54Efh8FIVhg8Y8HY
+  80JSSsHY80VNYWfDqcHY80NSdWnB5ueBH4fBSFYUYGBkYcHY80NBbmHB5ueBH4fBSFYYPGHB2PNDUnVpwebngR+HwUhWFGJg
+  webngR+HwUhWGFBgYGBgA2JiAsHY80NBbmFiAsHY80NSdWlYIDZaXzsNTtGeNJv91hMfF9XDbLJqMNF4TBTShe1HTeOVYUVj
+  b2FzdF/Mp8MRCdDTfShFogH/Ey7PmxiPoffkFH6vaeOvSAlV
+  """
+
+// If this fails after a change to the compiler, see the heading in parcels.stet.
+test "summaries that an earlier build wrote give the same results" with scenarios {
+  with_regions(() => {
+    for (file, saved) in [("a.sum", saved_towns), ("c.sum", saved_rows)] {
+      write_file(file, codec.from_base64(saved.replace("\n", "")) else panic("it's base64"))
+    }
+
+    expect_printed(
+      "finish e.tally a.sum c.sum",
+      """
+        state  town  winner
+        RJ     Magé  Ana
+
+        candidate  share  towns_won
+        Ana        71.43          2
+        Rui        28.57          1
+
+        """,
+    )
   })
 }
 
