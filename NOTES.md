@@ -3,6 +3,7 @@
 ## Open questions
 - **How should a table show that some of its values were printed earlier?** If `winner` is finished in each town and `share per town` at the country, `finish` has a share for every town, but a winner only for some. Here they still share one table, as in `run`, and the other winners' cells are blank.
 - **Is `merge --whole town` bad input if every summary is already finished to the state?** Here it isn't, since there's no mix and what it says is true. It prints nothing, and the states stay finished.
+- **May a finished state's summary grow with a label that has a new value on each row, such as `voter`?** Here it does, even if no formula uses the label, since clashes between summaries couldn't be found otherwise. `plan` gives no flag or note for that.
 
 ## Rules that must always hold
 1. However the rows are divided, and in whatever order the pieces are merged, I get exactly the result that one list of all the rows would give.
@@ -44,9 +45,7 @@
 - A formula may be nested some 500 deep, and chain some 2,000 operators.
 - Two formula files are the same if they parse alike. So needless parentheses, `1.0` for `1` and `per state, town` for `per town` aren't differences. Another name, another order, a space inside quotes and a `let` that nothing uses all are.
 - Part names also count as one if they differ only in spaces at their ends, or in how an accent is encoded. A summary that's named twice is refused as a part that comes twice.
-- A summary keeps every value of every label, even one that no formula uses, since those may clash. So it does grow with a label that has a new value on each row.
 - The warning about a file in two parts uses the names that `summarize` was given, and adds the parts if those names are the same. Later merges don't repeat it. If either copy's places are finished, the summaries are refused instead.
 - A summary with no rows is a part like any other. A formula that a command has no values for is left out, but with no rows at all the headings are printed, as by `run`.
-- `--out` has to be a regular file, or a link to one. The results are printed once the new summary is on the disk, and before it takes that name. So if a command prints results and then exits with 3, they don't count, and it has to be run again.
+- `--out` has to be a regular file, or a link to one. The results are printed once the new summary is on the disk, and before it takes that name. So if a command prints results and then fails, they don't count, and it has to be run again.
 - If the disk fails once the summary has its name, the command still succeeds, since the old file is gone. It warns that a power cut may bring the old one back. If it can't even read the file to see which it is, it says so and exits with 3. That's the one exception to rule 14.
-- If two commands write the same `--out` at once, the last to finish wins.

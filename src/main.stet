@@ -1,4 +1,4 @@
-// The command line. Only this module reads files or prints.
+// The command line. Only this module, with regions.stet, reads files or prints.
 import cli
 import csv
 import file_changes

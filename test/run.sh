@@ -25,6 +25,17 @@ expect_line '^No formula needs every individual value'
 expect_line '^middle_row .*FLAGGED$'
 expect_line '^spread +country +country$'
 
+# The count from two regions prints each line that `run` does, and only the heading twice.
+election=$examples/election.tally
+grep -E '^(state|BA|PI),' "$examples/sample.csv" > north.csv
+grep -E '^(state|RS|SP),' "$examples/sample.csv" > south.csv
+{
+  "$PROGRAM" summarize "$election" north.csv --name north --whole state --out north.sum
+  "$PROGRAM" summarize "$election" south.csv --name south --out south.sum
+  "$PROGRAM" finish "$election" north.sum south.sum | grep -v '^state '
+} | tr -s ' ' | sort > apart
+"$PROGRAM" run "$election" "$examples/sample.csv" | tr -s ' ' | sort | diff - apart
+
 # Output that can't be written gives the exit code 3.
 if [ -w /dev/full ]; then
   code=0
