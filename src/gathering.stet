@@ -167,11 +167,8 @@ pub fn Gathering.combine(take self, plan: Plan, whole: Depth, edit published: Re
 fn merge_upward(take batches: List<(Depth, Batch)>, plan: Plan, edit published: Results) -> Parcel {
   claim every (_, batch) in old batches { has_parts_of(result, batch) }
 
-  spec all = batches
   var combined = batches.remove(0).1.merged
-  for at, (depth, batch) in batches {
-    invariant every (_, done) in all[..at + 1] { has_parts_of(combined, done) }
-
+  for (depth, batch) in batches {
     combined.finish(plan, depth, edit published)
     _ = combined.merge(batch.merged)  // A finished parcel has no files of rows.
   }
