@@ -1,9 +1,7 @@
 # Notes
 
 ## Open questions
-- **How should a table show that some of its values were printed earlier?** If `winner` is finished in each town and `share per town` at the country, `finish` has a share for every town, but a winner only for some. Here they still share one table, as in `run`, and the other winners' cells are blank.
-- **Is `merge --whole town` bad input if every summary is already finished to the state?** Here it isn't, since there's no mix and what it says is true. It prints nothing, and the states stay finished.
-- **May a finished state's summary grow with a label that has a new value on each row, such as `voter`?** Here it does, even if no formula uses the label, since clashes between summaries couldn't be found otherwise. `plan` gives no flag or note for that.
+- **Should a name be refused if it only clashes with a listed spelling that no row has?** Take `read candidate "Joao" as "João"`, and a row with `JOAO`. If another row has `Joao`, the count is refused, by rule 8. If none has, `JOAO` is a candidate of its own, with no warning, since the ticket says that a spelling that no row has is fine.
 
 ## Rules that must always hold
 1. However the rows are divided, and in whatever order the pieces are merged, I get exactly the result that one list of all the rows would give.
@@ -19,7 +17,9 @@
 11. However rows are divided among parts, merged and finished early, the commands of a count that `finish` accepts have together printed each of `run`'s values exactly once.
 12. No part is counted twice, and no finished place takes in more rows.
 13. A damaged summary, or one of other formulas, never gives results.
-14. A command that fails, in any way, leaves its `--out` file as it was, or absent.
+14. A command that fails, in any way, leaves its `--out` file as it was, or absent. The one exception is a disk that fails after the summary has its name, and can't be read back.
+15. Every row with a spelling that a `read` line lists is counted once, for the name that it stands for.
+16. A formula file that worked before there were `read` lines gives the same answers.
 
 ## Other rules
 - A tie has no winner. Its leader is undefined, and its lead is 0.
@@ -37,15 +37,23 @@
 - CSV has to be UTF-8, and its separator (comma, semicolon, tab or bar) is the one that shows every declared column in the header. Cells are trimmed of every kind of space, and it doesn't matter whether an accented letter is encoded as one character or two, in rows or in formulas.
 - Case is compared by Unicode's default full folding, so `Weiß` clashes with `WEISS`. A name with a space that only an invisible character keeps from being trimmed clashes with the trimmed name. A quoted text isn't trimmed, so `"blank "` neither equals `blank` nor clashes with it. Only the first clash is reported.
 - Only a quoted text that's compared directly with a column is checked for a clash. So `winner == "joão"`, or a text that's put in a `let` first, is silently never equal to `João`.
+- `read` and `as` aren't keywords, so a column or a formula may have either name. A `let` counts as a formula, so no `read` line may follow one. Several lines may have the same name after `as`.
+- A listed spelling only matches a cell that's the same, once that's trimmed and its accents are encoded alike. `read candidate "Joao" as "João"` doesn't cover `JOAO`.
+- A row with a listed spelling is checked for clashes under both that spelling and its name, and in the places that its larger levels stand for. Two spellings that stand for one name never clash. Two that stand for different names do, even if both are listed, since rule 8 comes first.
+- A quoted text also clashes with a listed spelling that a row has, unless it's that spelling's name. So after `read candidate "branco" as "blank"`, `candidate != "Branco"` is refused if a row has `branco`.
+- Only a direct comparison with a listed spelling is a mistake. `winner == "Joao"` is silently never true.
 - A blank cell in a declared column is refused. So is `1.500` as a count, and a decimal comma anywhere.
 - A line break is LF or CR LF. An empty file, and a header with no line break after it, are refused as cut short.
 - An empty line isn't a row. A row with too many or too few cells is refused, and so is a header that names a column twice. A row in which every cell is a column's name is refused too, as the header of another file.
 - Two equal rows both count. A file that's named twice is refused. Each copy of a file gets its own warning, which names the first file with those bytes.
 - Printing rounds halves away from zero. A leader among the values of a number column is a formula's value, so it's rounded too. Groups are sorted by their names' bytes, or by value for a number column.
 - A formula may be nested some 500 deep, and chain some 2,000 operators.
-- Two formula files are the same if they parse alike. So needless parentheses, `1.0` for `1` and `per state, town` for `per town` aren't differences. Another name, another order, a space inside quotes and a `let` that nothing uses all are.
+- Two formula files are the same if they parse alike. So needless parentheses, `1.0` for `1` and `per state, town` for `per town` aren't differences. Another name, another order, a space inside quotes, a `let` that nothing uses and any change to the `read` lines, even in their order, all are.
+- Formulas with the same `per` share a table, even if some of its values were printed earlier.
+- `merge --whole town` is accepted if every summary is already finished to the state. It prints nothing, and the states stay finished.
+- A summary keeps every label's names, even if no formula uses the label, so that clashes can be found. A finished state's summary thus grows with a label such as `voter`, and `plan` gives no flag or note for that.
 - Part names also count as one if they differ only in spaces at their ends, or in how an accent is encoded. A summary that's named twice is refused as a part that comes twice.
 - The warning about a file in two parts uses the names that `summarize` was given, and adds the parts if those names are the same. Later merges don't repeat it. If either copy's places are finished, the summaries are refused instead.
 - A summary with no rows is a part like any other. A formula that a command has no values for is left out, but with no rows at all the headings are printed, as by `run`.
 - `--out` has to be a regular file, or a link to one. The results are printed once the new summary is on the disk, and before it takes that name. So if a command prints results and then fails, they don't count, and it has to be run again.
-- If the disk fails once the summary has its name, the command still succeeds, since the old file is gone. It warns that a power cut may bring the old one back. If it can't even read the file to see which it is, it says so and exits with 3. That's the one exception to rule 14.
+- If the disk fails once the summary has its name, the command still succeeds, since the old file is gone. It warns that a power cut may bring the old one back. If it can't even read the file to see which it is, it says so and exits with 3. That's the exception in rule 14.
