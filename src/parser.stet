@@ -1,12 +1,14 @@
 // Reads a formula file. README.md describes the language.
 import scan
 import unicode
+import ./aliases { Name, ReadLine }
 import ./numbers
 import ./syntax {
   Aggregate, Column, Expression, Formula, Function, Grain, Mistake, Node, Program, Role, Schema,
 }
 import ./values { Operator, Unary }
 
+// `read` and `as` aren't among these, since older files may use them as names.
 const keywords: List<Text> = [
   "levels", "labels", "counts", "numbers", "let", "per", "for", "each", "where", "if", "then",
   "else", "and", "or", "not",
@@ -15,6 +17,8 @@ const keywords: List<Text> = [
 const number_characters = ascii_set("0123456789.")
 
 type Parser { input: scan.Scanner, program: Program }
+
+type Quoted { at: Size, text: Name }
 
 pub fn parse(source: Str) -> Program {
   var parser = Parser {
@@ -46,6 +50,8 @@ fn Parser.statement(edit self) {
     return @declare_columns(role)
   }
 
+  if @is_at_read_line() { return @read_line() }
+
   is_shown = not @eat("let")
   name = @new_name()
   grain = if @eat("per") { @grain() } else { Grain() }
@@ -64,6 +70,65 @@ fn Parser.declare_columns(edit self, role: Role) {
     @program.schema.columns.push(Column { name, role })
     if not @eat(",") { return }
   }
+}
+
+// A formula named `read` goes on with `per` or `=`.
+fn Parser.is_at_read_line(edit self) -> Bool {
+  start = copy @input
+  is_read_line = @eat("read") and not @eat("per") and not @eat("=")
+  @input = start
+  is_read_line
+}
+
+fn Parser.read_line(edit self) {
+  @require_token("read")
+  (at, title) = (@position(), @peek_word())
+  if title.is_empty() { fail @mistake("expected a level or a label") }
+  if not @program.formulas.is_empty() {
+    fail @mistake("the `read` line for `{title}` has to come before the first formula")
+  }
+
+  not_text = Mistake {
+    at,
+    message: "`{title}` isn't a level or a label that's declared above this",
+  }
+
+  some(:column(column)) = @look_up(title) else fail not_text
+  if @program.schema.columns[column].role.is_numeric { fail not_text }
+  @require_token(title)
+
+  var texts: List<Quoted> = [@name_in_quotes(title)]
+  while @eat(",") { texts.push(@name_in_quotes(title)) }
+  spellings = texts.map(quoted => copy quoted.text)
+  @require_token("as")
+  name = @name_in_quotes(title)
+  texts.push(name)
+
+  @program.schema.aliases.add(ReadLine { column, spellings, name: name.text }) catch e {
+    fault = if e.is_also_name {
+      "is both a spelling and a name after `as`"
+    } else {
+      "is listed twice"
+    }
+
+    fail Mistake { at: texts[e.at].at, message: "\"{texts[e.at].text}\" {fault} for `{title}`" }
+  }
+}
+
+// A cell is trimmed and can't be blank, so no row has a name that this refuses.
+fn Parser.name_in_quotes(edit self, title: Str) -> Quoted {
+  at = @position()
+  if @input.peek_byte() != '"' { fail @mistake("expected a text in quotes for `{title}`") }
+  text = @quoted_text()
+  if text.is_empty() {
+    fail Mistake { at, message: "a text for `{title}` can't be empty" }
+  }
+
+  if unicode.trim(text) != text {
+    fail Mistake { at, message: "\"{text}\" has a space at one end, which no `{title}` can have" }
+  }
+
+  Quoted { at, text: Frozen.of(text) }
 }
 
 fn Parser.new_name(edit self) -> Text {
@@ -130,8 +195,8 @@ fn Parser.operand(edit self) -> Expression {
   }
 
   if @eat("if") { return Expression { at, node: @choice() } }
-  node = match @input.peek_byte() {
-    some('"') => @quoted_text()
+  node: Node = match @input.peek_byte() {
+    some('"') => :constant(values.text(@quoted_text()))
     some('0'..='9') => @number()
     else => @name_or_call()
   }
@@ -147,12 +212,12 @@ fn Parser.choice(edit self) -> Node {
   :choice(condition, if_true, @expression())
 }
 
-fn Parser.quoted_text(edit self) -> Node {
+fn Parser.quoted_text(edit self) -> Text {
   at = @position()
   @require_token("\"")
   text = @input.eat_chars_while(c => c is not '"' | '\n')
   if not @input.eat("\"") { fail Mistake { at, message: "this quote is never closed" } }
-  :constant(values.text(text))
+  text
 }
 
 fn Parser.number(edit self) -> Node {

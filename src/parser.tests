@@ -71,3 +71,83 @@ test "mistakes are explained" {
 }
 
 expect Mistake { at: 8, message: "oops" }.describe("a\n\tsão b") == "2:6: oops\n   são b\n       ^"
+
+// Returns the `read` lines as "column: spellings > name", or else where the mistake is and what.
+fn read_lines(source: Str) -> Text {
+  whole = "{header}{source}\nx = 1"
+  program = parse(whole) catch e {
+    return match e {
+      Mistake(mistake) => mistake.describe(whole).lines()[0]
+      TooDeep(_) => "too deep"
+    }
+  }
+
+  lines = program.schema.aliases.lines.map(line => {
+    "{line.column}: {line.spellings.map(spelling => copy spelling.value).join("|")} > {line.name}"
+  })
+
+  lines.join("; ")
+}
+
+test "a read line has a column, its spellings and their name" {
+  expect read_lines(`read candidate "Joao", "JOÃO" as "João"`) == "2: Joao|JOÃO > João"
+  expect read_lines("read town \"# 1\" as\n\"a, b\" labels party read party\"p\"as\"P\"")
+    == "1: # 1 > a, b; 6: p > P"
+}
+
+test "lines may share a name, and each column has its own spellings" {
+  expect read_lines(`read town "a" as "b" read town "c" as "b"`) == "1: a > b; 1: c > b"
+  expect read_lines(`read town "a" as "b" read state "a" as "c" read candidate "b" as "a"`)
+    == "1: a > b; 0: a > c; 2: b > a"
+}
+
+test "`read` and `as` are still names" {
+  expect parsed("read = 1 as = read") == "f0"
+  expect parsed("read # of them\n per town = 1 let as = 2 x = read + as") == "(f0 + f1)"
+  expect parsed("let read = 1 reader = read person = 2") == "2"
+  expect parsed("counts read, as x = read as2 = as") == "c7"
+  expect read_lines(`labels read, as read read "a" as "b" read as "as" as "read"`)
+    == "6: a > b; 7: as > read"
+}
+
+test "a read line needs a level or a label, and comes before the formulas" {
+  column = each("a", "country", "party", "Town")
+  expect read_lines("read {column} \"1\" as \"2\" labels party")
+    == "2:6: `{column}` isn't a level or a label that's declared above this"
+  expect read_lines("{each("", "let ")}y = 1\nread town \"a\" as \"b\"")
+    == "3:6: the `read` line for `town` has to come before the first formula"
+}
+
+test "a text has only one meaning in its column" {
+  twice = "\"a\" is listed twice for `town`"
+  expect read_lines(`read town "a", "b", "a" as "c"`) == "2:21: {twice}"
+  expect read_lines("read town \"a\" as \"b\"\nread town \"a\" as \"{each("b", "c")}\"")
+    == "3:11: {twice}"
+
+  both = "\"a\" is both a spelling and a name after `as` for `town`"
+  expect read_lines(`read town "b", "a" as "a"`) == "2:23: {both}"
+  expect read_lines("read town \"a\" as \"b\"\nread town \"c\" as \"a\"") == "3:18: {both}"
+  expect read_lines("read town \"b\" as \"a\"\nread town \"a\" as \"c\"") == "3:11: {both}"
+}
+
+test "a text in a read line isn't empty, and has no space at either end" {
+  (line, at) = each(
+    (`read town "?" as "b"`, 11),
+    (`read town "a", "?" as "b"`, 16),
+    (`read town "a" as "?"`, 18),
+  )
+
+  expect read_lines(line.replace("?", "")) == "2:{at}: a text for `town` can't be empty"
+  text = each(" c", "c ", " ", "c\u{a0}", "\u{3000}c", "c\t")
+  expect read_lines(line.replace("?", text))
+    == "2:{at}: \"{text}\" has a space at one end, which no `town` can have"
+}
+
+test "a read line that's badly formed is explained" {
+  expect read_lines(`read "a" as "b"`) == "2:6: expected a level or a label"
+  expect read_lines(`read town as "b"`) == "2:11: expected a text in quotes for `town`"
+  expect read_lines(`read town "a" "b"`) == "2:15: expected `as`"
+  expect read_lines(`read town "a" as b`) == "2:18: expected a text in quotes for `town`"
+  expect read_lines(`read town "a" as "b", "c"`) == "2:21: expected a name"
+  expect read_lines(`read town "a" as "b`) == "2:18: this quote is never closed"
+}

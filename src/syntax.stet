@@ -1,11 +1,12 @@
 // A formula file, as the parser leaves it. Names have been replaced by positions.
 import scan
+import ./aliases { Aliases }
 import ./values { Operator, Unary, Value }
 
 pub data Program { schema: Schema, formulas: List<Formula> }
 
 // The geographic levels are the first columns, from the largest to the smallest.
-pub data Schema { columns: List<Column> }
+pub data Schema { columns: List<Column>, aliases: Aliases = Aliases() }
 
 pub data Column { name: Text, role: Role }
 
