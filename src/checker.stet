@@ -71,6 +71,8 @@ fn Checker.binary_type(
   (operands, outcome): (Type, Type) = match operator {
     :equal | :unequal => {
       _ = @require_type(@type_of(left, scope), right, scope)
+      @refuse_listed(left, right)
+      @refuse_listed(right, left)
       return :truth
     }
     :either | :both => (:truth, :truth)
@@ -81,6 +83,19 @@ fn Checker.binary_type(
   _ = @require_type(operands, left, scope)
   _ = @require_type(operands, right, scope)
   outcome
+}
+
+// Formulas only see the name that a listed spelling stands for, so no row could match the spelling.
+fn Checker.refuse_listed(self, one: Expression, other: Expression) {
+  (:column(column), :constant(:text(quoted))) = (one.node, other.node) else return
+  schema = @program.schema
+  if not schema.aliases.is_listed(column, quoted) { return }
+
+  (title, name) = (schema.columns[column].name, schema.aliases.name_for(column, quoted))
+  fail Mistake {
+    at: other.at,
+    message: "`{title}` is never \"{quoted}\", since that's read as \"{name}\"",
+  }
 }
 
 fn Checker.aggregate_type(self, aggregate: Aggregate, at: Size, scope: Scope) -> Type {

@@ -2,6 +2,7 @@ const header = """
   levels state, town
   labels candidate
   counts votes
+  read candidate "branco", "em branco" as "blank"
   winner per town = leader(sum(votes) for each candidate)
 
   """
@@ -55,6 +56,25 @@ test "a leader needs rivals" {
   expect verdict("x = leader(votes)") == "`leader` needs a `for each`, to say who is competing"
   expect verdict("x per candidate = leader(sum(votes) for each candidate)")
     == "this `for each` has only one group, since its columns are fixed here"
+}
+
+test "a column can't be compared with a spelling that's read as another name" {
+  comparison = each(`candidate != "branco"`, `"branco" == candidate`, `(candidate) == ("branco")`)
+
+  formula = each(
+    "x = count(where ?)",
+    "x = sum(if votes > 0 and not ? then 1 else 0)",
+    "x = max(count() for each candidate where ?)",
+    "let unused per candidate = ?",
+  )
+
+  expect verdict(formula.replace("?", comparison))
+    == "`candidate` is never \"branco\", since that's read as \"blank\""
+}
+
+test "it can be compared with the name, and anything else with the spelling" {
+  comparison = each(`candidate != "blank"`, `town == "branco"`, `winner == "branco"`)
+  expect verdict("x = count(where {comparison})") == "accepted"
 }
 
 expect verdict("x = 1" + " + 1".repeat(3000)) == "too deep"
