@@ -9,6 +9,13 @@ pub type Fingerprint = [u8; 32]
 pub fn of(program: Program) -> Fingerprint {
   var text = ""
   for column in program.schema.columns { text.add("{column.role.keyword} {column.name}\n") }
+  for line in program.schema.aliases.lines {
+    // A text has no quote in it, and the last is the name.
+    text.add("read {line.column}")
+    for quoted in line.spellings + [line.name] { text.add(" \"{quoted}\"") }
+    text.add("\n")
+  }
+
   for formula in program.formulas {
     text.add("{formula.name} {formula.is_shown} {formula.grain} ")
     spell(formula.body, edit text)

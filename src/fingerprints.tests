@@ -6,6 +6,8 @@ const source = """
   levels state, town
   labels candidate
   counts votes, registered
+  read candidate "Joao", "JOÃO" as "João"
+  read town "Poa" as "Poá"
   let all = sum(votes where candidate != "No # one")
   let unused = 1
   share per candidate = if all > 0 then 100 * sum(votes) / all else -1
@@ -23,6 +25,7 @@ test "comments, spacing and line endings make no difference" {
     ("\n", " "),
     ("\n", "  # A \"comment\"\n\n\t"),
     (" * sum(votes) / ", "*sum ( votes )/"),
+    (`, "JOÃO" as `, `,"JOÃO"as`),
   )
 
   expect is_same_after(before, after)
@@ -56,6 +59,21 @@ test "any other change does" {
     ("each town", "each state"),
     (" for each town", ""),
     ("max(sum(votes)", "max(sum(registered)"),
+  )
+
+  expect not is_same_after(before, after)
+}
+
+test "so does any change to the read lines" {
+  (before, after) = each(
+    (`read town "Poa" as "Poá"`, ""),
+    ("read town", "read state"),
+    (`"Poa"`, `"POA"`),
+    (`"Poá"`, `"Itu"`),
+    (`"Poa" as "Poá"`, `"Poá" as "Poa"`),
+    (`"Joao", "JOÃO"`, `"Joao"`),
+    (`"Joao", "JOÃO"`, `"Joao JOÃO"`),
+    (`"Joao", "JOÃO"`, `"JOÃO", "Joao"`),
   )
 
   expect not is_same_after(before, after)
