@@ -1,4 +1,5 @@
 // The `read` lines of a formula file, which say that several spellings are one name.
+import ./values { Value }
 
 pub type Name = Frozen<Text>
 
@@ -39,4 +40,14 @@ pub fn Aliases.name_for(self, column: Size, written: Name) -> Name {
 
 pub fn Aliases.is_listed(self, column: Size, written: Name) -> Bool {
   @name_for(column, written) != written
+}
+
+// Replaces each listed spelling in these rows by its name.
+pub fn Aliases.rename(self, edit rows: [List<Value>]) {
+  if @lines.is_empty() { return }
+  for edit row in rows {
+    for column, edit value in row {
+      if value is :text(written) { value = :text(@name_for(column, written)) }
+    }
+  }
 }

@@ -43,6 +43,41 @@ pub fn election(seed: Int) -> Text {
   text
 }
 
+// A spelling stands for another name in each column. The town "n2" is a real candidate's name.
+pub const read_lines = """
+  read state "a", "N0" as "n0"
+  read town "a" as "n1"
+  read town "n2", "b" as "n1"
+  read place "b" as "n0"
+  read candidate "a" as "n2"
+  read candidate "b", "N0" as "n0"
+
+  """
+
+// The other ways in which `read_lines` lets a name be written, in each of the first four columns.
+const other_spellings: List<(Size, Text, List<Text>)> = [
+  (0, "n0", ["a", "N0"]),
+  (1, "n1", ["a", "n2", "b"]),
+  (2, "n0", ["b"]),
+  (3, "n2", ["a"]),
+  (3, "n0", ["b", "N0"]),
+]
+
+// Rewrites some names of an election, so that it needs `read_lines` to mean the same.
+pub fn with_listed_spellings(csv: Str, seed: Int) -> Text {
+  var writer = Writer { rng: random.new(seed) }, text = ""
+  for line in csv.lines() {
+    var cells = line.split(',').map(cell => Text(cell))
+    for (column, name, spellings) in other_spellings {
+      if cells[column] == name and writer.rng.chance(0.6) { cells[column] = writer.pick(spellings) }
+    }
+
+    text.add("{cells.join(",")}\n")
+  }
+
+  text
+}
+
 fn Writer.pick(edit self, choices: [Text]) -> Text {
   @rng.choice(choices) else panic("there's a choice")
 }

@@ -124,7 +124,7 @@ fn read_rows(program: Program, file: cli.File, edit seen: Seen) -> List<Row> {
   claim if succeeds { rows.read never failed and Spellings.add_row never failed }
 
   text = read_csv(file)
-  sheet = rows.read(program.schema, text) catch e {
+  var sheet = rows.read(program.schema, text) catch e {
     message = match e {
       BadRow(row) => "{file.path()}:{row.line}: {printf.replace_control_chars(row.message)}"
       csv.ParseError(error) => "{file.path()}:{error.line}: {error.kind.message()}"
@@ -133,6 +133,7 @@ fn read_rows(program: Program, file: cli.File, edit seen: Seen) -> List<Row> {
     fail BadInput { message }
   }
 
+  program.schema.aliases.rename(edit sheet.rows)
   name = Frozen.of("{file.path()}")
   for at, row in sheet.rows {
     seen.spellings.add_row(row, name, sheet.lines[at]) catch e {

@@ -3,6 +3,7 @@ import random { Rng }
 import unicode
 import server/scenarios { CommandResult, run_command, write_file }
 import ./fixtures
+import ./generated
 
 const formulas = """
   turnout = 100 * sum(votes) / sum(max(registered) for each place)
@@ -606,5 +607,111 @@ test "the groups 1.231 and 1.234 aren't printed under one name" with scenarios {
       and flag.starts_with("FLAG: `third` needs every individual value")
     expect run_command("try g.tally g.csv").stdout.contains(table)
     expect run_command("run g.tally g.csv --exact").stdout.contains("\n617/500      2/3\n")
+  })
+}
+
+fn write_tally(lines: [Str]) {
+  write_file("e.tally", "levels state, town\nlabels candidate\ncounts votes\n{lines.join("\n")}\n")
+}
+
+test "a winner's spellings are counted as one name, even one that no row has" with scenarios {
+  with_tool(() => {
+    write_tally([
+      `read candidate "Joao", "JOÃO" as "João"`,
+      `read candidate "branco", "em branco" as "blank"`,
+      `winner = leader(sum(votes) for each candidate where candidate != "blank")`,
+      "total per candidate = sum(votes)",
+    ])
+
+    write_votes(
+      "1.csv",
+      "SP,Itu,João,20\nSP,Itu,Maria,50\nRJ,Magé, Joao ,25\nRJ,Magé,branco,70\nBA,Ilhéus,JOÃO,10\n",
+    )
+
+    expected = """
+      winner  João
+
+      candidate  total
+      João          55
+      Maria         50
+      blank         70
+
+      """
+
+    expect run_command("run e.tally 1.csv") == CommandResult { stdout: expected }
+    CommandResult { exit_code, stdout, .. } = run_command("try e.tally 1.csv")
+    expect exit_code == 0 and stdout.contains(expected)
+  })
+}
+
+test "a town's line applies in every state, and in no other column" with scenarios {
+  with_tool(() => {
+    write_tally([
+      `read town "Sao Jose", "S. José" as "São José"`,
+      "winner per town = leader(sum(votes) for each candidate)",
+    ])
+
+    write_votes(
+      "1.csv",
+      "SC,Sao Jose,Ana,30\nSC,Sao Jose,Rui,10\nRN,Sao Jose,Sao Jose,9\nRN,Sao Jose,Ana,4\n",
+    )
+
+    write_votes("2.csv", "SC,S. José,Ana,5\nSC,S. José,Rui,40\n")
+    expect run_command("run e.tally 1.csv 2.csv") == CommandResult {
+      stdout: "state  town      winner\nRN     São José  Sao Jose\nSC     São José  Rui\n",
+    }
+  })
+}
+
+test "a spelling is matched however its accents are encoded" with scenarios {
+  with_tool(() => {
+    listed = each("Zé", "Ze\u{301}")
+    write_tally(["read candidate \"{listed}\" as \"Jose\u{301}\"", "n per candidate = count()"])
+    write_votes("1.csv", "SP,Itu,Zé,1\nSP,Itu,Ze\u{301}\u{a0},1\nSP,Itu,José,1\n")
+    expect run_command("run e.tally 1.csv")
+      == CommandResult { stdout: "candidate  n\nJosé       3\n" }
+  })
+}
+
+test "a mistake about a spelling gives its line, and no results" with scenarios {
+  (first, second, message) = each(
+    (
+      `read candidate "Silva" as "João"`,
+      `read candidate "Mara", "Silva" as "Maria"`,
+      "5:24: \"Silva\" is listed twice for `candidate`",
+    ),
+    (
+      `read candidate "Jota" as "Joao"`,
+      `read candidate "Joao" as "João"`,
+      "5:16: \"Joao\" is both a spelling and a name after `as` for `candidate`",
+    ),
+    (
+      `read candidate "branco" as "blank"`,
+      `valid = sum(votes where candidate != "branco")`,
+      "5:38: `candidate` is never \"branco\", since that's read as \"blank\"",
+    ),
+  )
+
+  with_tool(() => {
+    write_tally([first, second, "total per candidate = sum(votes)"])
+    write_votes("1.csv", "SP,Itu,Maria,50\n")
+    CommandResult { exit_code, stdout, stderr } =
+      run_command("{each("run e.tally 1.csv", "try e.tally 1.csv", "plan e.tally")}")
+    expect exit_code == 2 and stdout == "" and stderr.starts_with("tallies: e.tally:{message}\n")
+  })
+}
+
+test "made-up formulas give what they would if the rows were edited by hand" with scenarios {
+  seed = each(0..150)
+  edited = generated.election(seed + 4000)
+  with_tool(() => {
+    write_file("edited.tally", fixtures.declarations + generated.formulas(seed))
+    write_file("e.tally", fixtures.declarations + generated.read_lines + generated.formulas(seed))
+    write_file("edited.csv", edited)
+    write_file("1.csv", generated.with_listed_spellings(edited, seed))
+    for command in ["run --exact", "try --rounds 1"] {
+      outcome = run_command("{command} e.tally 1.csv")
+      expect outcome.exit_code == 0 and outcome == run_command("{command} edited.tally edited.csv")
+    }
   })
 }

@@ -393,6 +393,63 @@ test "a part may have no rows" with scenarios {
   })
 }
 
+fn add_read_lines(lines: Str) {
+  write_file("e.tally", election.replace("let all", "{lines}\nlet all"))
+}
+
+test "regions that spell a name differently are counted together" with scenarios {
+  with_regions(() => {
+    add_read_lines(`read candidate "Joao" as "João"`)
+    write_rows("1.csv", "PI,Picos,Joao,30\nPI,Picos,Maria,20\n")
+    write_rows("2.csv", "SP,Itu,João,15\nSP,Itu,Joao,15\nSP,Itu,Maria,25\nSP,Poá,Maria,15\n")
+    expect_printed(
+      "summarize e.tally 1.csv --name north --whole town --out a.sum",
+      "state  town   winner\nPI     Picos  João\n",
+    )
+
+    quietly("summarize e.tally 2.csv --name south --out b.sum")
+    expect_printed(
+      "finish e.tally a.sum b.sum",
+      """
+        state  town  winner
+        SP     Itu   João
+        SP     Poá   Maria
+
+        candidate  share  towns_won
+        João          50          2
+        Maria         50          1
+
+        """,
+    )
+  })
+}
+
+test "a finished town takes in no more rows under another spelling" with scenarios {
+  with_regions(() => {
+    add_read_lines(`read state "São Paulo" as "SP" read town "Poa" as "Poá"`)
+    write_rows("2.csv", "São Paulo,Poa,Ana,5\n")
+    (closed, open) = each((1, 2), (2, 1))
+    summarize_part(closed, "--whole town")
+    summarize_part(open)
+    expect_refusal(
+      "1.sum 2.sum",
+      "{open}.sum: this has rows in the town \"SP / Poá\", which is finished in {closed}.sum",
+    )
+  })
+}
+
+test "a summary from before a read line was added is of other formulas" with scenarios {
+  with_regions(() => {
+    summarize_part(1)
+    add_read_lines(`read candidate "Ana" as "Anna"`)
+    summarize_part(2)
+    expect_refusal(
+      "2.sum 1.sum",
+      "1.sum: this summary was made from other formulas than those in e.tally",
+    )
+  })
+}
+
 // The first version wrote these for 1.csv with `--whole town`, and for 3.csv.
 const saved_towns = """
   dGFsbGllcyBzdW1tYXJ5IDEKhvQRLC+3V1CpL7cY/GBiYsHY80JTUMHY80RQb8OhYsHY80JTUMHY80NJdHWCTS84jWlgYGBk
