@@ -133,7 +133,6 @@ fn read_rows(program: Program, file: cli.File, edit seen: Seen) -> List<Row> {
     fail BadInput { message }
   }
 
-  program.schema.aliases.rename(edit sheet.rows)
   name = Frozen.of("{file.path()}")
   for at, row in sheet.rows {
     seen.spellings.add_row(row, name, sheet.lines[at]) catch e {
@@ -142,6 +141,7 @@ fn read_rows(program: Program, file: cli.File, edit seen: Seen) -> List<Row> {
   }
 
   if not sheet.rows.is_empty() { seen.warn_of_copy(name.value, text) }
+  program.schema.aliases.rename(edit sheet.rows)
   take sheet.rows
 }
 

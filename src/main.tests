@@ -715,3 +715,65 @@ test "made-up formulas give what they would if the rows were edited by hand" wit
     }
   })
 }
+
+test "a read line doesn't let votes be split by case" with scenarios {
+  (one, other, one_shown, other_shown) = each(
+    ("Joao", "JOAO", `"Joao" (read as "João")`, `"JOAO"`),
+    ("Joao", "Jo\u{200b}ao", `"Joao" (read as "João")`, `"Jo<U+200B>ao"`),
+    ("Joao", "joão", `"Joao" (read as "João")`, `"joão"`),
+    ("Joao", "joao", `"Joao" (read as "João")`, `"joao" (read as "Maria")`),
+    ("joao", "M.", `"joao" (read as "Maria")`, `"M." (read as "MARIA")`),
+  )
+
+  with_tool(() => {
+    write_tally([
+      `read candidate "Joao" as "João"`,
+      `read candidate "joao" as "Maria"`,
+      `read candidate "M." as "MARIA"`,
+      "total per candidate = sum(votes)",
+    ])
+
+    write_votes("a.csv", "SP,Itu,{one},30\n")
+    write_votes("b.csv", "RJ,Magé,{other},25\n")
+    command = each("run", "try")
+    expect run_command("{command} e.tally a.csv b.csv")
+      == clash("b.csv:2: candidate is {other_shown}, but a.csv:2 has {one_shown}")
+    expect run_command("{command} e.tally b.csv a.csv")
+      == clash("a.csv:2: candidate is {one_shown}, but b.csv:2 has {other_shown}")
+
+    // A spelling that no row has clashes with nothing.
+    expect run_command("{command} e.tally {each("a.csv", "b.csv")}").exit_code == 0
+  })
+}
+
+test "towns clash within a state, however that's spelled" with scenarios {
+  with_tool(() => {
+    write_tally([`read state "Piauí" as "PI" read town "B. Jesus" as "Bom Jesus"`, "n = count()"])
+    write_votes("a.csv", "Piauí,B. Jesus,Ana,1\nRS,B. JESUS,Ana,1\nRS,BOM JESUS,Ana,1\n")
+    expect run_command("run e.tally a.csv") == CommandResult { stdout: "n  3\n" }
+
+    town = each("B. JESUS", "BOM JESUS")
+    write_votes("b.csv", "PI,{town},Ana,1\n")
+    expect run_command("run e.tally a.csv b.csv")
+      == clash("b.csv:2: town is \"{town}\", but a.csv:2 has \"B. Jesus\" (read as \"Bom Jesus\")")
+  })
+}
+
+test "a quoted text clashes with a row's spelling or its name, unless it's that name"
+    with scenarios {
+  with_tool(() => {
+    line = `read candidate "branco", "BLANK" as "blank"`
+    write_votes("a.csv", "SP,Itu,branco,1\nSP,Itu,BLANK,2\nSP,Itu,Ana,4\n")
+    for (quote, total) in [("blank", 4), ("branco ", 7)] {
+      write_tally([line, "valid = sum(votes where candidate != \"{quote}\")"])
+      expect run_command("run e.tally a.csv") == CommandResult { stdout: "valid  {total}\n" }
+    }
+
+    for quote in ["Blank", "Branco"] {
+      write_tally([line, "valid = sum(votes where candidate != \"{quote}\")"])
+      expect run_command("run e.tally a.csv") == clash(
+        "a.csv:2: candidate is \"branco\" (read as \"blank\"), but e.tally:5 has \"{quote}\""
+      )
+    }
+  })
+}

@@ -1,5 +1,6 @@
 // Refuses names that differ only in letter case or in invisible characters. The rows can't say
-// whether such spellings mean one name, and counting them apart would split its votes.
+// whether such spellings mean one name, and counting them apart would split its votes. A spelling
+// that a `read` line lists is checked both as it's written and as the name that it stands for.
 import printf
 import scan
 import unicode
@@ -9,8 +10,8 @@ import ./values { Value }
 
 part proofs/spellings
 
-// A name as it's written, and where. A summary has no lines.
-pub data Spelling { name: Frozen<Text>, file: Frozen<Text>, line: Int? }
+// A name as it's written, what it counts for, and where. A summary has no lines.
+pub data Spelling { written: Frozen<Text>, name: Frozen<Text>, file: Frozen<Text>, line: Int? }
 
 pub data Clash { column: Text, one: Spelling, other: Spelling }
 
@@ -22,7 +23,8 @@ type Scope { column: Size, place: Size }
 pub type Quotes = Map<(Size, Text), List<Spelling>>
 
 // The names in all the rows so far. `numbers` gives each a number, and saves working out its plain
-// form for every row. `firsts` has the spelling that each plain form was first seen in.
+// form for every row. A listed spelling shares its name's number. `firsts` has the spelling that
+// each plain form was first seen in.
 pub type Spellings {
   schema: Schema,
   quotes: Quotes,
@@ -48,9 +50,9 @@ pub fn Spellings.add_row(edit self, row: [Value], file: Frozen<Text>, line: Int?
   for column, value in row {
     invariant @extends(old self) and @number_after(row, column) == place
 
-    :text(name) = value else continue
+    :text(written) = value else continue
     if @schema.columns[column].role is not :level { place = 0 }
-    place = @add_name(Scope { column, place }, name, file, line)
+    place = @add_name(Scope { column, place }, written, file, line)
   }
 }
 
@@ -58,33 +60,46 @@ pub fn Spellings.add_row(edit self, row: [Value], file: Frozen<Text>, line: Int?
 fn Spellings.add_name(
   edit self,
   scope: Scope,
-  name: Frozen<Text>,
+  written: Frozen<Text>,
   file: Frozen<Text>,
   line: Int?,
 ) -> Size {
   claim @extends(old self)
-  claim if succeeds { @numbers.get((scope, name)) == result }
+  claim if succeeds { @numbers.get((scope, written)) == result }
 
-  if @numbers.get((scope, name)) is some(number) { return number }
+  if @numbers.get((scope, written)) is some(number) { return number }
 
-  spelling = Spelling { name, file, line }
-  plain_name = plain(name.value)
-  if @rival_of(scope, name.value, plain_name) is some(other) {
+  name = @schema.aliases.name_for(scope.column, written)
+  spelling = Spelling { written, name, file, line }
+  @reserve(scope, name.value, spelling)
+  number: Size = @numbers.get_or_insert((scope, name), @firsts.size)
+  if written == name { return number }
+
+  @reserve(scope, written.value, spelling)
+  @numbers[(scope, written)] = number
+  number
+}
+
+// Keeps every near match of `form` for this spelling's name, or fails if another has one.
+fn Spellings.reserve(edit self, scope: Scope, form: Str, spelling: Spelling) {
+  plain_form = plain(form)
+  if @rival_of(scope, form, plain_form, spelling.name.value) is some(other) {
     fail Clash { column: @schema.columns[scope.column].name, one: spelling, other }
   }
 
-  @firsts[(scope, plain_name)] = spelling
-  @numbers[(scope, name)] = @firsts.size
-  @firsts.size
+  _ = @firsts.get_or_insert((scope, plain_form), spelling)
 }
 
-// Returns a spelling that a new name clashes with.
-fn Spellings.rival_of(self, scope: Scope, name: Str, plain_name: Str) -> Spelling? {
-  if @firsts.get((scope, plain_name)) is some(first) { return first }
+// Returns a near match of `form` that doesn't stand for `name`.
+fn Spellings.rival_of(self, scope: Scope, form: Str, plain_form: Str, name: Str) -> Spelling? {
+  if @firsts.get((scope, plain_form)) is some(first) and first.name.value != name { return first }
 
   // Spaces around a quoted text are neither case nor invisible, so they alone make no clash.
-  quotes = try @quotes.get((scope.column, plain_name))
-  quotes.first_where(quote => unicode.trim(quote.name.value) != name)
+  quotes = try @quotes.get((scope.column, plain_form))
+  quotes.first_where(quote => {
+    trimmed = unicode.trim(quote.name.value)
+    trimmed != form and trimmed != name
+  })
 }
 
 pub fn find_quotes(program: Program, source: Str, file: Frozen<Text>) -> Quotes {
@@ -92,7 +107,7 @@ pub fn find_quotes(program: Program, source: Str, file: Frozen<Text>) -> Quotes 
   var quotes = Quotes()
   for formula in program.formulas {
     for (column, name, at) in comparisons(formula.body) {
-      spelling = Spelling { name, file, line: lines.line_at(at) }
+      spelling = Spelling { written: name, name, file, line: lines.line_at(at) }
       quotes.get_or_insert((column, plain(name.value)), []).push(spelling)
     }
   }
@@ -130,9 +145,14 @@ pub fn plain(name: Str) -> Text {
 }
 
 pub fn Clash.describe(self) -> Text {
-  "{@one.position()}: {@column} is \"{revealed(@one.name.value)}\", "
-    + "but {@other.position()} has \"{revealed(@other.name.value)}\", "
+  "{@one.position()}: {@column} is {@one.quoted()}, "
+    + "but {@other.position()} has {@other.quoted()}, "
     + "which differs only in case or invisible characters"
+}
+
+fn Spelling.quoted(self) -> Text {
+  meaning = if @written == @name { "" } else { " (read as \"{revealed(@name.value)}\")" }
+  "\"{revealed(@written.value)}\"{meaning}"
 }
 
 fn Spelling.position(self) -> Text {
