@@ -137,7 +137,12 @@ fn Gathering.reopened(self, place: [Value], finisher: File, other: File) -> Conf
 fn add_names(edit seen: Spellings, parcel: Parcel, file: File) {
   for place in parcel.places { seen.add_row(place, file, none) }
   for (column, name) in parcel.labels {
-    seen.add_row(List.filled(column, Value.undefined) + [name], file, none)
+    row = match name {
+      :path(parts) => parts.map(each => values.text(each))
+      else => List.filled(column, Value.undefined) + [name]
+    }
+
+    seen.add_row(row, file, none)
   }
 }
 

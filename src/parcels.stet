@@ -12,6 +12,7 @@ import ./values { Value }
 // A place's name, after those of the larger places that it's in.
 pub type Place = List<Value>
 
+// `labels` also has the spellings that `read` lines have replaced in the rows, even a level's.
 pub data Parcel {
   formulas: Fingerprint,
   summary: Summary,
@@ -98,6 +99,8 @@ pub fn Parcel.finish(edit self, plan: Plan, depth: Depth, edit published: Result
   for place in @places { larger.add(place[..depth]) }
   @places = larger
   @row_files.clear()
+  levels = plan.schema.level_count()
+  @labels.retain(((column, _)) => column < depth or column >= levels)
 }
 
 pub fn Parcel.pack(self) -> List<u8> {

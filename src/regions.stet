@@ -21,6 +21,7 @@ fn summarize(
   var parcel = Parcel(plan, fingerprints.of(program), name), found = Results()
   var seen = Seen { spellings: Spellings(program.schema, quotes) }
   for file in files { parcel.add_rows(plan, read_rows(program, file, edit seen)) }
+  parcel.labels.add_all(seen.spellings.listed)
   for hash, file in seen.files {
     parcel.row_files[hash] = RowFile { name: file, part_name: name }
   }

@@ -438,6 +438,108 @@ test "a finished town takes in no more rows under another spelling" with scenari
   })
 }
 
+test "a listed spelling clashes with another summary's, even once it's merged and finished"
+    with scenarios {
+  (row, column, listed, name, odd, whole) = each(
+    ("RS,Canela,ANNA,1", "candidate", "Anna", "Ana", "ANNA", "state"),
+    ("SP,POA,Ana,1", "town", "Poa", "Poá", "POA", "town"),
+    ("SÃO PAULO,Itu,Ana,1", "state", "São Paulo", "SP", "SÃO PAULO", "state"),
+  )
+
+  with_regions(() => {
+    add_read_lines(
+      `read state "São Paulo" as "SP" read town "Poa" as "Poá" read candidate "Anna" as "Ana"`
+    )
+    write_rows("1.csv", "São Paulo,Poa,Anna,1\n")
+    write_rows("2.csv", "{row}\n")
+    for number in 1..=3 { summarize_part(number) }
+    expect run_command(
+      "merge e.tally 3.sum 1.sum --out a.sum {each("", "--whole {whole}")}"
+    ).exit_code == 0
+
+    (one, other) = ("\"{listed}\" (read as \"{name}\")", "\"{odd}\"")
+    expect_refusal("a.sum 2.sum", clash_message("2.sum: {column} is {other}, but a.sum has {one}"))
+    expect_refusal("2.sum a.sum", clash_message("a.sum: {column} is {one}, but 2.sum has {other}"))
+  })
+}
+
+test "a finished state's summary has no spelling of a place inside it" with scenarios {
+  with_regions(() => {
+    add_read_lines(`read town "Poa" as "Poá" read candidate "Anna" as "Ana"`)
+    write_rows("1.csv", "SP,Poa,Anna,1\n")
+    summarize_part(1, "--whole state")
+    saved = read_file_bytes("1.sum") else panic("it was written")
+    expect saved.contains("Anna") and not saved.contains("Po")
+  })
+}
+
+// Any column may have these texts. A lower case letter stands for the name beside it.
+const texts: List<(Text, Text)> = [
+  ("a", "X"),
+  ("b", "X"),
+  ("x", "X"),
+  ("c", "Y"),
+  ("d", "y\u{200b}"),
+  ("X", "X"),
+  ("Y", "Y"),
+  ("A", "A"),
+  ("C", "C"),
+  ("E", "E"),
+]
+
+// Goes through every pair of rows. Each cell is a text and what it stands for.
+fn splits_votes(drawn: [List<(Text, Text)>]) -> Bool {
+  for a in drawn {
+    for b in drawn {
+      for column in 0..3 {
+        (one, other) = (a[column], b[column])
+        is_together = column != 1 or a[0].1 == b[0].1
+        forms =
+          [one.0, one.1, other.0, other.1].map(text => text.trim_suffix("\u{200b}").lower_ascii())
+        if is_together and one.1 != other.1 and forms[..2].any(form => forms[2..].has(form)) {
+          return true
+        }
+      }
+    }
+  }
+
+  false
+}
+
+test "with read lines, a count is refused just if it would split votes, however it's divided"
+    with scenarios {
+  var rng = random.new(each(0..400))
+  drawn = List.filled_by(
+    rng.between(2, 4),
+    _ => List.filled_by(3, _ => copy texts[rng.below(texts.size)]),
+  )
+  lines = ["state", "town", "candidate"].flat_map(column => {
+    texts[..5].map(((text, name)) => "read {column} \"{text}\" as \"{name}\"")
+  })
+
+  with_regions(() => {
+    add_read_lines(lines.join("\n"))
+    var parts = List.filled(3, Text(""))
+    for row in drawn {
+      parts[rng.below(3)].add("{row.map(cell => copy cell.0).join(",")},1\n")
+    }
+
+    for at, part_rows in parts { write_rows("{at}.csv", part_rows) }
+
+    whole = run_command("run e.tally 0.csv 1.csv 2.csv")
+    expect whole.exit_code == if splits_votes(drawn) { 2 } else { 0 }
+
+    var commands = List.filled_by(3, at => "summarize e.tally {at}.csv --name {at} --out {at}.sum")
+    commands.extend(["merge e.tally 2.sum 0.sum --out 0.sum", "finish e.tally 1.sum 0.sum"])
+    var last = CommandResult {}
+    for command in commands {
+      if last.exit_code == 0 { last = run_command(command) }
+    }
+
+    expect last.exit_code == whole.exit_code and last.stdout == whole.stdout
+  })
+}
+
 test "a summary from before a read line was added is of other formulas" with scenarios {
   with_regions(() => {
     summarize_part(1)

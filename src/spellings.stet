@@ -24,12 +24,14 @@ pub type Quotes = Map<(Size, Text), List<Spelling>>
 
 // The names in all the rows so far. `numbers` gives each a number, and saves working out its plain
 // form for every row. A listed spelling shares its name's number. `firsts` has the spelling that
-// each plain form was first seen in.
+// each plain form was first seen in. `listed` has the listed spellings by column, for a summary to
+// pass on. A level's is a path, with the larger places.
 pub type Spellings {
   schema: Schema,
   quotes: Quotes,
   numbers: Map<(Scope, Frozen<Text>), Size> = Map(),
   firsts: Map<(Scope, Text), Spelling> = Map(),
+  pub readonly listed: Set<(Size, Value)> = Set(),
 }
   claim every key, _ in @numbers { @firsts.get((key.0, plain(key.1.value)))?.name == key.1 }
 
@@ -51,8 +53,13 @@ pub fn Spellings.add_row(edit self, row: [Value], file: Frozen<Text>, line: Int?
     invariant @extends(old self) and @number_after(row, column) == place
 
     :text(written) = value else continue
-    if @schema.columns[column].role is not :level { place = 0 }
-    place = @add_name(Scope { column, place }, written, file, line)
+    is_level = @schema.columns[column].role is :level
+    known = @numbers.size
+    place =
+      @add_name(Scope { column, place: if is_level { place } else { 0 } }, written, file, line)
+    if @numbers.size > known and @schema.aliases.is_listed(column, written) {
+      @listed.add((column, if is_level { values.path(row[..column + 1]) } else { value }))
+    }
   }
 }
 
