@@ -90,7 +90,13 @@ fn Follower.merging_line(self, name: Str) -> Statement {
 
 fn Follower.summarize(self, members: [Size]) -> Summary {
   names = @program.schema.columns.map(column => copy column.name)
-  local_rows = members.map(at => columns_of(names, @rows[at]))
+  var local_rows = members.map(at => columns_of(names, @rows[at]))
+  for edit row in local_rows {
+    for line in @routines.renamings {
+      if line.spellings.has(row[line.column]) { row[line.column] = line.name }
+    }
+  }
+
   var tables = Tables()
   for statement in @routines.summarize { run(edit tables, statement, local_rows) }
   Summary { tables, finished_to: @program.schema.level_count() + 1, members }

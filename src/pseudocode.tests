@@ -6,10 +6,14 @@ import ./numbers
 import ./values { Operator, Unary, Value }
 
 pub data Routines {
+  renamings: List<Renaming>,  // These come first, for each row.
   summarize: List<Statement>,
   merge: List<Statement>,
   finish: Map<Text, Stage>,  // By the name of the level that has to be whole.
 }
+
+// read column "spelling", "spelling" as "name"
+pub data Renaming { column: Text, spellings: List<Value>, name: Value }
 
 pub data Stage { statements: List<Statement>, published: List<Text>, dropped: List<Text> }
 
@@ -73,8 +77,10 @@ pub fn read(printed: Str) -> Routines {
 
   summarize = blocks(printed, "summarize(rows):").get("for each row:") else []
   merge = blocks(printed, "merge(a, b):").get("for each entry of b:") else []
+  renamed = summarize.find_where(line => not line.starts_with("read ")) else summarize.size
   Routines {
-    summarize: stage(summarize, legend).statements,
+    renamings: summarize[..renamed].map(line => renaming(line, legend)),
+    summarize: stage(summarize[renamed..], legend).statements,
     merge: stage(merge, legend).statements,
     finish,
   }
@@ -94,6 +100,18 @@ fn blocks(printed: Str, routine: Str) -> Map<Text, List<Text>> {
   }
 
   found
+}
+
+fn renaming(line: Str, legend: Map<Text, Update>) -> Renaming {
+  var reader = Reader { input: scan.new(line, scan.Comments { line: "#" }), legend }
+  expect reader.eat("read")
+  column = reader.word()
+  var spellings: List<Value> = [reader.quoted()]
+  while reader.eat(",") { spellings.push(reader.quoted()) }
+  expect reader.eat("as")
+  name = reader.quoted()
+  reader.input.expect_end()
+  Renaming { column, spellings, name }
 }
 
 fn stage(lines: [Text], legend: Map<Text, Update>) -> Stage {
@@ -182,11 +200,7 @@ fn Reader.operand(edit self) -> Term {
     return :choice(condition, if_true, @term())
   }
 
-  if @eat("\"") {
-    text = values.text(@input.eat_until('"'))
-    expect @eat("\"")
-    return :constant(text)
-  }
+  if @input.skip_to_token() == '"' { return :constant(@quoted()) }
 
   word = @word()
   if numbers.parse(word) is some(number) { return :constant(:number(number)) }
@@ -197,6 +211,13 @@ fn Reader.operand(edit self) -> Term {
     (_, :entry(entry)) => :reading(word, entry)
     else => panic("`{word}` is asked of a table's entry")
   }
+}
+
+fn Reader.quoted(edit self) -> Value {
+  expect @eat("\"")
+  text = values.text(@input.eat_until('"'))
+  expect @eat("\"")
+  text
 }
 
 fn Reader.key(edit self) -> List<Text> {

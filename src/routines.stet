@@ -1,6 +1,7 @@
 // Prints a plan's three routines as pseudocode.
 import printf
 import unicode
+import ./aliases { ReadLine }
 import ./cells { Kind }
 import ./plan { Piece, Plan, Tally, Term, always, one }
 import ./syntax { Depth, Grain }
@@ -23,7 +24,7 @@ table meaning(kind: Kind) -> Str {
 }
 
 pub fn summarize(plan: Plan) -> Text {
-  var lines = List<Text>()
+  var lines = plan.schema.aliases.lines.map(line => renaming(plan, line))
   for piece in plan.pieces {
     if piece.work is :tally(tally) and tally.source is :rows {
       lines.push(addition(plan, piece, tally))
@@ -100,6 +101,13 @@ fn block(heading: Str, lines: [Text]) -> Text {
   "  {heading}:\n" + lines.map(line => "    {line}\n").join("")
 }
 
+fn renaming(plan: Plan, line: ReadLine) -> Text {
+  spellings = line.spellings.map(spelling => quoted(spelling.value)).join(", ")
+  "read {plan.schema.columns[line.column].name} {spellings} as {quoted(line.name.value)}"
+}
+
+fn quoted(text: Str) -> Text { "\"{printf.replace_control_chars(text)}\"" }
+
 fn addition(plan: Plan, piece: Piece, tally: Tally) -> Text {
   var item = show(plan, tally.score)
   match tally.source {
@@ -122,7 +130,7 @@ fn key_of(plan: Plan, grain: Grain) -> Text {
 // The term is put in parentheses if it binds less tightly than `min_binding`.
 pub fn show(plan: Plan, term: Term, min_binding: Int = 0) -> Text {
   (text, binding): (Text, Int) = match term {
-    :constant(:text(name)) => return "\"{printf.replace_control_chars(name.value)}\""
+    :constant(:text(name)) => return quoted(name.value)
     :constant(:number(number)) if number.to_int() is none =>
       (number.exact_text(), Operator.divided_by.binding)
     :constant(value) => return show_constant(plan, value)

@@ -74,6 +74,25 @@ test "a term is printed with just the parentheses that it needs" {
 expect summarize(plan_of("x = 1")) == "summarize(rows):\n  nothing to do\n"
 expect not summarize(plan_of("x = count(where town == \"\u{1b}[2J\")")).contains("\u{1b}")
 
+test "the read lines come first in the local summary" {
+  plan = plan_of("""
+    read candidate "Joao","JOÃO"  as "João"
+    read town "Sao\u{1b}Paulo" as "São Paulo"
+    read candidate "Jota" as "João"
+    total per candidate = sum(votes)
+    """)
+
+  expect summarize(plan) == """
+    summarize(rows):
+      for each row:
+        read candidate "Joao", "JOÃO" as "João"
+        read town "Sao\u{fffd}Paulo" as "São Paulo"
+        read candidate "Jota" as "João"
+        sum1[candidate] += votes
+
+    """
+}
+
 test "a finished value is passed on as it is" {
   text = merge(plan_of("let all = min(votes) let v per town = sum(votes) x per town = v - all"))
   expect text.contains("a.v[state, town] = b.v[state, town]  # finished")
@@ -102,6 +121,21 @@ test "following the printed routines gives one list's results, for made-up formu
   seed = each(0..300)
   program = fixtures.program_of(generated.formulas(seed))
   expect_results_of_one_list(program, generated.election(seed + 2000), seed)
+}
+
+test "following the printed read lines gives the results of rows that were edited by hand" {
+  seed = each(0..100)
+  program = fixtures.program_of(generated.read_lines + generated.formulas(seed))
+  csv = generated.election(seed + 5000)
+  edited = rows.read(program.schema, csv).rows
+  written = rows.read(program.schema, generated.with_listed_spellings(csv, seed)).rows
+
+  // A server can only be said to have a whole place by that place's name.
+  var rng = random.new(seed)
+  top = divisions.Division.cut(3).arrange(program.schema, edited, edit rng)
+  printed = explain.report(compiler.compile(program))
+  expect follower.follow(printed, program, written, top).published
+    == one_list.evaluate(program, edited)
 }
 
 test "a referendum's columns aren't mistaken for constants" {
