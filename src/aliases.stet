@@ -8,6 +8,16 @@ pub data ReadLine { column: Size, spellings: List<Name>, name: Name }
 
 // `names` has what each text in the lines stands for, in its column. A name stands for itself.
 pub type Aliases { pub readonly lines: List<ReadLine> = [], names: Map<(Size, Name), Name> = Map() }
+  claim every line in @lines {
+    every spelling in line.spellings { @names.get((line.column, spelling)) == line.name }
+  }
+
+  claim every key, name in @names {
+    key.1 == name or any line in @lines { line.lists(key.0, key.1) }
+  }
+
+  // No name stands for yet another.
+  claim every key, name in @names { @names.get((key.0, name)) == name }
 
 // `at` is the position of the text among the line's spellings, with its name coming last.
 pub data Ambiguity { at: Size, is_also_name: Bool }
@@ -16,8 +26,14 @@ pub fn Aliases.new() -> Aliases { Aliases {} }
 
 // Refuses a line that would give some text two meanings.
 pub fn Aliases.add(edit self, take line: ReadLine) {
+  claim if succeeds { @lines == old @lines + [old line] }
+
   var listed = Set<Name>()
   for at, spelling in line.spellings {
+    invariant every done in line.spellings[..at] {
+      listed.has(done) and not @names.has((line.column, done))
+    }
+
     known = @names.get((line.column, spelling))
     if known is not none or not listed.add(spelling) {
       fail Ambiguity { at, is_also_name: known == spelling }
@@ -29,7 +45,15 @@ pub fn Aliases.add(edit self, take line: ReadLine) {
   }
 
   @names[(line.column, line.name)] = line.name
-  for spelling in line.spellings { @names[(line.column, spelling)] = line.name }
+  spec named = @names
+  prove every spelling in line.spellings { not named.has((line.column, spelling)) }
+  for at, spelling in line.spellings {
+    invariant every done in line.spellings[..at] { @names.get((line.column, done)) == line.name }
+    invariant every key, name in named { @names.get(key) == name }
+
+    @names[(line.column, spelling)] = line.name
+  }
+
   @lines.push(line)
 }
 
@@ -44,10 +68,39 @@ pub fn Aliases.is_listed(self, column: Size, written: Name) -> Bool {
 
 // Replaces each listed spelling in these rows by its name.
 pub fn Aliases.rename(self, edit rows: [List<Value>]) {
+  claim are_renamed(@lines, old rows, rows)
+
   if @lines.is_empty() { return }
-  for edit row in rows {
-    for column, edit value in row {
-      if value is :text(written) { value = :text(@name_for(column, written)) }
-    }
+  for edit row in rows { @rename_row(edit row) }
+}
+
+fn Aliases.rename_row(self, edit row: List<Value>) {
+  claim is_renamed(@lines, old row, row)
+
+  for column, edit value in row {
+    if value is :text(written) { value = :text(@name_for(column, written)) }
   }
+}
+
+// Each row is there once, and each of its cells is what the lines say.
+pub spec fn are_renamed(lines: [ReadLine], written: [List<Value>], counted: [List<Value>]) -> Bool {
+  counted.size == written.size and every at, row in written { is_renamed(lines, row, counted[at]) }
+}
+
+spec fn is_renamed(lines: [ReadLine], written: [Value], counted: [Value]) -> Bool {
+  counted.size == written.size
+    and every column, cell in written { counts_for(lines, column, cell, counted[column]) }
+}
+
+// A cell has the name of every line that lists it. If no line does, it's left alone.
+spec fn counts_for(lines: [ReadLine], column: Size, written: Value, counted: Value) -> Bool {
+  :text(spelling) = written else return counted == written
+  (counted == written or any line in lines { line.lists(column, spelling) })
+    and every line in lines {
+      if line.lists(column, spelling) { counted == :text(line.name) }
+    }
+}
+
+spec fn ReadLine.lists(self, column: Size, spelling: Name) -> Bool {
+  @column == column and @spellings.has(spelling)
 }

@@ -6,6 +6,7 @@ import io
 import printf
 import sha256
 import unicode
+import ./aliases
 import ./checker
 import ./compiler
 import ./explain
@@ -122,6 +123,11 @@ fn read_csv(file: cli.File) -> Text {
 
 fn read_rows(program: Program, file: cli.File, edit seen: Seen) -> List<Row> {
   claim if succeeds { rows.read never failed and Spellings.add_row never failed }
+  claim every rows.read returned sheet {
+    if succeeds {
+      aliases.are_renamed(program.schema.aliases.lines, sheet.rows, result)
+    }
+  }
 
   text = read_csv(file)
   var sheet = rows.read(program.schema, text) catch e {

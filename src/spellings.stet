@@ -33,7 +33,10 @@ pub type Spellings {
   firsts: Map<(Scope, Text), Spelling> = Map(),
   pub readonly listed: Set<(Size, Value)> = Set(),
 }
-  claim every key, _ in @numbers { @firsts.get((key.0, plain(key.1.value)))?.name == key.1 }
+  claim every key, number in @numbers {
+    name = @schema.aliases.name_for(key.0.column, key.1)
+    @firsts.get((key.0, plain(key.1.value)))?.name == name and @numbers.get((key.0, name)) == number
+  }
 
 pub fn Spellings.new(take schema: Schema, take quotes: Quotes) -> Spellings {
   Spellings { schema, quotes }

@@ -20,13 +20,25 @@ spec fn Spellings.extends(self, earlier: Spellings) -> Bool {
   @schema == earlier.schema and every key, number in earlier.numbers { @numbers.get(key) == number }
 }
 
+// What a cell counts for.
+spec fn Spellings.counted(self, column: Size, cell: Value) -> Value {
+  if cell is :text(written) { :text(@schema.aliases.name_for(column, written)) } else { cell }
+}
+
 // However many rows came between them, two rows that were both accepted don't spell a label in two
-// ways, or a place under the same larger places.
+// ways, or a place under the same larger places, unless both ways count for one name. Nor do the
+// names that they count for clash.
 pub proof fn accepted_rows_never_clash(seen: Spellings, a: Row, b: Row, column: Size) {
   require seen.has_row(a), seen.has_row(b), column < a.size, column < b.size
-  require not seen.is_level(column) or every above in 0..column { a[above] == b[above] }
+  require not seen.is_level(column) or every above in 0..column {
+    seen.counted(above, a[above]) == seen.counted(above, b[above])
+  }
+
   claim if a[column] is :text(one) and b[column] is :text(other) {
-    one == other or plain(one.value) != plain(other.value)
+    aliases = seen.schema.aliases
+    (name, other_name) = (aliases.name_for(column, one), aliases.name_for(column, other))
+    name == other_name
+      or (plain(one.value) != plain(other.value) and plain(name.value) != plain(other_name.value))
   }
 
   first_columns_are_known(seen, a, column + 1, a.size)
@@ -51,7 +63,9 @@ proof fn first_columns_are_known(seen: Spellings, row: [Value], fewer: Size, col
 }
 
 proof fn same_places_share_a_number(seen: Spellings, a: [Value], b: [Value], columns: Size) {
-  require columns <= a.size, columns <= b.size, every at in 0..columns { a[at] == b[at] }
+  require columns <= a.size, columns <= b.size
+  require every at in 0..columns { seen.counted(at, a[at]) == seen.counted(at, b[at]) }
+  require seen.number_after(a, columns) is not none, seen.number_after(b, columns) is not none
   claim seen.number_after(a, columns) == seen.number_after(b, columns)
 
   if columns > 0 { same_places_share_a_number(seen, a, b, columns - 1) }
