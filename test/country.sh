@@ -53,6 +53,22 @@ code=0
 [ ! -s out ]
 grep -qF "odd.csv:$(($(wc -l < odd.csv))): town is \"T0\", but 0.csv:2 has \"t0\"" error
 
+# Two of the files spell every town in their own way, and one shouts the candidates' names. With a
+# `read` line for each, the results are the same.
+awk -F, -v OFS=, 'FNR > 1 { $2 = toupper($2); $4 = toupper($4) } 1' 1.csv > shouted.csv
+awk -F, -v OFS=, 'FNR > 1 { $2 = "town " $2 } 1' 2.csv > longer.csv
+awk '{ print } /^counts/ {
+  for (t = 0; t < 5570; t++) printf "read town \"T%d\", \"town t%d\" as \"t%d\"\n", t, t, t
+  split("Ana Caio Rui blank", names)
+  for (c = 1; c <= 4; c++) printf "read candidate \"%s\" as \"%s\"\n", toupper(names[c]), names[c]
+}' "$formulas" > read.tally
+
+"$PROGRAM" run "$formulas" 0.csv 1.csv 2.csv > expected
+"$PROGRAM" run read.tally shouted.csv 0.csv longer.csv | diff expected -
+"$PROGRAM" summarize read.tally shouted.csv --name one --out one.sum
+"$PROGRAM" summarize read.tally 0.csv longer.csv --name other --out other.sum
+"$PROGRAM" finish read.tally one.sum other.sum | diff expected -
+
 # The mean of 5,570 ratios has thousands of digits. Comparing each place with a multiple of it takes
 # well under a second, and gives what it does if the multiple is only worked out once.
 cat > above.tally <<'END'

@@ -25,6 +25,10 @@ expect_line '^No formula needs every individual value'
 expect_line '^middle_row .*FLAGGED$'
 expect_line '^spread +country +country$'
 
+"$PROGRAM" run "$examples/spellings.tally" "$examples/spellings.csv" > out
+expect_line '^winner +João$'
+expect_line '^SP +São Paulo +João +45$'
+
 # The count from two regions prints each line that `run` does, and only the heading twice.
 election=$examples/election.tally
 grep -E '^(state|BA|PI),' "$examples/sample.csv" > north.csv
