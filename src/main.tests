@@ -258,6 +258,17 @@ test "the header of a file that's joined to another isn't counted as a ballot" w
   })
 }
 
+test "nor is it if a column that isn't declared has another name there" with scenarios {
+  with_tool(() => {
+    second = each("state,candidate,obs\nRJ,Rui,\n", "candidate,obs,state\nRui,late,RJ\n")
+    write_file("b.tally", "levels state\nlabels candidate\nballots = count()\n")
+    write_file("joined.csv", "state,candidate,note\nSP,Ana,\nSP,Ana,\n{second}")
+    command = each("run", "try", "summarize --name all --out all.sum")
+    expect run_command("{command} b.tally joined.csv")
+      == refusal("joined.csv:4: this is another header. Give each file separately")
+  })
+}
+
 test "two places whose names only read alike when joined aren't the same leader" with scenarios {
   with_tool(() => {
     same = "same = leader(sum(votes) for each place) == leader(max(registered) for each place)"
