@@ -1,3 +1,4 @@
+import random { Rng }
 import ./parser
 
 fn shown(text: Str) -> List<Text> {
@@ -67,6 +68,37 @@ test "files that are joined into one are refused at the second header, whatever 
     expect read(schema, first + second) fails csv.ParseError { line: 4, .. }
   } else {
     expect read(schema, first + second) fails BadRow { line: 4, .. }
+  }
+}
+
+// A header with the declared columns and some others, in any order and however they're written.
+fn draw_header(declared: [Text], width: Size, edit rng: Rng) -> Text {
+  var others: List<Text> = ["note", "obs", "", "Town", "7", "seção"]
+  rng.shuffle(edit others)
+  var names = declared + others[..width - declared.size]
+  rng.shuffle(edit names)
+  cells = names.map(name => {
+    ways: List<Text> = [name, unicode.nfd(name), " {name}\u{a0}", "\"{name}\""]
+    copy ways[rng.below(ways.size)]
+  })
+
+  mark = if rng.chance(0.3) and not cells[0].starts_with("\"") { "\u{feff}" } else { "" }
+  mark + cells.join(",")
+}
+
+test "no line that could start a file is read as a row of another" (seed: u32) {
+  var rng = random.new(seed)
+  declarations = each("levels town", "levels town labels opção", "levels town counts votes")
+  schema = parser.parse("{declarations} x = 1").schema
+  declared = schema.columns.map(column => copy column.name)
+  width: Size = rng.between(2, 5)
+  row = List.filled(width, Text("1")).join(",")
+  files = List.filled_by(2, _ => "{draw_header(declared, width, edit rng)}\n{row}\n")
+  for file in files { expect read(schema, file).rows.size == 1 }
+
+  expect read(schema, files.join("")) fails BadRow {
+    line: 3,
+    message: "this is another header. Give each file separately",
   }
 }
 
