@@ -44,7 +44,7 @@
 - Only a direct comparison with a listed spelling is a mistake. `winner == "Joao"` is silently never true.
 - A blank cell in a declared column is refused. So is `1.500` as a count, and a decimal comma anywhere.
 - A line break is LF or CR LF. An empty file, and a header with no line break after it, are refused as cut short.
-- An empty line isn't a row. A row with too many or too few cells is refused, and so is a header that names a column twice. A row in which every cell is a column's name is refused too, as the header of another file.
+- An empty line isn't a row. A row with too many or too few cells is refused, and so is a header that names a column twice. A row in which every cell is a column's name is refused as the header of another file. So is one that has every declared column's name among its cells, in any order. If `town` is the only declared column, then no cell may be `town`.
 - Two equal rows both count. A file that's named twice is refused. Each copy of a file gets its own warning, which names the first file with those bytes.
 - Printing rounds halves away from zero. A leader among the values of a number column is a formula's value, so it's rounded too. Groups are sorted by their names' bytes, or by value for a number column.
 - A formula may be nested some 500 deep, and chain some 2,000 operators.

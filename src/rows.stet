@@ -37,6 +37,8 @@ pub fn read(schema: Schema, text: Str) -> Sheet {
 
   var rows = List<Row>(), lines = List<Int>(), texts = Map<Text, Value>()
   while reader.next() {
+    if names_every_column(reader.row, schema) { fail another_header(reader.line) }
+
     var row = Row()
     row.reserve(positions.size)
     for index, column in schema.columns {
@@ -44,12 +46,7 @@ pub fn read(schema: Schema, text: Str) -> Sheet {
       row.push(read_cell(column, cell, reader.line, edit texts))
     }
 
-    if is_header(reader.row, reader.names) {
-      fail BadRow {
-        line: reader.line,
-        message: "this is another header. Give each file separately",
-      }
-    }
+    if has_only_names(reader.row, reader.names) { fail another_header(reader.line) }
 
     rows.push(row)
     lines.push(reader.line)
@@ -81,8 +78,28 @@ fn find_separator(schema: Schema, text: Str) -> csv.Separator {
 fn name_in(cell: Str) -> Text { unicode.nfc(unicode.trim(cell)) }
 
 // Files that were joined end to end have a header in the middle, perhaps with a byte-order mark.
-fn is_header(cells: [Text], names: [Text]) -> Bool {
-  cells.all(cell => names.has(name_in(cell.trim_prefix("\u{feff}"))))
+// Its other columns needn't be the first file's.
+fn names_every_column(cells: [Text], schema: Schema) -> Bool {
+  schema.columns.all(column => cells.any(cell => is_heading(cell, column.name)))
+}
+
+fn has_only_names(cells: [Text], names: [Text]) -> Bool {
+  cells.all(cell => names.any(name => is_heading(cell, name)))
+}
+
+// This is asked of every cell, so it first tries what's quick to see in ASCII.
+fn is_heading(cell: Str, name: Str) -> Bool {
+  written = unicode.trim(cell.trim_prefix("\u{feff}"))
+  if written.is_ascii() { return written == name }
+  if written[0].is_letter() and name.get(0)?.is_letter() == true and written[0] != name[0] {
+    return false
+  }
+
+  name_in(written) == name
+}
+
+fn another_header(line: Int) -> BadRow {
+  BadRow { line, message: "this is another header. Give each file separately" }
 }
 
 // `texts` lets the rows share one copy of each name.

@@ -52,8 +52,8 @@ test "files that are joined into one are refused at the second header, whatever 
   declarations = each("levels town", "levels town labels opção", "levels town counts votes")
   schema = parser.parse("{declarations} x = 1").schema
 
-  // A row may well have some cells that are also the names of columns.
-  first = "town,opção,votes\nItu,town,1\ntown,opção,2\n"
+  // A row may well have some cells that are also the names of columns, if it lacks a declared one.
+  first = "town,opção,votes\nItu,votes,1\nvotes,opção,2\n"
   expect read(schema, first).rows.size == 2
 
   header = each(
@@ -69,6 +69,15 @@ test "files that are joined into one are refused at the second header, whatever 
   } else {
     expect read(schema, first + second) fails BadRow { line: 4, .. }
   }
+}
+
+test "a row is a header if it names every declared column, or nothing but columns" {
+  schema = parser.parse("levels town labels opção x = 1").schema
+  expect read(schema, "town,opção,note\ntown,note,1\nItu,opção,opção\n").rows.size == 2
+  expect read(
+    schema,
+    "town,opção,note\n{each("Itu,town,opção", "note,town,note")}\n",
+  ) fails BadRow { line: 2, .. }
 }
 
 // A header with the declared columns and some others, in any order and however they're written.
