@@ -320,6 +320,30 @@ test "a winner's votes aren't split by case, or by a character that can't be see
   })
 }
 
+test "nor by the kind or number of its spaces, or by a control character" with scenarios {
+  (name, shown) = each(
+    ("Ana\u{a0}Luz", "Ana<U+00A0>Luz"),
+    ("Ana  Luz", "Ana  Luz"),
+    ("Ana Luz\u{0}", "Ana Luz<U+0000>"),
+  )
+
+  with_tool(() => {
+    write_file("w.tally", contest)
+    write_votes("1.csv", "SP,Itu,Ana Luz,30\nSP,Itu,Maria,50\n")
+    write_votes("2.csv", "RJ,Magé,{name},25\n")
+    expect run_command("{each("run", "try")} w.tally 1.csv 2.csv")
+      == clash("2.csv:2: candidate is \"{shown}\", but 1.csv:2 has \"Ana Luz\"")
+  })
+}
+
+test "a name with nothing visible can't win" with scenarios {
+  with_tool(() => {
+    write_file("w.tally", contest)
+    write_votes("1.csv", "SP,Itu,Maria,50\nSP,Itu,\u{200b},60\n")
+    expect run_command("run w.tally 1.csv") == refusal("1.csv:3: `candidate` is blank")
+  })
+}
+
 test "towns only clash within a state, and accents tell them apart" with scenarios {
   with_tool(() => {
     write_file(
