@@ -1,4 +1,5 @@
 // A small election whose results can be worked out by hand.
+import unicode
 import ./checker
 import ./results { Results }
 import ./rows { Row }
@@ -26,6 +27,25 @@ pub const election = """
 pub fn program_of(formulas: Str) -> Program { checker.read(declarations + formulas) }
 
 pub fn rows_of(program: Program) -> List<Row> { rows.read(program.schema, election).rows }
+
+fn chars_in(ranges: List<Int>?) -> List<Char> {
+  var found = List<Char>()
+  for range in (ranges else panic("Unicode has such a list")).chunks(2) {
+    for code in range[0]..=range[1] {
+      found.push(Char.of(u32(code)) else panic("it's a character"))
+    }
+  }
+
+  found
+}
+
+pub fn spaces() -> List<Char> { chars_in(unicode.property_ranges("White_Space")) }
+
+pub fn invisibles() -> List<Char> {
+  blanks = spaces()
+  controls = chars_in(unicode.category_ranges("Cc")).filter(c => not blanks.has(c))
+  controls + chars_in(unicode.property_ranges("Default_Ignorable_Code_Point"))
+}
 
 // Puts the exact results on one line.
 pub fn one_line(program: Program, found: Results) -> Text {

@@ -379,7 +379,12 @@ const names: List<List<(Text, Text)>> = [
     ("Poa\u{34f}\u{301}", "Poa<U+034F>\u{301}"),
   ],
   [("Poa", "Poa"), ("\u{feff}Poa", "<U+FEFF>Poa"), ("Poa \u{200b}", "Poa <U+200B>")],
-  [("Po a", "Po a"), ("pO\u{ad} A\u{e0001}", "pO<U+00AD> A<U+E0001>")],
+  [
+    ("Po a", "Po a"),
+    ("pO\u{ad} A\u{e0001}", "pO<U+00AD> A<U+E0001>"),
+    ("Po  a", "Po  a"),
+    ("Po\u{a0}\u{7f}\ta", "Po<U+00A0><U+007F><U+0009>a"),
+  ],
   [("Weiß", "Weiß"), ("WEISS", "WEISS"), ("\u{202e}Weiß", "<U+202E>Weiß")],
 ]
 

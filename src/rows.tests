@@ -1,4 +1,5 @@
 import random { Rng }
+import ./fixtures
 import ./parser
 
 fn shown(text: Str) -> List<Text> {
@@ -47,6 +48,23 @@ expect shown("town,votes,swing\nItu,1\n") fails csv.ParseError { line: 2, .. }
 expect shown("town,votes\n") fails BadRow { line: 1, message: "the header has no column `swing`" }
 expect shown("") fails BadRow { line: 1, .. }
 expect shown("town,votes,swing\n\u{a0},1,0\n") fails BadRow { line: 2, message: "`town` is blank" }
+
+test "a cell with nothing visible is blank, in any declared column" {
+  for c in fixtures.spaces() + fixtures.invisibles() {
+    cell = "\"{c} \u{200b}{c}\""
+    expect shown("town,votes,swing\n{cell},1,0\n") fails BadRow {
+      line: 2,
+      message: "`town` is blank",
+    }
+
+    expect shown("town,votes,swing\nItu,{cell},0\n") fails BadRow {
+      line: 2,
+      message: "`votes` is blank",
+    }
+
+    expect shown("town,votes,swing,note\n\"{c}.\",1,0,{cell}\n").size == 1
+  }
+}
 
 test "files that are joined into one are refused at the second header, whatever the columns" {
   declarations = each("levels town", "levels town labels opção", "levels town counts votes")
