@@ -11,7 +11,7 @@
 5. Two towns with the same name, in different states, are never counted as one.
 6. If a formula needs every individual value, I'm told so.
 7. A row that can't be read stops the count. It's never skipped or guessed at.
-8. Votes are never split between two spellings that differ only in case or invisible characters, however the rows are divided among files or ordered.
+8. Votes are never split between names that differ only in case, invisible characters, or the kind or number of spaces between words, however the rows are divided among files or ordered.
 9. A file that's cut anywhere but at the end of a line never gives results.
 10. Different numbers in a `per` column never print alike.
 11. However rows are divided among parts, merged and finished early, the commands of a count that `finish` accepts have together printed each of `run`'s values exactly once.
@@ -42,7 +42,7 @@
 - A row with a listed spelling is checked for clashes under both that spelling and its name, and in the places that its larger levels stand for. Two spellings that stand for one name never clash. Two that stand for different names do, even if both are listed, since rule 8 comes first.
 - A quoted text also clashes with a listed spelling that a row has, unless it's that spelling's name. So after `read candidate "branco" as "blank"`, `candidate != "Branco"` is refused if a row has `branco`.
 - Only a direct comparison with a listed spelling is a mistake. `winner == "Joao"` is silently never true.
-- A blank cell in a declared column is refused. So is `1.500` as a count, and a decimal comma anywhere.
+- A cell with nothing visible, in a declared column, is refused as blank, even if a `read` line lists it. `1.500` is refused as a count, and a decimal comma anywhere.
 - A line break is LF or CR LF. An empty file, and a header with no line break after it, are refused as cut short.
 - An empty line isn't a row. A row with too many or too few cells is refused, and so is a header that names a column twice. A row in which every cell is a column's name is refused as the header of another file. So is one that has every declared column's name among its cells, in any order. If `town` is the only declared column, then no cell may be `town`.
 - Two equal rows both count. A file that's named twice is refused. Each copy of a file gets its own warning, which names the first file with those bytes.

@@ -299,7 +299,7 @@ const contest = """
 fn write_votes(name: Str, lines: Str) { write_file(name, "state,town,candidate,votes\n{lines}") }
 
 fn clash(first_part: Str) -> CommandResult {
-  refusal("{first_part}, which differs only in case or invisible characters")
+  refusal("{first_part}, which differs only in case or invisible characters, or in spacing")
 }
 
 test "a winner's votes aren't split by case, or by a character that can't be seen" with scenarios {

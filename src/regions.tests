@@ -171,7 +171,7 @@ test "merge doesn't overwrite the formulas either" with scenarios {
 }
 
 fn clash_message(first_part: Str) -> Text {
-  "{first_part}, which differs only in case or invisible characters"
+  "{first_part}, which differs only in case or invisible characters, or in spacing"
 }
 
 test "names in two summaries mustn't clash, even after a merge" with scenarios {

@@ -2,6 +2,7 @@
 import csv
 import unicode
 import ./numbers
+import ./spellings
 import ./syntax { Column, Schema }
 import ./values { Value }
 
@@ -104,7 +105,7 @@ fn another_header(line: Int) -> BadRow {
 
 // `texts` lets the rows share one copy of each name.
 fn read_cell(column: Column, cell: Str, line: Int, edit texts: Map<Text, Value>) -> Value {
-  if cell.is_empty() { fail BadRow { line, message: "`{column.name}` is blank" } }
+  if spellings.is_blank(cell) { fail BadRow { line, message: "`{column.name}` is blank" } }
   if not column.role.is_numeric {
     return texts.get_or_insert_by(cell, () => values.text(name_in(cell)))
   }

@@ -1,6 +1,7 @@
-// Refuses names that differ only in letter case or in invisible characters. The rows can't say
-// whether such spellings mean one name, and counting them apart would split its votes. A spelling
-// that a `read` line lists is checked both as it's written and as the name that it stands for.
+// Refuses names that differ only in letter case, invisible characters or spacing. The rows can't
+// say whether such spellings mean one name, and counting them apart would split its votes. A
+// spelling that a `read` line lists is checked both as it's written and as the name that it stands
+// for.
 import printf
 import scan
 import unicode
@@ -104,7 +105,7 @@ fn Spellings.reserve(edit self, scope: Scope, form: Str, spelling: Spelling) {
 fn Spellings.rival_of(self, scope: Scope, form: Str, plain_form: Str, name: Str) -> Spelling? {
   if @firsts.get((scope, plain_form)) is some(first) and first.name.value != name { return first }
 
-  // Spaces around a quoted text are neither case nor invisible, so they alone make no clash.
+  // Spaces around a quoted text aren't between its words, so they alone make no clash.
   quotes = try @quotes.get((scope.column, plain_form))
   quotes.first_where(quote => {
     trimmed = unicode.trim(quote.name.value)
@@ -144,20 +145,28 @@ fn comparisons(expression: Expression) -> List<(Size, Frozen<Text>, Size)> {
 }
 
 // The invisible characters go first, since one may hide a space at the end of the name, or stand
-// between a letter and its accent.
+// between two spaces, or between a letter and its accent.
 pub fn plain(name: Str) -> Text {
   var visible = ""
   for c in name.chars {
-    if not unicode.is_default_ignorable(c) { visible.push_char(c) }
+    if not is_invisible(c) { visible.push_char(c) }
   }
 
-  unicode.name_key(visible)
+  unicode.name_key(unicode.words(visible).join(" "))
+}
+
+pub fn is_blank(cell: Str) -> Bool { cell.chars.all(c => c.is_space() or is_invisible(c)) }
+
+// A control character that's white space, such as a tab, does part two words.
+fn is_invisible(c: Char) -> Bool {
+  if c is '\u{0}'..='\u{1f}' | '\u{7f}'..='\u{9f}' { return not c.is_space() }
+  unicode.is_default_ignorable(c)
 }
 
 pub fn Clash.describe(self) -> Text {
   "{@one.position()}: {@column} is {@one.quoted()}, "
     + "but {@other.position()} has {@other.quoted()}, "
-    + "which differs only in case or invisible characters"
+    + "which differs only in case or invisible characters, or in spacing"
 }
 
 fn Spelling.quoted(self) -> Text {
@@ -171,7 +180,8 @@ fn Spelling.position(self) -> Text {
 
 pub fn revealed(name: Str) -> Text {
   parts = name.char_list().map(c => {
-    if unicode.is_default_ignorable(c) { "<U+{Int(c).hex(4).upper_ascii()}>" } else { "{c}" }
+    is_unusual = is_invisible(c) or (c.is_space() and c != ' ')
+    if is_unusual { "<U+{Int(c).hex(4).upper_ascii()}>" } else { "{c}" }
   })
 
   printf.replace_control_chars(parts.join(""))
