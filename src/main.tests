@@ -786,6 +786,31 @@ test "a read line doesn't let votes be split by case" with scenarios {
   })
 }
 
+test "nor does it if no row has the listed spelling" with scenarios {
+  with_tool(() => {
+    write_tally([`read candidate "Joao" as "João"`, "x = leader(sum(votes) for each candidate)"])
+    write_votes("1.csv", "SP,Itu,João,30\nSP,Itu,JOAO,25\nSP,Itu,Maria,50\n")
+    command = each("run", "try", "summarize --name south --out a.sum")
+    expect run_command("{command} e.tally 1.csv")
+      == clash("1.csv:3: candidate is \"JOAO\", but a `read` line has \"Joao\" (read as \"João\")")
+  })
+}
+
+test "a read line joins look-alike names" with scenarios {
+  with_tool(() => {
+    write_tally([
+      "read candidate \"Ana\u{a0}Luz\", \"Ana  Luz\" as \"Ana Luz\"",
+      "total per candidate = sum(votes)",
+    ])
+
+    write_votes("1.csv", "SP,Itu,Ana Luz,30\nRJ,Magé,Ana\u{a0}Luz,15\nBA,Una,Ana  Luz,10\n")
+    write_votes("2.csv", "SP,Itu,AnaLuz,4\nSP,Itu,candidate,1\n")
+    expect run_command("run e.tally 1.csv 2.csv") == CommandResult {
+      stdout: "candidate  total\nAna Luz       55\nAnaLuz         4\ncandidate      1\n",
+    }
+  })
+}
+
 test "towns clash within a state, however that's spelled" with scenarios {
   with_tool(() => {
     write_tally([`read state "Piauí" as "PI" read town "B. Jesus" as "Bom Jesus"`, "n = count()"])
