@@ -473,7 +473,8 @@ test "a finished state's summary has no spelling of a place inside it" with scen
   })
 }
 
-// Any column may have these texts. A lower case letter stands for the name beside it.
+// Any column may have these texts. A lower case letter stands for the name beside it. "A" and "C"
+// look like listed spellings, and are only in a `read` line if the test adds one.
 const texts: List<(Text, Text)> = [
   ("a", "X"),
   ("b", "X"),
@@ -506,6 +507,13 @@ fn splits_votes(drawn: [List<(Text, Text)>]) -> Bool {
   false
 }
 
+// `mentioned` has the texts that are in the `read` lines.
+fn misses_a_read_line(drawn: [List<(Text, Text)>], mentioned: [Text]) -> Bool {
+  drawn.any(row => row.any(((text, _)) => {
+    not mentioned.has(text) and texts[..5].any(((listed, _)) => listed == text.lower_ascii())
+  }))
+}
+
 test "with read lines, a count is refused just if it would split votes, however it's divided"
     with scenarios {
   var rng = random.new(each(0..400))
@@ -513,8 +521,12 @@ test "with read lines, a count is refused just if it would split votes, however 
     rng.between(2, 4),
     _ => List.filled_by(3, _ => copy texts[rng.below(texts.size)]),
   )
+  var pairs = copy texts[..5]
+  if rng.chance(0.8) { pairs.push(("unused", "A")) }
+  if rng.chance(0.8) { pairs.push(("spare", "C")) }
+  mentioned = pairs.flat_map(((text, name)) => [copy text, copy name])
   lines = ["state", "town", "candidate"].flat_map(column => {
-    texts[..5].map(((text, name)) => "read {column} \"{text}\" as \"{name}\"")
+    pairs.map(((text, name)) => "read {column} \"{text}\" as \"{name}\"")
   })
 
   with_regions(() => {
@@ -527,7 +539,8 @@ test "with read lines, a count is refused just if it would split votes, however 
     for at, part_rows in parts { write_rows("{at}.csv", part_rows) }
 
     whole = run_command("run e.tally 0.csv 1.csv 2.csv")
-    expect whole.exit_code == if splits_votes(drawn) { 2 } else { 0 }
+    may_split = splits_votes(drawn) or misses_a_read_line(drawn, mentioned)
+    expect whole.exit_code == if may_split { 2 } else { 0 }
 
     var commands = List.filled_by(3, at => "summarize e.tally {at}.csv --name {at} --out {at}.sum")
     commands.extend(["merge e.tally 2.sum 0.sum --out 0.sum", "finish e.tally 1.sum 0.sum"])

@@ -5,6 +5,7 @@
 import printf
 import scan
 import unicode
+import ./aliases { Name, ReadLine }
 import ./rows { Row }
 import ./syntax { Expression, Program, Schema }
 import ./values { Value }

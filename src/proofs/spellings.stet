@@ -46,6 +46,20 @@ pub proof fn accepted_rows_never_clash(seen: Spellings, a: Row, b: Row, column: 
   if seen.is_level(column) { same_places_share_a_number(seen, a, b, column) }
 }
 
+// A name in an accepted row only looks like a listed spelling if a `read` line says what it means.
+pub proof fn near_matches_are_listed(seen: Spellings, row: Row, line: ReadLine, spelling: Name) {
+  require seen.has_row(row), line.column < row.size
+  require seen.schema.aliases.lines.has(line), line.spellings.has(spelling)
+
+  claim if row[line.column] is :text(written) and plain(written.value) == plain(spelling.value) {
+    any other in seen.schema.aliases.lines {
+      other.column == line.column and (other.name == written or other.spellings.has(written))
+    }
+  }
+
+  first_columns_are_known(seen, row, line.column + 1, row.size)
+}
+
 proof fn numbers_are_kept(earlier: Spellings, later: Spellings, row: [Value], columns: Size) {
   require later.extends(earlier)
   claim if earlier.number_after(row, columns) is some(number) {
