@@ -1,7 +1,7 @@
 # Notes
 
 ## Open questions
-- **Should a name be refused if it only clashes with a listed spelling that no row has?** Take `read candidate "Joao" as "João"`, and a row with `JOAO`. If another row has `Joao`, the count is refused, by rule 8. If none has, `JOAO` is a candidate of its own, with no warning, since the ticket says that a spelling that no row has is fine.
+None.
 
 ## Rules that must always hold
 1. However the rows are divided, and in whatever order the pieces are merged, I get exactly the result that one list of all the rows would give.
@@ -38,7 +38,7 @@
 - Case is compared by Unicode's default full folding, so `Weiß` clashes with `WEISS`. A name with a space that only an invisible character keeps from being trimmed clashes with the trimmed name. A quoted text isn't trimmed, so `"blank "` neither equals `blank` nor clashes with it. Only the first clash is reported.
 - Only a quoted text that's compared directly with a column is checked for a clash. So `winner == "joão"`, or a text that's put in a `let` first, is silently never equal to `João`.
 - `read` and `as` aren't keywords, so a column or a formula may have either name. A `let` counts as a formula, so no `read` line may follow one. Several lines may have the same name after `as`.
-- A listed spelling only matches a cell that's the same, once that's trimmed and its accents are encoded alike. `read candidate "Joao" as "João"` doesn't cover `JOAO`.
+- A listed spelling only matches a cell that's the same, once that's trimmed and its accents are encoded alike. `read candidate "Joao" as "João"` doesn't cover `JOAO`, which is refused unless it's in one of that column's lines, before or after `as`. For a level, that goes for every larger place. `JOÃO`, which only looks like the name after `as`, is refused just if a row counts for `João`.
 - A row with a listed spelling is checked for clashes under both that spelling and its name, and in the places that its larger levels stand for. Two spellings that stand for one name never clash. Two that stand for different names do, even if both are listed, since rule 8 comes first.
 - A quoted text also clashes with a listed spelling that a row has, unless it's that spelling's name. So after `read candidate "branco" as "blank"`, `candidate != "Branco"` is refused if a row has `branco`.
 - Only a direct comparison with a listed spelling is a mistake. `winner == "Joao"` is silently never true.

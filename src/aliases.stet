@@ -16,6 +16,10 @@ pub type Aliases { pub readonly lines: List<ReadLine> = [], names: Map<(Size, Na
     key.1 == name or any line in @lines { line.lists(key.0, key.1) }
   }
 
+  claim every key, name in @names {
+    any line in @lines { line.column == key.0 and line.name == name }
+  }
+
   // No name stands for yet another.
   claim every key, name in @names { @names.get((key.0, name)) == name }
 
@@ -65,6 +69,9 @@ pub fn Aliases.name_for(self, column: Size, written: Name) -> Name {
 pub fn Aliases.is_listed(self, column: Size, written: Name) -> Bool {
   @name_for(column, written) != written
 }
+
+// Returns whether a line for this column has the text, before or after its `as`.
+pub fn Aliases.mentions(self, column: Size, text: Name) -> Bool { @names.has((column, text)) }
 
 // Replaces each listed spelling in these rows by its name.
 pub fn Aliases.rename(self, edit rows: [List<Value>]) {

@@ -770,6 +770,8 @@ test "a read line doesn't let votes be split by case" with scenarios {
       `read candidate "Joao" as "João"`,
       `read candidate "joao" as "Maria"`,
       `read candidate "M." as "MARIA"`,
+      `read candidate "J." as "JOAO"`,
+      "read candidate \"Jo\" as \"Jo\u{200b}ao\"",
       "total per candidate = sum(votes)",
     ])
 
@@ -781,7 +783,7 @@ test "a read line doesn't let votes be split by case" with scenarios {
     expect run_command("{command} e.tally b.csv a.csv")
       == clash("a.csv:2: candidate is {one_shown}, but b.csv:2 has {other_shown}")
 
-    // A spelling that no row has clashes with nothing.
+    // Each is in a `read` line, or only looks like a name that no row counts for.
     expect run_command("{command} e.tally {each("a.csv", "b.csv")}").exit_code == 0
   })
 }
@@ -793,6 +795,20 @@ test "nor does it if no row has the listed spelling" with scenarios {
     command = each("run", "try", "summarize --name south --out a.sum")
     expect run_command("{command} e.tally 1.csv")
       == clash("1.csv:3: candidate is \"JOAO\", but a `read` line has \"Joao\" (read as \"João\")")
+  })
+}
+
+test "a near match of a listed spelling is refused in every state, but only in its column"
+    with scenarios {
+  with_tool(() => {
+    write_tally([`read town "B. Jesus" as "Bom Jesus"`, "n = count()"])
+    write_votes("1.csv", "PI,B. Jesus,B. JESUS,1\n")
+    expect run_command("run e.tally 1.csv") == CommandResult { stdout: "n  1\n" }
+
+    write_votes("2.csv", "RS,B.  Jesus,Ana,1\n")
+    expect run_command("run e.tally 1.csv 2.csv") == clash(
+      "2.csv:2: town is \"B.  Jesus\", but a `read` line has \"B. Jesus\" (read as \"Bom Jesus\")"
+    )
   })
 }
 
@@ -813,7 +829,12 @@ test "a read line joins look-alike names" with scenarios {
 
 test "towns clash within a state, however that's spelled" with scenarios {
   with_tool(() => {
-    write_tally([`read state "Piauí" as "PI" read town "B. Jesus" as "Bom Jesus"`, "n = count()"])
+    write_tally([
+      `read state "Piauí" as "PI" read town "B. Jesus" as "Bom Jesus"`,
+      `read town "BJ" as "B. JESUS"`,
+      "n = count()",
+    ])
+
     write_votes("a.csv", "Piauí,B. Jesus,Ana,1\nRS,B. JESUS,Ana,1\nRS,BOM JESUS,Ana,1\n")
     expect run_command("run e.tally a.csv") == CommandResult { stdout: "n  3\n" }
 

@@ -449,6 +449,7 @@ test "a listed spelling clashes with another summary's, even once it's merged an
   with_regions(() => {
     add_read_lines(
       `read state "São Paulo" as "SP" read town "Poa" as "Poá" read candidate "Anna" as "Ana"`
+        + " read {column} \"unused\" as \"{odd}\""
     )
     write_rows("1.csv", "São Paulo,Poa,Anna,1\n")
     write_rows("2.csv", "{row}\n")

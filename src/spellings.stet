@@ -12,7 +12,8 @@ import ./values { Value }
 
 part proofs/spellings
 
-// A name as it's written, what it counts for, and where. A summary has no lines.
+// A name as it's written, what it counts for, and where. A summary has no lines, and a `read` line
+// is just called that.
 pub data Spelling { written: Frozen<Text>, name: Frozen<Text>, file: Frozen<Text>, line: Int? }
 
 pub data Clash { column: Text, one: Spelling, other: Spelling }
@@ -27,10 +28,12 @@ pub type Quotes = Map<(Size, Text), List<Spelling>>
 // The names in all the rows so far. `numbers` gives each a number, and saves working out its plain
 // form for every row. A listed spelling shares its name's number. `firsts` has the spelling that
 // each plain form was first seen in. `listed` has the listed spellings by column, for a summary to
-// pass on. A level's is a path, with the larger places.
+// pass on. A level's is a path, with the larger places. `read_spellings` has all those in the
+// `read` lines, by their column and their plain form, whether or not a row has them.
 pub type Spellings {
   schema: Schema,
   quotes: Quotes,
+  read_spellings: Map<(Size, Text), Spelling>,
   numbers: Map<(Scope, Frozen<Text>), Size> = Map(),
   firsts: Map<(Scope, Text), Spelling> = Map(),
   pub readonly listed: Set<(Size, Value)> = Set(),
@@ -40,8 +43,23 @@ pub type Spellings {
     @firsts.get((key.0, plain(key.1.value)))?.name == name and @numbers.get((key.0, name)) == number
   }
 
+  claim every line in @schema.aliases.lines { has_spellings_of(@read_spellings, line) }
+  claim every key, _ in @numbers {
+    @schema.aliases.mentions(key.0.column, key.1)
+      or not @read_spellings.has((key.0.column, plain(key.1.value)))
+  }
+
 pub fn Spellings.new(take schema: Schema, take quotes: Quotes) -> Spellings {
-  Spellings { schema, quotes }
+  file = Frozen.of("a `read` line")
+  var read_spellings = Map<(Size, Text), Spelling>()
+  for line in schema.aliases.lines {
+    for written in line.spellings {
+      spelling = Spelling { written, name: line.name, file, line: none }
+      _ = read_spellings.get_or_insert((line.column, plain(written.value)), spelling)
+    }
+  }
+
+  Spellings { schema, quotes, read_spellings }
 }
 
 pub fn Spellings.add_row(edit self, row: [Value], file: Frozen<Text>, line: Int?) {
@@ -84,6 +102,7 @@ fn Spellings.add_name(
   name = @schema.aliases.name_for(scope.column, written)
   spelling = Spelling { written, name, file, line }
   @reserve(scope, name.value, spelling)
+  @refuse_near_miss(scope.column, spelling)
   number: Size = @numbers.get_or_insert((scope, name), @firsts.size)
   if written == name { return number }
 
@@ -100,6 +119,14 @@ fn Spellings.reserve(edit self, scope: Scope, form: Str, spelling: Spelling) {
   }
 
   _ = @firsts.get_or_insert((scope, plain_form), spelling)
+}
+
+// A name that only looks like a listed spelling was probably meant to be listed too.
+fn Spellings.refuse_near_miss(self, column: Size, spelling: Spelling) {
+  if @read_spellings.is_empty() or @schema.aliases.mentions(column, spelling.written) { return }
+  if @read_spellings.get((column, plain(spelling.written.value))) is some(other) {
+    fail Clash { column: @schema.columns[column].name, one: spelling, other }
+  }
 }
 
 // Returns a near match of `form` that doesn't stand for `name`.

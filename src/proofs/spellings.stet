@@ -20,6 +20,10 @@ spec fn Spellings.extends(self, earlier: Spellings) -> Bool {
   @schema == earlier.schema and every key, number in earlier.numbers { @numbers.get(key) == number }
 }
 
+spec fn has_spellings_of(forms: Map<(Size, Text), Spelling>, line: ReadLine) -> Bool {
+  every spelling in line.spellings { forms.has((line.column, plain(spelling.value))) }
+}
+
 // What a cell counts for.
 spec fn Spellings.counted(self, column: Size, cell: Value) -> Value {
   if cell is :text(written) { :text(@schema.aliases.name_for(column, written)) } else { cell }
@@ -44,6 +48,12 @@ pub proof fn accepted_rows_never_clash(seen: Spellings, a: Row, b: Row, column: 
   first_columns_are_known(seen, a, column + 1, a.size)
   first_columns_are_known(seen, b, column + 1, b.size)
   if seen.is_level(column) { same_places_share_a_number(seen, a, b, column) }
+  if a[column] is :text(one)
+      and b[column] is :text(other)
+      and seen.number_after(a, column) is some(above) {
+    scope = Scope { column, place: if seen.is_level(column) { above } else { 0 } }
+    prove seen.numbers.has((scope, one)) and seen.numbers.has((scope, other))
+  }
 }
 
 // A name in an accepted row only looks like a listed spelling if a `read` line says what it means.
