@@ -78,6 +78,20 @@ test "--out can't be the formulas or the rows" with scenarios {
   })
 }
 
+fn not_replaced(file: Str) -> CommandResult {
+  refused("{file}: --out would overwrite a file that isn't a summary")
+}
+
+test "nor can it be another region's rows" with scenarios {
+  with_regions(() => {
+    quietly("summarize e.tally 1.csv --name north --out a.sum")
+    before = read_file("3.csv")
+    command = each("summarize e.tally 1.csv --name north", "merge e.tally a.sum")
+    expect run_command("{command} --out 3.csv") == not_replaced("3.csv")
+    expect read_file("3.csv") == before
+  })
+}
+
 test "a summary that can't be written gives the exit code 3" with scenarios {
   with_regions(() => {
     expect run_command("summarize e.tally 1.csv --name north --out none/a.sum") == CommandResult {
