@@ -92,6 +92,37 @@ test "nor can it be another region's rows" with scenarios {
   })
 }
 
+test "a file is replaced just if it's empty or begins as a summary does" (tail: List<u8>)
+    with scenarios {
+  with_regions(() => {
+    write_file("other.tally", election.replace("100", "1000"))
+    quietly("summarize other.tally 2.csv --name south --out other.sum")
+    quietly("summarize e.tally 1.csv --name north --out a.sum")
+    saved = read_file_bytes("other.sum") else panic("it was written")
+    first_line = saved.cut('\n').0.size + 1
+    starts: List<(List<u8>, Bool)> = [
+      ([], true),
+      (copy saved[..tail.size % first_line], true),
+      (saved[..first_line] + tail, true),
+      (saved, true),
+      (concat([saved[..tail.size % first_line], ",", tail]), false),
+      (concat(["\n", saved]), false),
+      (concat(["state,town,candidate,votes\n", tail]), false),
+    ]
+
+    command = each("summarize e.tally 1.csv --name north", "merge e.tally a.sum")
+    for (contents, is_replaced) in starts {
+      write_file("out.sum", contents)
+      outcome = run_command("{command} --whole town --out out.sum")
+      if is_replaced {
+        expect outcome.exit_code == 0 and run_command("finish e.tally out.sum").exit_code == 0
+      } else {
+        expect outcome == not_replaced("out.sum") and read_file_bytes("out.sum") == contents
+      }
+    }
+  })
+}
+
 test "a summary that can't be written gives the exit code 3" with scenarios {
   with_regions(() => {
     expect run_command("summarize e.tally 1.csv --name north --out none/a.sum") == CommandResult {

@@ -55,6 +55,17 @@ ln RR/0.csv hard.sum
 expect_exit 2 summarize "$formulas" RR/0.csv --name RR --out soft.sum
 expect_exit 2 summarize "$formulas" RR/0.csv --name RR --out hard.sum
 
+# Rows that aren't an input are safe too, by any name, and even if they're read-only.
+cp RR/0.csv rows.csv
+chmod a-w rows.csv
+for out in soft.sum hard.sum rows.csv; do
+  expect_exit 2 summarize "$formulas" RR/1.csv --name RR --out "$out"
+  expect_exit 2 merge "$formulas" west.sum --out "$out"
+  grep -qF "$out" error
+  cmp "$out" rows.csv
+done
+grep -q '^state,' rows.csv
+
 # A command that can't write its summary prints nothing.
 for out in none/new.sum RR /dev/full; do
   expect_exit 3 merge "$formulas" west.sum --whole town --out "$out" > printed
