@@ -20,6 +20,7 @@ None.
 14. A command that fails, in any way, leaves its `--out` file as it was, or absent. The one exception is a disk that fails after the summary has its name, and can't be read back.
 15. Every row with a spelling that a `read` line lists is counted once, for the name that it stands for.
 16. A formula file that worked before there were `read` lines gives the same answers.
+17. No command overwrites my rows.
 
 ## Other rules
 - A tie has no winner. Its leader is undefined, and its lead is 0.
@@ -55,5 +56,6 @@ None.
 - Part names also count as one if they differ only in spaces at their ends, or in how an accent is encoded. A summary that's named twice is refused as a part that comes twice.
 - The warning about a file in two parts uses the names that `summarize` was given, and adds the parts if those names are the same. Later merges don't repeat it. If either copy's places are finished, the summaries are refused instead.
 - A summary with no rows is a part like any other. A formula that a command has no values for is left out, but with no rows at all the headings are printed, as by `run`.
+- A file begins as a summary does if its first line is `tallies summary 1`, or if it's cut short inside that line. `--out` is looked at once the input has been accepted.
 - `--out` has to be a regular file, or a link to one. The results are printed once the new summary is on the disk, and before it takes that name. So if a command prints results and then fails, they don't count, and it has to be run again.
 - If the disk fails once the summary has its name, the command still succeeds, since the old file is gone. It warns that a power cut may bring the old one back. If it can't even read the file to see which it is, it says so and exits with 3. That's the exception in rule 14.

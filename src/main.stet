@@ -214,7 +214,17 @@ fn Run.precision(self) -> Precision {
 
 // Returns the exit code.
 fn deliver(output: Output) -> u8 {
-  if output.summary is some(packed) { return save_and_print(packed, output.text) }
+  if output.summary is some(packed) {
+    refuse_unless_summary(packed.path) catch e {
+      return match e {
+        BadInput(bad) => refuse(bad.message)
+        io.Error(error) => report_loss(error)
+      }
+    }
+
+    return save_and_print(packed, output.text)
+  }
+
   io.write_stdout(output.text) catch e { return report_loss(e) }
 
   output.exit_code

@@ -33,6 +33,7 @@ pub type Fault = not_a_summary | damaged | other_formulas
 // A file is this line, the parcel, and a checksum of both. Tables are known by their positions in
 // the plan, so raise the number if the compiler ever makes another plan of the same formulas.
 const heading = "tallies summary 1\n"
+pub const heading_size = heading.size
 const checksum_size = 32
 
 // Starts a part, with no rows yet.
@@ -111,6 +112,11 @@ pub fn Parcel.pack(self) -> List<u8> {
   file
 }
 
+// A summary may be cut short anywhere, even at its very start. Only `heading_size` bytes matter.
+pub fn begins_as_summary(file: [u8]) -> Bool {
+  file.starts_with(heading) or heading.bytes.starts_with(file)
+}
+
 pub fn unpack(file: [u8], formulas: Fingerprint) -> Parcel {
   // The checksum covers every other byte, and the parcel is read from just those.
   claim if succeeds {
@@ -122,9 +128,7 @@ pub fn unpack(file: [u8], formulas: Fingerprint) -> Parcel {
 
   claim if succeeds { result.formulas == formulas }
 
-  if not file.starts_with(heading) and not heading.bytes.starts_with(file) {
-    fail Fault.not_a_summary
-  }
+  if not begins_as_summary(file) { fail Fault.not_a_summary }
 
   end = file.size - checksum_size
   if end < heading.size or sha256.sha256(file[..end]) != file[end..] { fail Fault.damaged }

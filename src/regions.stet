@@ -116,6 +116,17 @@ fn refuse_overwriting(inputs: [cli.File], out: Path) {
   }
 }
 
+// What isn't a regular file is left to the save, which can't replace it.
+fn refuse_unless_summary(out: Path) {
+  if io.stat(out)?.kind != :file { return }
+
+  var reader = io.reader(out)
+  _ = reader.fill(parcels.heading_size)
+  if not parcels.begins_as_summary(reader.buffered()) {
+    fail BadInput { message: "{out}: --out would overwrite a file that isn't a summary" }
+  }
+}
+
 // The results are printed after all of the summary is on the disk, and before it takes its name. So
 // a full disk prints nothing, and lost results leave the old file to run the command on again.
 // Returns the exit code.

@@ -39,17 +39,20 @@ fn refused(message: Str) -> CommandResult {
 // Runs a command that has to succeed without a word.
 fn quietly(command: Str) { expect run_command(command) == CommandResult {} }
 
+// A command that succeeded would replace this.
+const old_summary = "tallies summary 1\nold"
+
 // Both commands have to refuse these summaries, and `merge` has to leave its file alone.
 fn expect_refusal(summaries: Str, message: Str) {
-  write_file("out.sum", "old")
+  write_file("out.sum", old_summary)
   expect run_command("finish e.tally {summaries}") == refused(message)
   expect run_command("merge e.tally {summaries} --out out.sum") == refused(message)
-  expect read_file("out.sum") == "old"
+  expect read_file("out.sum") == old_summary
 }
 
 test "summarize writes a summary, and prints no results" with scenarios {
   with_regions(() => {
-    write_file("a.sum", "old")
+    write_file("a.sum", "")
     expect run_command("summarize e.tally 1.csv 2.csv --name north --out a.sum") == CommandResult {}
     expect read_file_bytes("a.sum")?.starts_with("tallies summary 1\n") == true
   })
@@ -59,12 +62,12 @@ test "summarize checks its rows as run does, and then leaves the old file" with 
   with_regions(() => {
     write_rows("bad.csv", each("SP,Itu,Ana,1.500\n", "SP,Itu,Ana,4", "SP,ITU,Ana,4\n"))
     write_file("q.tally", election + `x = count(where candidate == "ANA")`)
-    write_file("a.sum", "old")
+    write_file("a.sum", old_summary)
     inputs =
       each("e.tally 1.csv bad.csv", "e.tally 1.csv ./1.csv", "q.tally 1.csv", "e.tally 9.csv")
     outcome = run_command("summarize {inputs} --name north --out {each("a.sum", "new.sum")}")
     expect outcome.exit_code == 2 and outcome == run_command("run {inputs}")
-    expect read_file("a.sum") == "old" and read_file("new.sum") is none
+    expect read_file("a.sum") == old_summary and read_file("new.sum") is none
   })
 }
 
