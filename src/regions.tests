@@ -743,6 +743,17 @@ test "two commands that write one file at once leave one's summary" with scenari
   })
 }
 
+test "two merges into one file at once both keep their states" with scenarios {
+  with_two_summaries(() => {
+    summarize_part(3)
+    check_concurrent(
+      "merge e.tally 1.sum 2.sum --out 1.sum",
+      "merge e.tally 1.sum 3.sum --out 1.sum",
+      reads: ["finish e.tally 1.sum"],
+    )
+  })
+}
+
 // What the ticket says that a summary stands for. A depth of 4 means that nothing is finished.
 type Sent { file: Text, part_names: List<Text>, lines: List<Text>, depth: Size = 4 }
 
