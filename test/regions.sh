@@ -82,3 +82,34 @@ if [ -w /dev/full ]; then
   cmp west.sum kept/west.sum
   [ "$(ls -A kept)" = west.sum ]
 fi
+
+# Twenty merges into one file at once keep every part, whether they name it or a link to it.
+mkdir turns links
+ln -s ../turns/all.sum links/all.sum
+printf 'levels state\nparts = count()\n' > parts.tally
+for part in $(seq 0 20); do
+  printf 'state\ns%d\n' "$part" > part.csv
+  "$PROGRAM" summarize parts.tally part.csv --name "$part" --out "part$part.sum"
+done
+
+"$PROGRAM" merge parts.tally part0.sum --out links/all.sum
+merges=
+for part in $(seq 20); do
+  if [ $((part % 2)) -eq 0 ]; then all=turns/all.sum; else all=links/all.sum; fi
+  "$PROGRAM" merge parts.tally "$all" "part$part.sum" --out "$all" &
+  merges="$merges $!"
+done
+for merge in $merges; do wait "$merge"; done
+[ "$("$PROGRAM" finish parts.tally turns/all.sum)" = "parts  21" ]
+[ "$(ls -A turns)" = all.sum ]
+[ -L links/all.sum ]
+
+# A merge that's stuck on a pipe doesn't hold up another file, or its own once it has been killed.
+mkfifo stuck.sum
+"$PROGRAM" merge parts.tally turns/all.sum stuck.sum --out turns/all.sum &
+stuck=$!
+exec 3> stuck.sum
+timeout 20 "$PROGRAM" merge parts.tally part1.sum --out turns/other.sum
+kill -9 "$stuck"
+exec 3>&-
+timeout 20 "$PROGRAM" merge parts.tally turns/all.sum --out turns/all.sum
