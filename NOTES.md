@@ -21,6 +21,7 @@ None.
 15. Every row with a spelling that a `read` line lists is counted once, for the name that it stands for.
 16. A formula file that worked before there were `read` lines gives the same answers.
 17. No command overwrites my rows.
+18. No merge that succeeded loses its parts to another running at the same time.
 
 ## Other rules
 - A tie has no winner. Its leader is undefined, and its lead is 0.
@@ -59,3 +60,4 @@ None.
 - A file begins as a summary does if its first line is `tallies summary 1`, or if it's cut short inside that line. `--out` is looked at once the input has been accepted.
 - `--out` has to be a regular file, or a link to one. The results are printed once the new summary is on the disk, and before it takes that name. So if a command prints results and then fails, they don't count, and it has to be run again.
 - If the disk fails once the summary has its name, the command still succeeds, since the old file is gone. It warns that a power cut may bring the old one back. If it can't even read the file to see which it is, it says so and exits with 3. That's the exception in rule 14.
+- A command waits for its turn at `--out` for as long as it takes. `merge` has its turn from before it reads any summary, and `summarize` only while it prints and saves. Commands that write other files don't wait, and nor does `finish`. A turn is a lock on the file, so a disk with no locks gives the exit code 3, and other programs aren't kept out.

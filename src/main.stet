@@ -1,11 +1,15 @@
-// The command line. Only this module, with regions.stet, reads files or prints.
+// The command line. Only this module, with its parts, reads files or prints.
 import cli
 import csv
 import file_changes
+import file_details
 import io
 import printf
 import sha256
+import system { Disk }
+import tasks
 import unicode
+import unix { FileControl }
 import ./aliases
 import ./checker
 import ./compiler
@@ -23,7 +27,7 @@ import ./summary
 import ./syntax { Depth, Mistake, Program }
 import ./trials
 
-part regions
+part regions, saving
 
 // Splits whole-country formulas into local summaries, a merging step and a final calculation.
 type Command =
@@ -213,16 +217,14 @@ fn Run.precision(self) -> Precision {
 }
 
 // Returns the exit code.
-fn deliver(output: Output) -> u8 {
-  if output.summary is some(packed) {
-    refuse_unless_summary(packed.path) catch e {
-      return match e {
+fn deliver(take output: Output) -> u8 {
+  if take output.summary is some(packed) {
+    return save_in_turn(packed, output.text) catch e {
+      match e {
         BadInput(bad) => refuse(bad.message)
         io.Error(error) => report_loss(error)
       }
     }
-
-    return save_and_print(packed, output.text)
   }
 
   io.write_stdout(output.text) catch e { return report_loss(e) }
@@ -257,8 +259,11 @@ fn main() -> u8 {
   claim before parcels.unpack(_, wanted) { fingerprints.of returned wanted }
 
   // No file is changed unless all of the input was accepted.
-  claim never uses files except [files.read, save_and_print]
-  claim if result == 2 { save_and_print never called }
+  claim never uses files except [files.read, wait_for_turn, save_and_print]
+  claim every save_and_print returned exit_code { exit_code is none or result != 2 }
+
+  // Nor is one replaced without a look at what's in it.
+  claim before save_and_print(packed, _) { refuse_unless_summary(packed.path) returned _ }
 
   // No rows are taken from a file that stops partway through a line.
   claim before rows.read(_, text) { text.ends_with("\n") }

@@ -1,9 +1,6 @@
 // The commands that count regions apart, and pass their summaries as files.
 part of main
 
-// A summary that's ready to be written.
-type Packed { path: Path, bytes: List<u8> }
-
 fn summarize(
   formulas: cli.File,
   files: [cli.File],
@@ -39,10 +36,15 @@ fn merge(formulas: cli.File, files: [cli.File], sending: Sending, options: Run) 
   refuse_overwriting([formulas], sending.out.path())
   plan = compile_and_warn(program)
   var found = Results()
+
+  // --out may be an input, so the turn starts before any is read. A file that isn't there has no
+  // turn to take, so it mustn't be read if another command then makes it.
+  refuse_missing(files)
+  turn = wait_for_turn(sending.out.path())
   parcel = gather(formulas, program, files).combine(plan, whole, edit found)
   Output {
     text: report_finished(program, parcel, found, options),
-    summary: Packed { path: sending.out.path(), bytes: parcel.pack() },
+    summary: Packed { path: sending.out.path(), bytes: parcel.pack(), turn },
   }
 }
 
@@ -107,6 +109,15 @@ fn warn_of_duplicate(duplicate: Duplicate) {
   print_copy_warning("{later.name} in {later.part_name}", "{earlier.name} in {earlier.part_name}")
 }
 
+fn refuse_missing(files: [cli.File]) {
+  for file in files {
+    found = io.stat(file.path()) catch e { fail BadInput { message: "{e.unquoted()}" } }
+    if found is none {
+      fail BadInput { message: io.error(file.path(), :missing).unquoted() }
+    }
+  }
+}
+
 // The inputs have been looked at already, so an io.Error here means that `out` can't be written.
 fn refuse_overwriting(inputs: [cli.File], out: Path) {
   for input in inputs {
@@ -114,45 +125,4 @@ fn refuse_overwriting(inputs: [cli.File], out: Path) {
       fail BadInput { message: "{out}: --out would overwrite {input.path()}" }
     }
   }
-}
-
-// What isn't a regular file is left to the save, which can't replace it.
-fn refuse_unless_summary(out: Path) {
-  if io.stat(out)?.kind != :file { return }
-
-  var reader = io.reader(out)
-  _ = reader.fill(parcels.heading_size)
-  if not parcels.begins_as_summary(reader.buffered()) {
-    fail BadInput { message: "{out}: --out would overwrite a file that isn't a summary" }
-  }
-}
-
-// The results are printed after all of the summary is on the disk, and before it takes its name. So
-// a full disk prints nothing, and lost results leave the old file to run the command on again.
-// Returns the exit code.
-fn save_and_print(packed: Packed, text: Str) -> u8 {
-  claim result == 0 or result == 3
-
-  var is_printed = false
-  file_changes.save_by_writer(packed.path, writer => {
-    writer.add(packed.bytes)
-    writer.sync()
-    io.write_stdout(text)
-    is_printed = true
-  }) catch e {
-    return if is_printed { report_late_failure(packed, e) } else { report_loss(e) }
-  }
-
-  0
-}
-
-// A save can fail after it has replaced the file, and then it's too late for the command to fail.
-fn report_late_failure(packed: Packed, error: io.Error) -> u8 {
-  found = io.read(packed.path) catch e {
-    if e.reason is :missing { return report_loss(error) }
-    return io.report(3, "tallies: can't tell whether the summary was written: {error}")
-  }
-
-  if found != packed.bytes { return report_loss(error) }
-  io.report(0, "tallies: warning: the summary may not survive a power cut: {error}")
 }

@@ -2,6 +2,7 @@
 import codec
 import file_details
 import random { Rng }
+import sim
 import server/scenarios {
   CommandResult, check_concurrent, main_host, power_loss, read_file, read_file_bytes, run_command,
   set_disk_fault, start_command, write_file,
@@ -659,6 +660,9 @@ const closing_results = "state  town  winner\nSP     Itu   Rui\nSP     Poá   Ru
 
 const cant_tell = "tallies: can't tell whether the summary was written"
 
+// This is the sync that follows the rename.
+const failed_folder_sync = "error(Disk.sync_yielding, 2, failed(other))"
+
 fn with_two_summaries(scene: fn()) {
   with_regions(() => {
     for number in 1..=2 { summarize_part(number) }
@@ -717,10 +721,7 @@ test "a save that fails after its rename is a success, unless that can't be told
   )
 
   with_two_summaries(() => {
-    outcome = simulate(
-      replay: "error(Disk.close, 1, failed(other)){faults}",
-      () => run_command(closing_merge),
-    )
+    outcome = simulate(replay: "{failed_folder_sync}{faults}", () => run_command(closing_merge))
     expect outcome.exit_code == exit_code and outcome.stderr.starts_with(warned)
   })
 }
@@ -815,8 +816,17 @@ test "commands that write one file, by any name, end as if they had taken turns"
 
   with_writers(is_there, () => {
     ended = simulate(only: [], () => run_together(writings))
-    expect ended.all(((_, exit_code)) => exit_code != 137)
+    expect ended.all(((_, exit_code)) => exit_code is some(0 | 2))
     expect has_an_order(if is_there { 16 } else { none }, ended, saved_total())
+  })
+}
+
+test "--out may be a link to a file that isn't there yet" with scenarios {
+  with_writers(false, () => {
+    expect run_command("merge v.tally link.sum --out all.sum")
+      == refused("link.sum: no such file or folder")
+    quietly("merge v.tally 1.sum --out link.sum")
+    expect saved_total() == 1
   })
 }
 
@@ -825,8 +835,45 @@ test "one that's killed doesn't hold up the rest" with scenarios {
   writings = [1, 2].map(votes => Writing { votes, is_merge: is_there, name: "all.sum" })
   with_writers(is_there, () => {
     ended = simulate(only: [:process_crash], () => run_together(writings))
+    expect ended.all(((_, exit_code)) => exit_code is some(0 | 137))
     expect has_an_order(if is_there { 16 } else { none }, ended, saved_total())
     quietly("merge v.tally 4.sum --out all.sum")
+  })
+}
+
+test "a merge whose disk fails after the rename succeeds, even if the next has replaced its file"
+    with scenarios {
+  writings = [1, 2].map(votes => Writing { votes, is_merge: true, name: "all.sum" })
+  operation = each(1..=50)
+  with_writers(true, () => {
+    simulate(replay: failed_folder_sync, () => {
+      (first, second) = sim.pause_at_file_operation(
+        operation,
+        5s,  // A read gives up after 30 s.
+        () => run_command(writings[0].command()).exit_code,
+        _ => run_command(writings[1].command()).exit_code,
+      )
+
+      if operation == 50 { expect second is none }  // So no operation was left out.
+      expect first == 0 and (second is none or second == 0)
+      expect saved_total() == if second is none { 17 } else { 19 }
+    })
+  })
+}
+
+test "rows that are put at a new --out during a command aren't replaced" with scenarios {
+  operation = each(1..=50)
+  with_writers(false, () => {
+    (outcome, put) = sim.pause_at_file_operation(
+      operation,
+      1m,
+      () => run_command("merge v.tally 1.sum --out all.sum"),
+      _ => write_rows("all.sum", "SP,Itu,Ana,1\n"),
+    )
+
+    if operation == 50 { expect put is none }
+    expect outcome.exit_code is 0 | 2 | 3
+    expect put is none or read_file("all.sum") == "state,town,candidate,votes\nSP,Itu,Ana,1\n"
   })
 }
 

@@ -96,13 +96,14 @@ done
 merges=
 for part in $(seq 20); do
   if [ $((part % 2)) -eq 0 ]; then all=turns/all.sum; else all=links/all.sum; fi
-  "$PROGRAM" merge parts.tally "$all" "part$part.sum" --out "$all" &
+  "$PROGRAM" merge parts.tally "$all" "part$part.sum" --out "$all" 2>> warnings &
   merges="$merges $!"
 done
 for merge in $merges; do wait "$merge"; done
 [ "$("$PROGRAM" finish parts.tally turns/all.sum)" = "parts  21" ]
 [ "$(ls -A turns)" = all.sum ]
 [ -L links/all.sum ]
+[ ! -s warnings ]
 
 # A merge that's stuck on a pipe doesn't hold up another file, or its own once it has been killed.
 mkfifo stuck.sum
