@@ -17,13 +17,14 @@ import ./explain
 import ./fingerprints
 import ./flags
 import ./gathering { Conflict, Gathering }
+import ./lookups
 import ./numbers { Places }
 import ./parcels { Duplicate, Parcel, RowFile }
 import ./plan { Plan }
 import ./results { Precision, Results }
 import ./rows { BadRow, Row }
 import ./spellings { Quotes, Spellings }
-import ./summary
+import ./summary { Memo }
 import ./syntax { Depth, Mistake, Program }
 import ./trials
 
@@ -169,14 +170,14 @@ fn print_copy_warning(later: Str, earlier: Str) {
   io.print_error("tallies: warning: {later} has the same bytes as {earlier}, and both are counted")
 }
 
-// Reports flags on standard error, for a command that doesn't print the plan.
+// Reports flags on standard error, for a command that runs the plan and doesn't print it.
 fn compile_and_warn(program: Program) -> Plan {
   plan = compiler.compile(program)
   for finding in flags.find(plan) {
     if finding.severity is :flag { io.print_error(finding.text().trim_end()) }
   }
 
-  plan
+  lookups.added_to(plan)
 }
 
 fn print_plan(formulas: cli.File) -> Output {
@@ -201,11 +202,11 @@ fn run(formulas: cli.File, files: [cli.File], options: Run) -> Output {
   Formulas { program, quotes } = read_formulas(formulas)
   refuse_repeats(files)
   plan = compile_and_warn(program)
-  var country = summary.summarize(plan, [])
+  var country = summary.summarize(plan, []), memo = Memo(plan)
   var found = Results()
   var seen = Seen { spellings: Spellings(program.schema, quotes) }
   for file in files {
-    country.merge(summary.summarize(plan, read_rows(program, file, edit seen)))
+    country.merge(summary.summarize_with(edit memo, read_rows(program, file, edit seen)))
   }
 
   country.finish(plan, 0, edit found)

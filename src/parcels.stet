@@ -5,7 +5,7 @@ import ./fingerprints { Fingerprint }
 import ./plan { Plan }
 import ./results { Results }
 import ./rows { Row }
-import ./summary { Summary }
+import ./summary { Memo, Summary }
 import ./syntax { Depth }
 import ./values { Value }
 
@@ -47,12 +47,12 @@ pub fn Parcel.new(plan: Plan, formulas: Fingerprint, name: Str) -> Parcel {
   }
 }
 
-pub fn Parcel.add_rows(edit self, plan: Plan, added: [Row]) {
+pub fn Parcel.add_rows(edit self, edit memo: Memo, added: [Row]) {
   claim @parts == old @parts and every place in old @places { @places.has(place) }
-  claim every row in added { @places.has(row[..plan.schema.level_count()]) }
+  claim every row in added { @places.has(row[..memo.plan.schema.level_count()]) }
 
-  @summary.merge(summary.summarize(plan, added))
-  levels = plan.schema.level_count()
+  @summary.merge(summary.summarize_with(edit memo, added))
+  levels = memo.plan.schema.level_count()
   for row in added {
     @places.add(row[..levels])
     for column in levels..row.size {

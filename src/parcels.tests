@@ -8,7 +8,8 @@ fn parcel_of(formulas: Str, csv: Str, depth: Size) -> Parcel {
   program = fixtures.program_of(formulas)
   plan = compiler.compile(program)
   var parcel = Parcel(plan, fingerprints.of(program), "north"), found = Results()
-  parcel.add_rows(plan, rows.read(program.schema, csv).rows)
+  var memo = Memo(plan)
+  parcel.add_rows(edit memo, rows.read(program.schema, csv).rows)
   parcel.finish(plan, depth, edit found)
   parcel
 }

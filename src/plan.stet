@@ -7,12 +7,13 @@ import ./syntax { Depth, Grain, Schema, fixes_place }
 import ./values { Operator, Unary, Value }
 
 // A piece only reads earlier ones, and has the step at its own position in the schedule. `outputs`
-// has the piece for each formula that's shown.
+// has the piece for each formula that's shown. lookups.stet adds the `lookups`.
 pub type Plan {
   pub readonly schema: Schema,
   pub readonly pieces: List<Piece> = [],
   pub readonly schedule: Schedule = Schedule(),
   pub outputs: Map<Size, Size> = Map(),
+  pub lookups: List<Lookup> = [],
 }
   claim @schedule.steps.size == @pieces.size
 
@@ -34,8 +35,13 @@ pub type Plan {
   }
 
 // Every group that has a row has a cell, even if no item passed the filter. So any piece can list
-// the groups of its grain.
-pub data Piece { name: Text, grain: Grain, work: Work }
+// the groups of its grain. Its terms find the values of its `lookups`, which are positions among
+// the plan's, in the columns after the schema's.
+pub data Piece { name: Text, grain: Grain, work: Work, lookups: List<Size> = [] }
+
+// A term that has one value for all the rows that are alike in these columns.
+pub type Lookup { pub readonly columns: List<Size>, pub readonly term: Term }
+  claim every piece: Size { not @term.reads(piece) }
 
 // A tally can be merged. A calculation is made once for each group, from finished pieces, and takes
 // its groups from another piece unless it's for the whole country.
@@ -68,6 +74,11 @@ pub fn one() -> Term { :constant(values.whole(1)) }
 pub fn Plan.row_depth(self) -> Depth { @schema.level_count() + 1 }
 
 pub fn Plan.new(take schema: Schema) -> Plan { Plan { schema } }
+
+pub fn Lookup.new(take term: Term) -> Lookup {
+  if not term.is_local() { panic("only a row's own columns are looked up") }
+  Lookup { columns: term.columns(), term }
+}
 
 // Schedules the piece, and returns its position.
 pub fn Plan.add(edit self, take piece: Piece) -> Size {

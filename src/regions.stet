@@ -17,7 +17,11 @@ fn summarize(
   plan = compile_and_warn(program)
   var parcel = Parcel(plan, fingerprints.of(program), name), found = Results()
   var seen = Seen { spellings: Spellings(program.schema, quotes) }
-  for file in files { parcel.add_rows(plan, read_rows(program, file, edit seen)) }
+  var memo = Memo(plan)
+  for file in files {
+    parcel.add_rows(edit memo, read_rows(program, file, edit seen))
+  }
+
   parcel.labels.add_all(seen.spellings.listed)
   for hash, file in seen.files {
     parcel.row_files[hash] = RowFile { name: file, part_name: name }

@@ -2,14 +2,14 @@
 // summary holds whole. The last is in finishing.stet.
 import bytes { Bytes }
 import ./cells { Cell, Item }
-import ./plan { Piece, Plan, Tally, Term }
+import ./plan { Lookup, Piece, Plan, Tally, Term }
 import ./results { Results }
 import ./rows { GroupKey, Row }
 import ./syntax { Depth, Grain }
 import ./tables { Contribution, Table, is_table_merge, is_table_of }
 import ./values { Value }
 
-part finishing, proofs/summary
+part finishing, memo, proofs/summary
 
 // All that travels between servers: a table for each of the plan's pieces. One that hasn't been
 // computed yet, or has been dropped, is empty. The places of depth `finished_to` are finished.
@@ -20,10 +20,19 @@ pub Summary is Bytes
 pub fn summarize(plan: Plan, local_rows: [Row]) -> Summary {
   claim result.is_summary_of(plan, local_rows)
 
+  var memo = Memo(plan)
+  summarize_with(edit memo, local_rows)
+}
+
+// One memo can serve several lots of rows.
+pub fn summarize_with(edit memo: Memo, local_rows: [Row]) -> Summary {
+  claim identical(memo.plan, old memo.plan) and result.is_summary_of(memo.plan, local_rows)
+
+  plan = memo.plan
   var made = List<Table>()
   for piece in plan.pieces {
     if piece.work is :tally(tally) and tally.source is :rows {
-      made.push(tally_each([], plan, piece.grain, tally, local_rows))
+      made.push(tally_each([], edit memo, piece, tally, local_rows))
     } else {
       made.push(Table())
     }
@@ -43,7 +52,7 @@ pub spec fn Summary.is_summary_of(self, plan: Plan, all_rows: [Row]) -> Bool {
 // A piece that isn't made from rows has nothing yet.
 spec fn is_local_table(table: Table, plan: Plan, piece: Piece, all_rows: [Row]) -> Bool {
   if piece.work is :tally(tally) and tally.source is :rows {
-    is_table_of(table, tally.kind, piece.grain, contributions([], plan, tally, all_rows))
+    is_table_of(table, tally.kind, piece.grain, contributions([], plan, piece, tally, all_rows))
   } else {
     table.is_empty()
   }
@@ -52,25 +61,52 @@ spec fn is_local_table(table: Table, plan: Plan, piece: Piece, all_rows: [Row]) 
 spec fn contributions(
   earlier: [Table],
   plan: Plan,
+  piece: Piece,
   tally: Tally,
   members: [Row],
 ) -> [Contribution] {
-  members.map(row => Contribution { row, item: item(earlier, plan, tally, row) })
+  members.map(row => Contribution { row, item: item_of(earlier, plan, piece, tally, row) })
+}
+
+// No real row is too long for its lookups, but one in a proof might be.
+spec fn item_of(earlier: [Table], plan: Plan, piece: Piece, tally: Tally, row: [Value]) -> Item? {
+  longer = extended(plan, piece.lookups, row)
+  if longer.size > Size.max_items() { none } else { item(earlier, plan, tally, longer) }
 }
 
 // Each of `members` is a row, or a group that's been put in the columns of one.
-fn tally_each(earlier: [Table], plan: Plan, grain: Grain, tally: Tally, members: [Row]) -> Table {
-  claim is_table_of(result, tally.kind, grain, contributions(earlier, plan, tally, members))
+fn tally_each(
+  earlier: [Table],
+  edit memo: Memo,
+  piece: Piece,
+  tally: Tally,
+  members: [Row],
+) -> Table {
+  claim identical(memo.plan, old memo.plan)
+  claim is_table_of(
+    result,
+    tally.kind,
+    piece.grain,
+    contributions(earlier, memo.plan, piece, tally, members),
+  )
   claim before table_of(piece: input) { tally.score.reads(input) or tally.filter.reads(input) }
 
-  spec all = contributions(earlier, plan, tally, members)
+  plan = memo.plan
+  grain = piece.grain
+  spec all = contributions(earlier, plan, piece, tally, members)
   var table = tables.new(tally.kind, grain)
   for at, row in members {
     // The table is always that of the members so far.
     invariant is_table_of(table, tally.kind, grain, all[..at])
 
     spec before = table
-    added = cell_for(tally, item(earlier, plan, tally, row), copies: 1)
+    found = if piece.lookups.is_empty() {
+      item(earlier, plan, tally, row)
+    } else {
+      item(earlier, plan, tally, memo.extend(piece.lookups, row))
+    }
+
+    added = cell_for(tally, found, copies: 1)
     tables.add(edit table, tally.kind, grain, row, added)
     proof tables.adding_joins_one(table, before, added, tally.kind, grain, all[..at], all[at])
   }
@@ -114,30 +150,32 @@ fn compute(earlier: [Table], plan: Plan, piece: Piece) -> Table {
         result,
         tally.kind,
         piece.grain,
-        contributions(earlier, plan, tally, as_rows(plan, source, earlier[source])),
+        contributions(earlier, plan, piece, tally, as_rows(plan, source, earlier[source])),
       )
   }
 
+  var memo = Memo(plan)
   match piece.work {
     :calculation(term, none) =>
       Map.of_pairs([(GroupKey(), Cell.final(evaluate(earlier, plan, term, [])))])
     :calculation(term, some(source)) => {
       var table = Table()
       for key, _ in table_of(earlier, source) {
-        table[key] = :final(evaluate(earlier, plan, term, as_row(plan, piece.grain, key)))
+        row = memo.extend(piece.lookups, as_row(plan, piece.grain, key))
+        table[key] = :final(evaluate(earlier, plan, term, row))
       }
 
       table
     }
     :tally(tally) if tally.source is :groups(source) => {
       groups = as_rows(plan, source, table_of(earlier, source))
-      tally_each(earlier, plan, piece.grain, tally, groups)
+      tally_each(earlier, edit memo, piece, tally, groups)
     }
     :tally(tally) => {
       source = tally.source.piece() else panic("rows are tallied by `summarize`")
       var table = tables.new(tally.kind, piece.grain)
       for key, cell in table_of(earlier, source) {
-        row = as_row(plan, plan.pieces[source].grain, key)
+        row = memo.extend(piece.lookups, as_row(plan, plan.pieces[source].grain, key))
         added: Cell? = if tally.source is :counted_rows(_) {
           cell_for(tally, item(earlier, plan, tally, row), rows_counted(cell))
         } else if evaluate(earlier, plan, tally.filter, row).is_true() {

@@ -7,7 +7,7 @@ import ./one_list
 import ./plan { Plan }
 import ./results { Results }
 import ./rows { Row }
-import ./summary { Summary }
+import ./summary { Memo, Summary }
 import ./syntax { Depth, Program }
 import ./values
 
@@ -24,19 +24,23 @@ pub data Traffic { messages: Int = 0, total: Int = 0, largest: Int = 0 }
 pub data Report { text: Text, all_agree: Bool }
 
 pub fn run(plan: Plan, all_rows: [Row], top: Server) -> Outcome {
-  var outcome = Outcome {}
-  _ = serve(plan, all_rows, top, edit outcome)
+  var outcome = Outcome {}, memo = Memo(plan)
+  _ = serve(edit memo, all_rows, top, edit outcome)
   outcome
 }
 
-fn serve(plan: Plan, all_rows: [Row], server: Server, edit outcome: Outcome) -> Summary {
+fn serve(edit memo: Memo, all_rows: [Row], server: Server, edit outcome: Outcome) -> Summary {
+  plan = memo.plan
   outcome.servers += 1
   var held = match server.job {
-    :holds(members) => summary.summarize(plan, members.map(at => copy all_rows[at]))
+    :holds(members) => summary.summarize_with(edit memo, members.map(at => copy all_rows[at]))
     :merges([]) => summary.summarize(plan, [])
     :merges(senders) => {
-      var merged = receive(plan, all_rows, senders[0], edit outcome)
-      for sender in senders[1..] { merged.merge(receive(plan, all_rows, sender, edit outcome)) }
+      var merged = receive(edit memo, all_rows, senders[0], edit outcome)
+      for sender in senders[1..] {
+        merged.merge(receive(edit memo, all_rows, sender, edit outcome))
+      }
+
       merged
     }
   }
@@ -45,8 +49,8 @@ fn serve(plan: Plan, all_rows: [Row], server: Server, edit outcome: Outcome) -> 
   held
 }
 
-fn receive(plan: Plan, all_rows: [Row], sender: Server, edit outcome: Outcome) -> Summary {
-  message = serve(plan, all_rows, sender, edit outcome)
+fn receive(edit memo: Memo, all_rows: [Row], sender: Server, edit outcome: Outcome) -> Summary {
+  message = serve(edit memo, all_rows, sender, edit outcome)
   size = message.size()
   edit traffic = outcome.traffic.get_or_insert(message.finished_to, Traffic {})
   traffic.messages += 1

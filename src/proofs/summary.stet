@@ -40,9 +40,9 @@ pub proof fn merging_joins_rows(
     is_local_table(merged.tables[at], plan, piece, a + b)
   } by {
     if piece.work is :tally(tally) and tally.source is :rows {
-      spec first = contributions([], plan, tally, a)
-      spec second = contributions([], plan, tally, b)
-      prove identical(contributions([], plan, tally, a + b), first + second)
+      spec first = contributions([], plan, piece, tally, a)
+      spec second = contributions([], plan, piece, tally, b)
+      prove identical(contributions([], plan, piece, tally, a + b), first + second)
       tables.merging_joins_all(
         merged.tables[at],
         left.tables[at],
@@ -76,8 +76,8 @@ pub proof fn rows_decide_the_summary(
         right.tables[at],
         tally.kind,
         piece.grain,
-        contributions([], plan, tally, a),
-        contributions([], plan, tally, b),
+        contributions([], plan, piece, tally, a),
+        contributions([], plan, piece, tally, b),
       )
     }
   }
