@@ -90,13 +90,12 @@ fn has_only_names(cells: [Text], names: [Text]) -> Bool {
 
 // This is asked of every cell, so it first tries what's quick to see in ASCII.
 fn is_heading(cell: Str, name: Str) -> Bool {
-  written = unicode.trim(cell.trim_prefix("\u{feff}"))
-  if written.is_ascii() { return written == name }
-  if written[0].is_letter() and name.get(0)?.is_letter() == true and written[0] != name[0] {
-    return false
+  if cell.bytes is [first, ..] and name.bytes is [wanted, ..] {
+    if first is '!'..='~' and wanted is '!'..='~' and first != wanted { return false }
   }
 
-  name_in(written) == name
+  written = unicode.trim(cell.trim_prefix("\u{feff}"))
+  if written.is_ascii() { written == name } else { name_in(written) == name }
 }
 
 fn another_header(line: Int) -> BadRow {
