@@ -1,7 +1,8 @@
 # Notes
 
 ## Open questions
-None.
+- **Should a `read` line be able to give a name to a cell with nothing visible?** Say that one lists U+200B as a spelling of `blank`. The row is refused as blank, as the ticket asks of every such cell. That's taken as a row that can't be read (rule 7), and not as one that rule 15 would count.
+- **Should a summary from an earlier build open, if its rows would now be refused?** One whose names or parts' names now clash, with each other or with a listed spelling, is refused, since rules 8 and 12 come first. One with a name that has nothing visible still opens.
 
 ## Rules that must always hold
 1. However the rows are divided, and in whatever order the pieces are merged, I get exactly the result that one list of all the rows would give.
@@ -48,7 +49,7 @@ None.
 - A line break is LF or CR LF. An empty file, and a header with no line break after it, are refused as cut short.
 - An empty line isn't a row. A row with too many or too few cells is refused, and so is a header that names a column twice. A row in which every cell is a column's name is refused as the header of another file. So is one that has every declared column's name among its cells, in any order. If `town` is the only declared column, then no cell may be `town`.
 - Two equal rows both count. A file that's named twice is refused. Each copy of a file gets its own warning, which names the first file with those bytes.
-- Printing rounds halves away from zero. A leader among the values of a number column is a formula's value, so it's rounded too. Groups are sorted by their names' bytes, or by value for a number column.
+- Printing rounds halves away from zero. A leader among the values of a number column is a formula's value, so it's rounded too, unless it has several parts. Groups are sorted by their names' bytes, or by value for a number column.
 - A formula may be nested some 500 deep, and chain some 2,000 operators.
 - Two formula files are the same if they parse alike. So needless parentheses, `1.0` for `1` and `per state, town` for `per town` aren't differences. Another name, another order, a space inside quotes, a `let` that nothing uses and any change to the `read` lines, even in their order, all are.
 - Formulas with the same `per` share a table, even if some of its values were printed earlier.
