@@ -21,6 +21,7 @@ pub proof fn merging_is_associative(
   require is_merge(bc, b, c), is_merge(right, a, bc)
   claim is_same(left, right)
 
+  // Only sums and podiums make new values as they merge, so each has a lemma.
   match (a, b, c, ab, bc, left, right) {
     (:sum(x), :sum(y), :sum(z), :sum(xy), :sum(yz), :sum(l), :sum(r)) =>
       sums_associate(x, y, z, xy, yz, l, r)

@@ -114,11 +114,6 @@ proof fn totals_ignore_order(a: [Item], b: [Item]) {
   }
 }
 
-proof fn counts_ignore_order(a: [Item], b: [Item], test: fn(Item) -> Bool) {
-  require is_permutation(a, b)
-  claim a.count(test) == b.count(test)
-}
-
 // The higher the score, the fewer items reach it.
 proof fn counts_fall(items: [Item], low: Number, high: Number) {
   claim 0 <= count_above(items, low) <= count_from(items, low) <= items.size
@@ -207,8 +202,6 @@ proof fn items_decide_the_podium(x: Podium, y: Podium, a: [Item], b: [Item]) {
   claim is_same_podium(x, y)
 
   rank_decides_score(x.first, y.first, a, b, 1)
-  counts_ignore_order(a, b, item => not item.score.is_below(y.first))
   counts_fall(a, x.first, y.first)
   counts_fall(a, y.first, x.first)
-  permutation_has_same_items(a, b)
 }

@@ -115,6 +115,8 @@ proof fn present_ignores_order(a: [Item?], b: [Item?]) {
   // An item is there as many times on each side.
   prove every x in present(a) + present(b) { present(a).count_of(x) == present(b).count_of(x) } by {
     present_keeps_counts(a, x)
+
+    // The prover can do without this, but the argument takes both sides.
     present_keeps_counts(b, x)
   }
 }
