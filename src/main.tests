@@ -54,6 +54,63 @@ test "a town may be spread over several files, in any order" with scenarios {
   })
 }
 
+test "files with other separators, line endings and orders of columns are counted together"
+    with scenarios {
+  with_tool(() => {
+    write_file(
+      "e.tally",
+      """
+        levels state
+        counts votes
+        numbers swing
+        middle = median(votes)
+        spread = variance(votes)
+        drift = sum(swing)
+        large = max(votes where votes > 10)
+
+        """,
+    )
+    write_file("1.csv", "\u{feff}votes;state;swing\r\n10;SP;-0.5\r\n1;RJ;1.25\r\n")
+    write_file("2.csv", "state,swing,votes\nSP,2,2\nBA,-2.0,5\n")
+    CommandResult { exit_code, stdout, stderr } = run_command("run e.tally 1.csv 2.csv --exact")
+    expect exit_code == 0 and stderr.starts_with("FLAG: `middle`")
+    expect stdout == "middle  7/2\nspread  49/4\ndrift   3/4\nlarge   undefined\n"
+  })
+}
+
+test "a region that's a list of towns leaves out their namesakes in other states" with scenarios {
+  with_tool(() => {
+    write_file(
+      "e.tally",
+      """
+        levels state, town
+        labels candidate
+        counts votes
+        let listed per town = state == "AM" and town == "Manaus"
+          or state == "AM" and town == "Tefé"
+          or state == "AM" and town == "Coari"
+          or state == "AM" and town == "Maués"
+          or state == "AM" and town == "Borba"
+          or state == "PA" and town == "Belém"
+          or state == "PA" and town == "Marabá"
+          or state == "PA" and town == "Óbidos"
+          or state == "PA" and town == "Breves"
+          or state == "AC" and town == "Xapuri"
+          or state == "RO" and town == "Jaru"
+          or state == "TO" and town == "Palmas"
+        total = sum(votes where listed)
+        share per candidate = 100 * sum(votes where listed) / total
+
+        """,
+    )
+    write_votes("1.csv", "AM,Manaus,Ana,30\nPR,Palmas,Rui,500\nTO,Palmas,Rui,20\n")
+    write_votes("2.csv", "TO,Palmas,Ana,15\nPB,Belém,Ana,700\nAM,Manaus,Rui,15\nPR,Palmas,Ana,9\n")
+    expect run_command("run e.tally 1.csv 2.csv") == CommandResult {
+      stdout: "total  80\n\ncandidate  share\nAna        56.25\nRui        43.75\n",
+    }
+  })
+}
+
 test "bad input is pointed out, and no results are printed" with scenarios {
   with_tool(() => {
     write_file("bad.tally", "levels town\nx = sum(vote)\n")
@@ -127,6 +184,69 @@ test "plan prints the routines without any rows" with scenarios {
     for heading in ["summarize(rows):", "merge(a, b):", "finish(summary):", "WHAT TRAVELS"] {
       expect stdout.contains("\n{heading}\n")
     }
+  })
+}
+
+const printed_plan = """
+  FORMULAS
+
+  formula  per      finished at
+  winner   state    state
+  total    country  country
+
+  No formula needs every individual value.
+
+  1. LOCAL SUMMARY, on any server, for whichever rows it has
+
+  summarize(rows):
+    for each row:
+      sum1[state, candidate] += votes
+      sum2 += votes
+
+  An entry is made even if its `if` fails. An undefined value adds nothing.
+
+  2. MERGING STEP, for any two summaries that are finished to the same level, in any order
+
+  merge(a, b):
+    for each entry of b:
+      a.sum1[state, candidate] += b.sum1[state, candidate]
+      a.sum2 += b.sum2
+
+    +=        adds exactly, starting from 0
+    top_two=  keeps the two highest scores, and the leader's name unless they tie
+
+  3. FINAL CALCULATION, a level at a time. A server that has whole places needn't wait for the rest
+
+  finish(summary):
+    once all of one state's rows are merged:
+      for each [state, candidate] in sum1:
+        podium1[state] top_two= sum1[state, candidate], named by [candidate]
+      for each [state] in podium1:
+        winner[state] = leader(podium1[state])
+      publish winner
+      drop sum1, podium1, winner
+    once all rows are merged:
+      total = sum2
+      publish total
+
+  WHAT TRAVELS
+
+  from a server that has finished nothing:
+    sum1  one number for each state and candidate
+    sum2  one number
+  from a finished state to its country:
+    sum2  one number
+
+  """
+
+test "plan's whole report for a state's winner and a total" with scenarios {
+  with_tool(() => {
+    write_file(
+      "e.tally",
+      "levels state labels candidate counts votes\n"
+        + "winner per state = leader(sum(votes) for each candidate) total = sum(votes)",
+    )
+    expect run_command("plan e.tally") == CommandResult { stdout: printed_plan }
   })
 }
 
@@ -341,6 +461,14 @@ test "a name with nothing visible can't win" with scenarios {
     write_file("w.tally", contest)
     write_votes("1.csv", "SP,Itu,Maria,50\nSP,Itu,\u{200b},60\n")
     expect run_command("run w.tally 1.csv") == refusal("1.csv:3: `candidate` is blank")
+  })
+}
+
+test "a cell with nothing visible is blank, even if a read line lists it" with scenarios {
+  with_tool(() => {
+    write_tally(["read candidate \"\u{200b}\" as \"blank\"", "total per candidate = sum(votes)"])
+    write_votes("1.csv", "SP,Itu,Ana,5\nSP,Itu,\u{200b},7\n")
+    expect run_command("run e.tally 1.csv") == refusal("1.csv:3: `candidate` is blank")
   })
 }
 

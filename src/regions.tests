@@ -431,6 +431,47 @@ test "a table has blanks for the values that were printed before" with scenarios
   })
 }
 
+test "a town's weight waits for the capital, though its winner was printed early" with scenarios {
+  with_regions(() => {
+    write_file(
+      "e.tally",
+      """
+        levels state, town
+        labels candidate
+        counts votes
+        let all = sum(votes)
+        winner per town = leader(sum(votes) for each candidate)
+        weight per town = 100 * sum(votes) / all
+
+        """,
+    )
+    write_rows("north.csv", "PI,Picos,Ana,30\nPI,Picos,Rui,10\n")
+    write_rows("south.csv", "RS,Canela,Ana,5\nRS,Canela,Rui,15\n")
+    write_file("north.sum", "tallies summ")
+    write_file("south.sum", "")
+    expect_printed(
+      "summarize e.tally north.csv --name north --whole town --out north.sum",
+      "state  town   winner\nPI     Picos  Ana\n",
+    )
+
+    quietly("summarize e.tally south.csv --name south --out south.sum")
+    expect run_command("merge e.tally north.sum south.sum --out north.sum") == refused(
+      "north.sum has finished each town and south.sum hasn't, "
+        + "so merging them needs --whole town, or a larger level"
+    )
+
+    expect_printed(
+      "finish e.tally south.sum north.sum --decimals 1",
+      """
+        state  town    winner  weight
+        PI     Picos             66.7
+        RS     Canela  Rui       33.3
+
+        """,
+    )
+  })
+}
+
 test "a part may have no rows" with scenarios {
   with_regions(() => {
     write_rows("0.csv", "")
@@ -654,6 +695,27 @@ test "summaries that an earlier build wrote give the same results" with scenario
   })
 }
 
+// The hashes are those of an earlier build's files.
+test "summaries have the same bytes as before, with listed spellings in every column"
+    with scenarios {
+  with_regions(() => {
+    add_read_lines(
+      `read state "São Paulo" as "SP" read town "Poa" as "Poá" read candidate "Anna" as "Ana"`
+    )
+    write_rows("1.csv", "São Paulo,Poa,Anna,1\n")
+    quietly("summarize e.tally 1.csv 2.csv --name north --out a.sum")
+    quietly("summarize e.tally 3.csv --name coast --out c.sum")
+    quietly("merge e.tally a.sum c.sum --out merged.sum")
+    expect run_command("merge e.tally a.sum c.sum --whole state --out whole.sum").exit_code == 0
+    for (file, hash) in [
+      ("merged.sum", "2203ae4499e325c2c2206dcbb29ceb2b4f55507fd14da818892841d07b9e653d"),
+      ("whole.sum", "3e993a864b29bada11217710763f5a59d2ccc7661010c004675f2d1da03866cc"),
+    ] {
+      expect codec.hex(sha256.sha256(read_file_bytes(file) else panic("it was written"))) == hash
+    }
+  })
+}
+
 // It replaces one of its own inputs, so the old file is all that there is to try again with.
 const closing_merge = "merge e.tally 1.sum 2.sum --whole state --out 1.sum"
 const closing_results = "state  town  winner\nSP     Itu   Rui\nSP     Poá   Rui\n"
@@ -723,6 +785,14 @@ test "a save that fails after its rename is a success, unless that can't be told
   with_two_summaries(() => {
     outcome = simulate(replay: "{failed_folder_sync}{faults}", () => run_command(closing_merge))
     expect outcome.exit_code == exit_code and outcome.stderr.starts_with(warned)
+  })
+}
+
+test "a file that fails to close doesn't fail a save that's done" with scenarios {
+  failed_close = "error(Disk.close, 1, failed(other))"
+  with_two_summaries(() => {
+    outcome = simulate(replay: failed_close, () => run_command(closing_merge))
+    expect outcome == CommandResult { stdout: closing_results }
   })
 }
 

@@ -98,6 +98,16 @@ test "a row is a header if it names every declared column, or nothing but column
   ) fails BadRow { line: 2, .. }
 }
 
+test "a row that's both a header and unreadable is only called a header if it's surely one" {
+  expect shown("town,votes,swing,\nswing,town,votes,1\n") fails BadRow {
+    line: 2,
+    message: "this is another header. Give each file separately",
+  }
+
+  // Here each cell is the name of the last column.
+  expect shown("town,votes,swing,\n,,,\n") fails BadRow { line: 2, message: "`town` is blank" }
+}
+
 // A header with the declared columns and some others, in any order and however they're written.
 fn draw_header(declared: [Text], width: Size, edit rng: Rng) -> Text {
   var others: List<Text> = ["note", "obs", "", "Town", "7", "seção"]
