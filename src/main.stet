@@ -75,7 +75,15 @@ type Formulas { program: Program, quotes: Quotes }
 // What's remembered of the CSV files that have been read. `files` has their names by their hashes.
 type Seen { spellings: Spellings, files: Map<[u8; 32], Text> = Map() }
 
-type Output { text: Text, exit_code: u8 = 0, summary: Packed? = none }
+table Exit     | code: u8 {
+  success      | 0
+  disagreement | 1
+  bad_input    | 2
+  lost_output  | 3
+}
+
+// What a command has to print and save, once all of its input has been accepted.
+type Output { text: Text, exit: Exit = :success, summary: Packed? = none }
 
 // Something is wrong with a file that the user named.
 type BadInput { message: Text }
@@ -194,7 +202,7 @@ fn try_divisions(formulas: cli.File, files: [cli.File], options: Try) -> Output 
 
 fn compare(program: Program, plan: Plan, all_rows: [Row], options: Try) -> Output {
   report = trials.try_divisions(program, plan, all_rows, options.seed, options.rounds)
-  Output { text: report.text, exit_code: if report.all_agree { 0 } else { 1 } }
+  Output { text: report.text, exit: if report.all_agree { :success } else { :disagreement } }
 }
 
 // Each file is summarized by itself, as it would be on its own server.
@@ -217,28 +225,38 @@ fn Run.precision(self) -> Precision {
   if @exact { :exact } else { :rounded(@decimals) }
 }
 
-// Returns the exit code.
-fn deliver(take output: Output) -> u8 {
-  if take output.summary is some(packed) {
-    return save_in_turn(packed, output.text) catch e {
-      match e {
-        BadInput(bad) => refuse(bad.message)
-        io.Error(error) => report_loss(error)
-      }
+fn carry_out(command: Command) -> Output {
+  match command {
+    :plan(formulas) => print_plan(formulas)
+    :try_divisions(formulas, files, options) => try_divisions(formulas, files, options)
+    :run(formulas, files, options) => run(formulas, files, options)
+    :summarize(formulas, files, naming, sending, options) => {
+      summarize(formulas, files, naming.name, sending, options)
     }
+    :merge(formulas, files, sending, options) => merge(formulas, files, sending, options)
+    :finish(formulas, files, options) => finish(formulas, files, options)
+  }
+}
+
+fn deliver(take output: Output) -> Exit {
+  if take output.summary is some(packed) {
+    save_in_turn(packed, output.text)
+  } else {
+    io.write_stdout(output.text)
   }
 
-  io.write_stdout(output.text) catch e { return report_loss(e) }
-
-  output.exit_code
+  output.exit
 }
 
-fn refuse(message: Str) -> u8 {
+fn refuse(message: Str) -> Exit {
   io.print_error("tallies: {message}")
-  2
+  :bad_input
 }
 
-fn report_loss(error: io.Error) -> u8 { io.report(3, "tallies: output was lost: {error}") }
+fn report_loss(message: LogLine) -> Exit {
+  Log.line(message)
+  :lost_output
+}
 
 fn main() -> u8 {
   // `try` never reports success if a division disagreed.
@@ -252,7 +270,7 @@ fn main() -> u8 {
 
   // The same goes for a summary, and nothing is saved either.
   claim if parcels.unpack failed _ or Gathering.add failed _ {
-    result == 2 and io.write_stdout never called and save_and_print never called
+    result == 2 and io.write_stdout never called and attempt_save never called
   }
 
   // A summary is only counted once it has been checked against these formulas.
@@ -260,32 +278,26 @@ fn main() -> u8 {
   claim before parcels.unpack(_, wanted) { fingerprints.of returned wanted }
 
   // No file is changed unless all of the input was accepted.
-  claim never uses files except [files.read, wait_for_turn, save_and_print]
-  claim every save_and_print returned exit_code { exit_code is none or result != 2 }
+  claim never uses files except [files.read, wait_for_turn, attempt_save]
+  claim every attempt_save returned attempt { attempt is :gave_way or result == 0 or result == 3 }
 
   // Nor is one replaced without a look at what's in it.
-  claim before save_and_print(packed, _) { refuse_unless_summary(packed.path) returned _ }
+  claim before attempt_save(packed, _) { refuse_unless_summary(packed.path) returned _ }
 
   // No rows are taken from a file that stops partway through a line.
   claim before rows.read(_, text) { text.ends_with("\n") }
 
   command = cli.read<Command>("tallies") catch e { return cli.report(e) }
-  output = match command {
-    :plan(formulas) => print_plan(formulas)
-    :try_divisions(formulas, files, options) => try_divisions(formulas, files, options)
-    :run(formulas, files, options) => run(formulas, files, options)
-    :summarize(formulas, files, naming, sending, options) => {
-      summarize(formulas, files, naming.name, sending, options)
-    }
-    :merge(formulas, files, sending, options) => { merge(formulas, files, sending, options) }
-    :finish(formulas, files, options) => finish(formulas, files, options)
-  } catch e {
-    return match e {
+  exit = deliver(carry_out(command)) catch e {
+    match e {
       BadInput(bad) => refuse(bad.message)
       Conflict(conflict) => refuse(conflict.message)
-      io.Error(error) => report_loss(error)
+      io.Error(error) => report_loss("tallies: output was lost: {error}")
+      Unconfirmed(save) => {
+        report_loss("tallies: can't tell whether the summary was written: {save.error}")
+      }
     }
   }
 
-  deliver(output)
+  exit.code
 }

@@ -163,7 +163,8 @@ fn try_wrong_plan() -> u8 {
   program = fixtures.program_of("x = sum(votes)") catch _ { panic("the formula is valid") }
   other = fixtures.program_of("x = max(votes)") catch _ { panic("the formula is valid") }
   all_rows = fixtures.rows_of(program) catch _ { panic("the rows are valid") }
-  deliver(compare(program, compiler.compile(other), all_rows, Try {}))
+  output = compare(program, compiler.compile(other), all_rows, Try {})
+  (deliver(output) catch _ { panic("nothing stops it from printing") }).code
 }
 
 test "try exits with 1 if a division disagrees, and says how" with scenarios {

@@ -28,10 +28,9 @@ fn summarize(
   }
 
   parcel.finish(plan, whole, edit found)
-  Output {
-    text: report_finished(program, parcel, found, options),
-    summary: Packed { path: sending.out.path(), bytes: parcel.pack() },
-  }
+  text = report_finished(program, parcel, found, options)
+  out = sending.out.path()
+  Output { text, summary: Packed { path: out, bytes: parcel.pack(), turn: wait_for_turn(out) } }
 }
 
 fn merge(formulas: cli.File, files: [cli.File], sending: Sending, options: Run) -> Output {
