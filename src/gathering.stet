@@ -1,5 +1,6 @@
 // Brings parcels together, and refuses any that can't be counted with the others.
-import ./parcels { Duplicate, Parcel, Place }
+import ./copies { CopiedFile }
+import ./parcels { Parcel, Place }
 import ./plan { Plan }
 import ./results { Results }
 import ./spellings { Quotes, Spellings }
@@ -33,7 +34,7 @@ pub fn Gathering.new(schema: Schema) -> Gathering {
 }
 
 // Returns the files of rows that this parcel shares with earlier ones.
-pub fn Gathering.add(edit self, take parcel: Parcel, file: Frozen<Text>) -> List<Duplicate> {
+pub fn Gathering.add(edit self, take parcel: Parcel, file: Frozen<Text>) -> List<CopiedFile> {
   // An accepted parcel is never forgotten. So however many come between them, no two share a part,
   // and neither has rows in a place that the other has finished.
   claim if succeeds { @has(old parcel) }

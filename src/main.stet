@@ -13,13 +13,14 @@ import unix { FileControl }
 import ./aliases
 import ./checker
 import ./compiler
+import ./copies { RowFile, RowFiles }
 import ./explain
 import ./fingerprints
 import ./flags
 import ./gathering { Conflict, Gathering }
 import ./lookups
 import ./numbers { Places }
-import ./parcels { Duplicate, Parcel, RowFile }
+import ./parcels { Parcel }
 import ./plan { Plan }
 import ./results { Precision, Results }
 import ./rows { BadRow, Row }
@@ -72,8 +73,8 @@ Sending is cli.Cli { whole as "--whole LEVEL" }
 
 type Formulas { program: Program, quotes: Quotes }
 
-// What's remembered of the CSV files that have been read. `files` has their names by their hashes.
-type Seen { spellings: Spellings, files: Map<[u8; 32], Text> = Map() }
+// What's remembered of the CSV files that have been read.
+type Seen { spellings: Spellings, row_files: RowFiles = Map(), part_name: Text = "" }
 
 table Exit     | code: u8 {
   success      | 0
@@ -164,18 +165,11 @@ fn read_rows(program: Program, file: cli.File, edit seen: Seen) -> List<Row> {
   take sheet.rows
 }
 
-// A copy isn't refused, since equal rows may be two ballots.
 fn Seen.warn_of_copy(edit self, name: Str, text: Str) {
-  hash = sha256.sha256(text)
-  if @files.get(hash) is some(earlier) {
-    print_copy_warning(name, earlier)
-  } else {
-    @files[hash] = name
+  file = RowFile { name, part_name: @part_name }
+  if copies.add(edit @row_files, sha256.sha256(text), file) is some(copied) {
+    io.print_error(copied.warning())
   }
-}
-
-fn print_copy_warning(later: Str, earlier: Str) {
-  io.print_error("tallies: warning: {later} has the same bytes as {earlier}, and both are counted")
 }
 
 // Reports flags on standard error, for a command that runs the plan and doesn't print it.

@@ -1,6 +1,7 @@
 // A parcel is what a summary file holds: a summary, and what's needed to check it against others.
 import bytes { Bytes }
 import sha256
+import ./copies { CopiedFile, RowFiles }
 import ./fingerprints { Fingerprint }
 import ./plan { Plan }
 import ./results { Results }
@@ -17,14 +18,10 @@ pub data Parcel {
   formulas: Fingerprint,
   summary: Summary,
   parts: List<Text>,
-  places: Set<Place>,                         // The finished places, or else the smallest ones.
-  labels: Set<(Size, Value)>,                 // Each label column's names.
-  row_files: Map<[u8; 32], RowFile> = Map(),  // The first file that had each hash.
+  places: Set<Place>,          // The finished places, or else the smallest ones.
+  labels: Set<(Size, Value)>,  // Each label column's names.
+  row_files: RowFiles = Map(),
 }
-
-pub data RowFile { name: Text, part_name: Text }
-
-pub data Duplicate { later: RowFile, earlier: RowFile }
 
 Parcel is Bytes { is_saved = true }
 
@@ -62,7 +59,7 @@ pub fn Parcel.add_rows(edit self, edit memo: Memo, added: [Row]) {
 }
 
 // Returns the files of rows that are in both.
-pub fn Parcel.merge(edit self, other: Parcel) -> List<Duplicate> {
+pub fn Parcel.merge(edit self, other: Parcel) -> List<CopiedFile> {
   claim @parts == old @parts + other.parts
   claim every place: Place {
     @places.has(place) == ((old @places).has(place) or other.places.has(place))
@@ -72,17 +69,7 @@ pub fn Parcel.merge(edit self, other: Parcel) -> List<Duplicate> {
   @parts.extend(other.parts)
   @places.add_all(other.places)
   @labels.add_all(other.labels)
-
-  var duplicates = List<Duplicate>()
-  for hash, file in other.row_files {
-    if @row_files.get(hash) is some(earlier) {
-      duplicates.push(Duplicate { later: file, earlier })
-    } else {
-      @row_files[hash] = file
-    }
-  }
-
-  duplicates
+  other.row_files.filter_map((hash, file) => copies.add(edit @row_files, hash, file))
 }
 
 // Finishes the places of this depth, and forgets what's inside them. Any other parcel with rows

@@ -16,17 +16,14 @@ fn summarize(
   refuse_overwriting([formulas] + files, sending.out.path())
   plan = compile_and_warn(program)
   var parcel = Parcel(plan, fingerprints.of(program), name), found = Results()
-  var seen = Seen { spellings: Spellings(program.schema, quotes) }
+  var seen = Seen { spellings: Spellings(program.schema, quotes), part_name: name }
   var memo = Memo(plan)
   for file in files {
     parcel.add_rows(edit memo, read_rows(program, file, edit seen))
   }
 
   parcel.labels.add_all(seen.spellings.listed)
-  for hash, file in seen.files {
-    parcel.row_files[hash] = RowFile { name: file, part_name: name }
-  }
-
+  parcel.row_files = seen.row_files
   parcel.finish(plan, whole, edit found)
   text = report_finished(program, parcel, found, options)
   out = sending.out.path()
@@ -97,19 +94,12 @@ fn gather(formulas: cli.File, program: Program, files: [cli.File]) -> Gathering 
       fail BadInput { message: "{file.path()}: {problem}" }
     }
 
-    for duplicate in gathered.add(parcel, Frozen.of("{file.path()}")) {
-      warn_of_duplicate(duplicate)
+    for copied in gathered.add(parcel, Frozen.of("{file.path()}")) {
+      io.print_error(copied.warning())
     }
   }
 
   gathered
-}
-
-// Two regions may well call their files the same.
-fn warn_of_duplicate(duplicate: Duplicate) {
-  Duplicate { later, earlier } = duplicate
-  if later.name != earlier.name { return print_copy_warning(later.name, earlier.name) }
-  print_copy_warning("{later.name} in {later.part_name}", "{earlier.name} in {earlier.part_name}")
 }
 
 fn refuse_missing(files: [cli.File]) {
