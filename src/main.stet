@@ -15,7 +15,7 @@ import ./checker
 import ./compiler
 import ./copies { RowFile, RowFiles }
 import ./explain
-import ./fingerprints
+import ./fingerprints { Fingerprint }
 import ./flags
 import ./gathering { Conflict, Gathering }
 import ./lookups
@@ -23,13 +23,13 @@ import ./numbers { Places }
 import ./parcels { Parcel }
 import ./plan { Plan }
 import ./results { Precision, Results }
-import ./rows { BadRow, Row }
+import ./rows { BadRow, Row, Sheet }
 import ./spellings { Quotes, Spellings }
 import ./summary { Memo }
-import ./syntax { Depth, Mistake, Program }
+import ./syntax { Depth, Mistake, Program, Schema }
 import ./trials
 
-part regions, saving
+part inputs, regions, saving
 
 // Splits whole-country formulas into local summaries, a merging step and a final calculation.
 type Command =
@@ -71,11 +71,6 @@ Run is cli.Cli
 Naming is cli.Cli { name as "--name NAME" }
 Sending is cli.Cli { whole as "--whole LEVEL" }
 
-type Formulas { program: Program, quotes: Quotes }
-
-// What's remembered of the CSV files that have been read.
-type Seen { spellings: Spellings, row_files: RowFiles = Map(), part_name: Text = "" }
-
 table Exit     | code: u8 {
   success      | 0
   disagreement | 1
@@ -85,92 +80,6 @@ table Exit     | code: u8 {
 
 // What a command has to print and save, once all of its input has been accepted.
 type Output { text: Text, exit: Exit = :success, summary: Packed? = none }
-
-// Something is wrong with a file that the user named.
-type BadInput { message: Text }
-
-fn read_text(file: cli.File) -> Text {
-  io.read_text(file.path()) catch e { fail BadInput { message: "{e.unquoted()}" } }
-}
-
-fn read_formulas(file: cli.File) -> Formulas {
-  text = unicode.nfc(read_text(file))    // Its names have to match those in the rows.
-  source = text.trim_prefix("\u{feff}")  // Some editors start a file with this mark.
-  program = checker.read(source) catch e {
-    message = match e {
-      Mistake(mistake) => "{file.path()}:{mistake.describe(source)}"
-      TooDeep(_) => "{file.path()}: a formula is nested too deeply. Split it up with `let`"
-    }
-
-    fail BadInput { message }
-  }
-
-  Formulas { quotes: spellings.find_quotes(program, source, Frozen.of("{file.path()}")), program }
-}
-
-// A file that's named twice, as by two overlapping wildcards, would be counted twice.
-fn refuse_repeats(files: [cli.File]) {
-  var seen = Set<(Int, Int)>()
-  for file in files {
-    found = io.stat(file.path()) catch e { fail BadInput { message: "{e.unquoted()}" } }
-    if found is some(stat) and not seen.add((stat.device, stat.inode)) {
-      fail BadInput { message: "{file.path()}: this file is named twice" }
-    }
-  }
-}
-
-// The end is looked at before the bytes are decoded, since a cut may fall inside a character.
-fn read_csv(file: cli.File) -> Text {
-  claim if succeeds { result.ends_with("\n") }
-
-  bytes = io.read(file.path()) catch e { fail BadInput { message: "{e.unquoted()}" } }
-  not_utf8 = BadInput { message: "{io.error(file.path(), :not_utf8).unquoted()}" }
-  if bytes.starts_with([0xff, 0xfe]) { fail not_utf8 }  // This UTF-16 ends its lines with a zero.
-  if not bytes.ends_with("\n") {
-    fail BadInput {
-      message: "{file.path()}: this file may be cut short, since it doesn't end with a line break",
-    }
-  }
-
-  bytes.into_text() else fail not_utf8
-}
-
-fn read_rows(program: Program, file: cli.File, edit seen: Seen) -> List<Row> {
-  claim if succeeds { rows.read never failed and Spellings.add_row never failed }
-  claim every rows.read returned sheet {
-    if succeeds {
-      aliases.are_renamed(program.schema.aliases.lines, sheet.rows, result)
-    }
-  }
-
-  text = read_csv(file)
-  var sheet = rows.read(program.schema, text) catch e {
-    message = match e {
-      BadRow(row) => "{file.path()}:{row.line}: {printf.replace_control_chars(row.message)}"
-      csv.ParseError(error) => "{file.path()}:{error.line}: {error.kind.message()}"
-    }
-
-    fail BadInput { message }
-  }
-
-  name = Frozen.of("{file.path()}")
-  for at, row in sheet.rows {
-    seen.spellings.add_row(row, name, sheet.lines[at]) catch e {
-      fail BadInput { message: e.describe() }
-    }
-  }
-
-  if not sheet.rows.is_empty() { seen.warn_of_copy(name.value, text) }
-  program.schema.aliases.rename(edit sheet.rows)
-  take sheet.rows
-}
-
-fn Seen.warn_of_copy(edit self, name: Str, text: Str) {
-  file = RowFile { name, part_name: @part_name }
-  if copies.add(edit @row_files, sha256.sha256(text), file) is some(copied) {
-    io.print_error(copied.warning())
-  }
-}
 
 // Reports flags on standard error, for a command that runs the plan and doesn't print it.
 fn compile_and_warn(program: Program) -> Plan {
@@ -182,16 +91,15 @@ fn compile_and_warn(program: Program) -> Plan {
   lookups.added_to(plan)
 }
 
-fn print_plan(formulas: cli.File) -> Output {
-  Output { text: explain.report(compiler.compile(read_formulas(formulas).program)) }
+fn print_plan(formula_file: cli.File) -> Output {
+  Output { text: explain.report(compiler.compile(read_formulas(formula_file).program)) }
 }
 
-fn try_divisions(formulas: cli.File, files: [cli.File], options: Try) -> Output {
-  Formulas { program, quotes } = read_formulas(formulas)
-  refuse_repeats(files)
-  var seen = Seen { spellings: Spellings(program.schema, quotes) }
-  all_rows = files.flat_map(file => read_rows(program, file, edit seen))
-  compare(program, compile_and_warn(program), all_rows, options)
+fn try_divisions(formula_file: cli.File, files: [cli.File], options: Try) -> Output {
+  formulas = read_formulas(formula_file)
+  var reader = RowReader(formulas, files), all_rows = List<Row>()
+  while take reader.next_file() is some(file_rows) { all_rows.append(file_rows) }
+  compare(formulas.program, compile_and_warn(formulas.program), all_rows, options)
 }
 
 fn compare(program: Program, plan: Plan, all_rows: [Row], options: Try) -> Output {
@@ -200,19 +108,17 @@ fn compare(program: Program, plan: Plan, all_rows: [Row], options: Try) -> Outpu
 }
 
 // Each file is summarized by itself, as it would be on its own server.
-fn run(formulas: cli.File, files: [cli.File], options: Run) -> Output {
-  Formulas { program, quotes } = read_formulas(formulas)
-  refuse_repeats(files)
-  plan = compile_and_warn(program)
-  var country = summary.summarize(plan, []), memo = Memo(plan)
-  var found = Results()
-  var seen = Seen { spellings: Spellings(program.schema, quotes) }
-  for file in files {
-    country.merge(summary.summarize_with(edit memo, read_rows(program, file, edit seen)))
+fn run(formula_file: cli.File, files: [cli.File], options: Run) -> Output {
+  formulas = read_formulas(formula_file)
+  var reader = RowReader(formulas, files)
+  plan = compile_and_warn(formulas.program)
+  var country = summary.summarize(plan, []), memo = Memo(plan), found = Results()
+  while reader.next_file() is some(file_rows) {
+    country.merge(summary.summarize_with(edit memo, file_rows))
   }
 
   country.finish(plan, 0, edit found)
-  Output { text: results.report(program, found, options.precision()) }
+  Output { text: results.report(formulas.program, found, options.precision()) }
 }
 
 fn Run.precision(self) -> Precision {

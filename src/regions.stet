@@ -2,7 +2,7 @@
 part of main
 
 fn summarize(
-  formulas: cli.File,
+  formula_file: cli.File,
   files: [cli.File],
   name: Str,
   sending: Sending,
@@ -10,30 +10,28 @@ fn summarize(
 ) -> Output {
   claim if succeeds { rows.read never failed and Spellings.add_row never failed }
 
-  Formulas { program, quotes } = read_formulas(formulas)
-  whole = whole_depth(formulas, program, sending.whole)
-  refuse_repeats(files)
-  refuse_overwriting([formulas] + files, sending.out.path())
+  formulas = read_formulas(formula_file)
+  program = formulas.program
+  whole = whole_depth(formula_file, program, sending.whole)
+  var reader = RowReader(formulas, files, part_name: name)
+  refuse_overwriting([formula_file] + files, sending.out.path())
   plan = compile_and_warn(program)
-  var parcel = Parcel(plan, fingerprints.of(program), name), found = Results()
-  var seen = Seen { spellings: Spellings(program.schema, quotes), part_name: name }
-  var memo = Memo(plan)
-  for file in files {
-    parcel.add_rows(edit memo, read_rows(program, file, edit seen))
-  }
 
-  parcel.labels.add_all(seen.spellings.listed)
-  parcel.row_files = seen.row_files
+  var parcel = Parcel(plan, fingerprints.of(program), name), memo = Memo(plan), found = Results()
+  while reader.next_file() is some(file_rows) { parcel.add_rows(edit memo, file_rows) }
+  parcel.labels.add_all(reader.spellings.listed)
+  parcel.row_files = reader.row_files
+
   parcel.finish(plan, whole, edit found)
   text = report_finished(program, parcel, found, options)
   out = sending.out.path()
   Output { text, summary: Packed { path: out, bytes: parcel.pack(), turn: wait_for_turn(out) } }
 }
 
-fn merge(formulas: cli.File, files: [cli.File], sending: Sending, options: Run) -> Output {
-  program = read_formulas(formulas).program
-  whole = whole_depth(formulas, program, sending.whole)
-  refuse_overwriting([formulas], sending.out.path())
+fn merge(formula_file: cli.File, files: [cli.File], sending: Sending, options: Run) -> Output {
+  program = read_formulas(formula_file).program
+  whole = whole_depth(formula_file, program, sending.whole)
+  refuse_overwriting([formula_file], sending.out.path())
   plan = compile_and_warn(program)
   var found = Results()
 
@@ -41,27 +39,27 @@ fn merge(formulas: cli.File, files: [cli.File], sending: Sending, options: Run) 
   // turn to take, so it mustn't be read if another command then makes it.
   refuse_missing(files)
   turn = wait_for_turn(sending.out.path())
-  parcel = gather(formulas, program, files).combine(plan, whole, edit found)
+  parcel = gather(formula_file, program, files).combine(plan, whole, edit found)
   Output {
     text: report_finished(program, parcel, found, options),
     summary: Packed { path: sending.out.path(), bytes: parcel.pack(), turn },
   }
 }
 
-fn finish(formulas: cli.File, files: [cli.File], options: Run) -> Output {
-  program = read_formulas(formulas).program
+fn finish(formula_file: cli.File, files: [cli.File], options: Run) -> Output {
+  program = read_formulas(formula_file).program
   plan = compile_and_warn(program)
   var found = Results()
-  country = gather(formulas, program, files).combine(plan, 0, edit found)
+  country = gather(formula_file, program, files).combine(plan, 0, edit found)
   Output { text: report_finished(program, country, found, options) }
 }
 
 // With no --whole, nothing larger than a row is known to be whole.
-fn whole_depth(formulas: cli.File, program: Program, whole: Text?) -> Depth {
+fn whole_depth(formula_file: cli.File, program: Program, whole: Text?) -> Depth {
   levels = program.schema.columns[..program.schema.level_count()].map(column => copy column.name)
   name = whole else return levels.size + 1
   level = levels.find(unicode.nfc(name)) else fail BadInput {
-    message: "--whole {name} isn't a level in {formulas.path()}, which has {levels.join(", ")}",
+    message: "--whole {name} isn't a level in {formula_file.path()}, which has {levels.join(", ")}",
   }
 
   level + 1
@@ -74,7 +72,7 @@ fn report_finished(program: Program, parcel: Parcel, take found: Results, option
   results.report(program, found, options.precision())
 }
 
-fn gather(formulas: cli.File, program: Program, files: [cli.File]) -> Gathering {
+fn gather(formula_file: cli.File, program: Program, files: [cli.File]) -> Gathering {
   claim if succeeds {
     parcels.unpack never failed and Gathering.add never failed and Spellings.add_row never failed
   }
@@ -82,33 +80,13 @@ fn gather(formulas: cli.File, program: Program, files: [cli.File]) -> Gathering 
   fingerprint = fingerprints.of(program)
   var gathered = Gathering(program.schema)
   for file in files {
-    bytes = io.read(file.path()) catch e { fail BadInput { message: "{e.unquoted()}" } }
-    parcel = parcels.unpack(bytes, fingerprint) catch fault {
-      problem = match fault {
-        :not_a_summary => "this isn't a summary"
-        :damaged => "this summary is damaged or cut short"
-        :other_formulas =>
-          "this summary was made from other formulas than those in {formulas.path()}"
-      }
-
-      fail BadInput { message: "{file.path()}: {problem}" }
-    }
-
+    parcel = read_parcel(file, formula_file, fingerprint)
     for copied in gathered.add(parcel, Frozen.of("{file.path()}")) {
       io.print_error(copied.warning())
     }
   }
 
   gathered
-}
-
-fn refuse_missing(files: [cli.File]) {
-  for file in files {
-    found = io.stat(file.path()) catch e { fail BadInput { message: "{e.unquoted()}" } }
-    if found is none {
-      fail BadInput { message: io.error(file.path(), :missing).unquoted() }
-    }
-  }
 }
 
 // The inputs have been looked at already, so an io.Error here means that `out` can't be written.
