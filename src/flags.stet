@@ -132,6 +132,7 @@ fn is_fractional(term: Term, fractional: [Bool]) -> Bool {
     :constant(_) | :column(_) => false
     :read(piece, _) => fractional[piece]
     :unary(_, operand) => is_fractional(operand, fractional)
+    :lookup(_, looked_up) => is_fractional(looked_up, fractional)
     :binary(:divided_by, _, divisor) if divisor is not :constant(_) => true
     :binary(_, left, right) | :choice(_, left, right) => {
       is_fractional(left, fractional) or is_fractional(right, fractional)

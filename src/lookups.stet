@@ -6,8 +6,21 @@ import ./syntax { Grain, Schema }
 // A step is one part of a term. Looking a value up takes about this many.
 const steps_to_look_up = 8
 
-// `found` has the lookups of one piece.
-type Finder { schema: read Schema, most_steps: Int, found: List<Lookup> = [] }
+// A lookup only pays if its term takes a good deal longer, since each group still has to work that
+// out once, and store it.
+const usual_most_steps = 4 * steps_to_look_up
+
+// A place has many rows, but with other columns each row may be a group by itself, and then looking
+// up is pure cost. So such a term has to be this many times as long, which keeps that cost small.
+const margin_for_small_groups = 4
+
+// `lookups` has the plan's so far, and `slots` has the positions there of one piece's.
+type Finder {
+  schema: read Schema,
+  most_steps: Int,
+  lookups: List<Lookup> = [],
+  slots: List<Size> = [],
+}
 
 // What a term takes to work out for a row. `steps` is its `size`, less what its lookups save.
 type Weight {
@@ -19,29 +32,29 @@ type Weight {
   is_looked_up: Bool,
 }
 
-// Returns a plan that makes the same tables sooner. It's only for running, and can't be printed.
-pub fn added_to(compiled: Plan, most_steps: Int = 32) -> Plan {
-  var quick = Plan(compiled.schema)
+// Returns a plan that means the same, and makes its tables sooner. A part of a term is looked up if
+// it takes more than `most_steps`.
+pub fn added_to(compiled: Plan, most_steps: Int = usual_most_steps) -> Plan {
+  var quick = Plan(compiled.schema), finder = Finder { schema: compiled.schema, most_steps }
   for piece in compiled.pieces {
-    var finder = Finder { schema: compiled.schema, most_steps }
     work: Work = match piece.work {
       :tally(tally) => :tally(finder.shorten_tally(tally))
       :calculation(term, some(source)) => :calculation(finder.shorten(term), source)
       :calculation(_, none) => piece.work
     }
 
-    lookups = finder.found.map(lookup => position_in(edit quick.lookups, lookup))
-    _ = quick.add(Piece { ..piece, work, lookups })
+    _ = quick.add(Piece { ..piece, work, lookups: replace(edit finder.slots, []) })
   }
 
+  quick.lookups = take finder.lookups
   quick.outputs = compiled.outputs
   quick
 }
 
-// Adds the lookup if it's new.
-fn position_in(edit known: List<Lookup>, lookup: Lookup) -> Size {
-  if known.find(lookup) is some(at) { return at }
-  known.push(lookup)
+// Adds the item if it's new.
+fn position_in<T: Equal>(edit known: List<T>, take item: T) -> Size {
+  if known.find(item) is some(at) { return at }
+  known.push(item)
   known.size - 1
 }
 
@@ -53,13 +66,13 @@ fn Finder.shorten(edit self, term: Term) -> Term { @replace_parts(term, @weigh(t
 
 fn Finder.replace_parts(edit self, term: Term, weight: Weight) -> Term {
   if weight.is_looked_up {
-    at = position_in(edit @found, Lookup(term))
-    return :column(@schema.columns.size + at)
+    at = position_in(edit @lookups, Lookup(term))
+    return :lookup(position_in(edit @slots, at), @lookups[at].term)
   }
 
   parts = weight.parts
   match term {
-    :constant(_) | :column(_) | :read(_, _) => term
+    :constant(_) | :column(_) | :read(_, _) | :lookup(_, _) => term
     :unary(unary, operand) => :unary(unary, @replace_parts(operand, parts[0]))
     :binary(operator, left, right) => {
       :binary(operator, @replace_parts(left, parts[0]), @replace_parts(right, parts[1]))
@@ -78,6 +91,7 @@ fn Finder.weigh(self, term: Term) -> Weight {
     :unary(_, operand) => [@weigh(operand)]
     :binary(_, left, right) => [@weigh(left), @weigh(right)]
     :choice(condition, if_true, if_false) => [@weigh(condition), @weigh(if_true), @weigh(if_false)]
+    :lookup(_, _) => panic("lookups are only added to a plan once")
   }
 
   var columns: Grain = if term is :column(column) { [column] } else { [] }
@@ -85,18 +99,9 @@ fn Finder.weigh(self, term: Term) -> Weight {
   is_local = term is not :read(_, _) and parts.all(inner => inner.is_local)
   (size, steps) = (1 + parts.sum(inner => inner.size), 1 + parts.sum(inner => inner.steps))
 
-  // A lookup grows for as long as that takes no more columns. With other columns than levels, each
-  // row may be a group by itself. So such a term has to be longer, and not owe most of its length
-  // to the lookups inside it, which would be worked out again for every group.
+  // A lookup grows for as long as that takes no more columns.
   extends_one = parts.any(inner => inner.is_looked_up and inner.columns == columns)
-  is_geographic = columns.all(column => @schema.columns[column].role is :level)
-  is_worth_one = if is_geographic {
-    steps > @most_steps
-  } else {
-    steps > 4 * @most_steps and 2 * steps > size
-  }
-
-  is_looked_up = is_local and (extends_one or is_worth_one)
+  is_looked_up = is_local and (extends_one or @is_worth_a_lookup(columns, size, steps))
   Weight {
     parts,
     columns,
@@ -105,4 +110,12 @@ fn Finder.weigh(self, term: Term) -> Weight {
     steps: if is_looked_up { steps_to_look_up } else { steps },
     is_looked_up,
   }
+}
+
+fn Finder.is_worth_a_lookup(self, columns: Grain, size: Int, steps: Int) -> Bool {
+  if columns.all(column => @schema.columns[column].role is :level) { return steps > @most_steps }
+
+  // Nor may the term owe most of its size to the lookups inside it, which would be worked out again
+  // for each of its groups.
+  steps > margin_for_small_groups * @most_steps and 2 * steps > size
 }

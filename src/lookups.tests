@@ -1,4 +1,5 @@
 import ./compiler
+import ./explain
 import ./fixtures
 import ./generated
 import ./one_list
@@ -49,7 +50,12 @@ test "lookups change no summary and no result, whichever rows the memo has seen"
   }
 }
 
-test "many of those formulas do have a lookup" {
+test "a plan is printed the same with its lookups" {
+  compiled = compiler.compile(fixtures.program_of(generated.formulas(each(0..400))))
+  expect explain.report(added_to(compiled, each(1, 4))) == explain.report(compiled)
+}
+
+test "many of the made-up formulas have a lookup at so low a limit" {
   var with_lookups = 0
   for seed in 0..100 {
     compiled = compiler.compile(fixtures.program_of(generated.formulas(seed)))

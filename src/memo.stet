@@ -10,28 +10,26 @@ pub type Memo { pub readonly plan: read Plan, known: Map<(Size, GroupKey), Value
 
 pub fn Memo.new(plan: Plan) -> Memo { Memo { plan } }
 
-// Adds the values of a piece's lookups to the row, where its terms expect them.
-fn Memo.extend(edit self, lookups: [Size], row: [Value]) -> Row {
-  claim identical(@plan, old @plan) and result == extended(@plan, lookups, row)
+// Returns a row's value for each of a piece's lookups, in the order of their slots.
+fn Memo.values_for(edit self, lookups: [Size], row: [Value]) -> List<Value> {
+  claim identical(@plan, old @plan) and result == fresh_values(@plan, lookups, row)
 
-  var longer = Row()
-  longer.reserve(row.size + lookups.size)
-  longer.extend(row)
+  var found = List<Value>()
   for at, lookup in lookups {
-    invariant identical(@plan, old @plan) and longer == extended(@plan, lookups[..at], row)
+    invariant identical(@plan, old @plan) and found == fresh_values(@plan, lookups[..at], row)
 
-    longer.push(@look_up(lookup, group_in(@plan, lookup, row)))
+    found.push(@look_up(lookup, group_in(@plan, lookup, row)))
   }
 
-  longer
+  found
 }
 
-// What `extend` has to return, whichever rows came before.
-spec fn extended(plan: Plan, lookups: [Size], row: [Value]) -> [Value] {
-  claim result.size == row.size + lookups.size
+// What `values_for` has to return, whichever rows came before.
+spec fn fresh_values(plan: Plan, lookups: [Size], row: [Value]) -> [Value] {
+  claim result.size == lookups.size
 
-  lookup = lookups.last() else return row
-  extended(plan, lookups[..lookups.size - 1], row)
+  lookup = lookups.last() else return []
+  fresh_values(plan, lookups[..lookups.size - 1], row)
     + [work_out(plan, lookup, group_in(plan, lookup, row))]
 }
 
@@ -53,5 +51,5 @@ fn group_in(plan: Plan, lookup: Size, row: [Value]) -> GroupKey {
 
 fn work_out(plan: Plan, lookup: Size, group: GroupKey) -> Value {
   Lookup { columns, term } = plan.lookups[lookup]
-  evaluate([], plan, term, as_row(plan, columns, group))
+  Scope { earlier: [], plan, row: as_row(plan, columns, group), looked_up: [] }.evaluate(term)
 }

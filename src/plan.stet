@@ -7,7 +7,7 @@ import ./syntax { Depth, Grain, Schema, fixes_place }
 import ./values { Operator, Unary, Value }
 
 // A piece only reads earlier ones, and has the step at its own position in the schedule. `outputs`
-// has the piece for each formula that's shown. lookups.stet adds the `lookups`.
+// has the piece for each formula that's shown. `lookups` has those of all the pieces, once each.
 pub type Plan {
   pub readonly schema: Schema,
   pub readonly pieces: List<Piece> = [],
@@ -35,12 +35,12 @@ pub type Plan {
   }
 
 // Every group that has a row has a cell, even if no item passed the filter. So any piece can list
-// the groups of its grain. Its terms find the values of its `lookups`, which are positions among
-// the plan's, in the columns after the schema's.
+// the groups of its grain. `lookups` are the ones that its terms use, as positions among the
+// plan's.
 pub data Piece { name: Text, grain: Grain, work: Work, lookups: List<Size> = [] }
 
 // A term that has one value for all the rows that are alike in these columns.
-pub type Lookup { pub readonly columns: List<Size>, pub readonly term: Term }
+pub type Lookup { pub readonly columns: List<Size>, pub readonly term: Frozen<Term> }
   claim every piece: Size { not @term.reads(piece) }
 
 // A tally can be merged. A calculation is made once for each group, from finished pieces, and takes
@@ -65,6 +65,9 @@ pub type Term =
   | unary(Unary, Term)
   | binary(Operator, Term, Term)
   | choice(condition: Term, if_true: Term, if_false: Term)
+  // This means the same as its term, and is printed as that. But a plan that's run takes its value
+  // from the piece's lookup in this slot. lookups.stet puts these in.
+  | lookup(slot: Size, term: Frozen<Term>)
 
 pub fn always() -> Term { :constant(:truth(true)) }
 
@@ -77,7 +80,7 @@ pub fn Plan.new(take schema: Schema) -> Plan { Plan { schema } }
 
 pub fn Lookup.new(take term: Term) -> Lookup {
   if not term.is_local() { panic("only a row's own columns are looked up") }
-  Lookup { columns: term.columns(), term }
+  Lookup { columns: term.columns(), term: Frozen.of(term) }
 }
 
 // Schedules the piece, and returns its position.
@@ -137,6 +140,7 @@ pub spec fn Term.reads(self, piece: Size) -> Bool {
     :constant(_) | :column(_) => false
     :read(input, _) => input == piece
     :unary(_, operand) => operand.reads(piece)
+    :lookup(_, term) => term.reads(piece)
     :binary(_, left, right) => left.reads(piece) or right.reads(piece)
     :choice(condition, if_true, if_false) => {
       condition.reads(piece) or if_true.reads(piece) or if_false.reads(piece)
@@ -173,6 +177,7 @@ fn Term.add_pieces(self, edit found: List<Size>) {
     :constant(_) | :column(_) => {}
     :read(piece, _) => found.push_unique(piece)
     :unary(_, operand) => operand.add_pieces(edit found)
+    :lookup(_, term) => term.add_pieces(edit found)
     :binary(_, left, right) => {
       left.add_pieces(edit found)
       right.add_pieces(edit found)
@@ -206,6 +211,7 @@ pub fn Term.visit(self, look: fn(Term)) {
   match self {
     :constant(_) | :column(_) | :read(_, _) => {}
     :unary(_, operand) => operand.visit(look)
+    :lookup(_, term) => term.visit(look)
     :binary(_, left, right) => {
       left.visit(look)
       right.visit(look)

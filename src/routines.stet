@@ -137,6 +137,7 @@ pub fn show(plan: Plan, term: Term, min_binding: Int = 0) -> Text {
     :column(column) => return plan.schema.columns[column].name
     :read(piece, :value) => return entry_of(plan, plan.pieces[piece])
     :read(piece, reading) => return "{reading.name}({entry_of(plan, plan.pieces[piece])})"
+    :lookup(_, looked_up) => return show(plan, looked_up, min_binding)
     :unary(unary, operand) => match unary {
       :negation => ("not {show(plan, operand, unary.binding)}", unary.binding)
       :negative => ("-{show(plan, operand, unary.binding + 1)}", unary.binding)

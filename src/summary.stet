@@ -65,13 +65,12 @@ spec fn contributions(
   tally: Tally,
   members: [Row],
 ) -> [Contribution] {
-  members.map(row => Contribution { row, item: item_of(earlier, plan, piece, tally, row) })
-}
-
-// No real row is too long for its lookups, but one in a proof might be.
-spec fn item_of(earlier: [Table], plan: Plan, piece: Piece, tally: Tally, row: [Value]) -> Item? {
-  longer = extended(plan, piece.lookups, row)
-  if longer.size > Size.max_items() { none } else { item(earlier, plan, tally, longer) }
+  members.map(row => Contribution {
+    row,
+    item: Scope { earlier, plan, row, looked_up: fresh_values(plan, piece.lookups, row) }.item(
+      tally
+    ),
+  })
 }
 
 // Each of `members` is a row, or a group that's been put in the columns of one.
@@ -100,10 +99,12 @@ fn tally_each(
     invariant is_table_of(table, tally.kind, grain, all[..at])
 
     spec before = table
+
+    // Most pieces have no lookups, and even an empty list for each row slows a count by about 5%.
     found = if piece.lookups.is_empty() {
-      item(earlier, plan, tally, row)
+      Scope { earlier, plan, row, looked_up: [] }.item(tally)
     } else {
-      item(earlier, plan, tally, memo.extend(piece.lookups, row))
+      Scope { earlier, plan, row, looked_up: memo.values_for(piece.lookups, row) }.item(tally)
     }
 
     added = cell_for(tally, found, copies: 1)
@@ -156,13 +157,16 @@ fn compute(earlier: [Table], plan: Plan, piece: Piece) -> Table {
 
   var memo = Memo(plan)
   match piece.work {
-    :calculation(term, none) =>
-      Map.of_pairs([(GroupKey(), Cell.final(evaluate(earlier, plan, term, [])))])
+    :calculation(term, none) => {
+      country = Scope { earlier, plan, row: [], looked_up: [] }
+      Map.of_pairs([(GroupKey(), Cell.final(country.evaluate(term)))])
+    }
     :calculation(term, some(source)) => {
       var table = Table()
       for key, _ in table_of(earlier, source) {
-        row = memo.extend(piece.lookups, as_row(plan, piece.grain, key))
-        table[key] = :final(evaluate(earlier, plan, term, row))
+        row = as_row(plan, piece.grain, key)
+        looked_up = memo.values_for(piece.lookups, row)
+        table[key] = :final(Scope { earlier, plan, row, looked_up }.evaluate(term))
       }
 
       table
@@ -175,10 +179,12 @@ fn compute(earlier: [Table], plan: Plan, piece: Piece) -> Table {
       source = tally.source.piece() else panic("rows are tallied by `summarize`")
       var table = tables.new(tally.kind, piece.grain)
       for key, cell in table_of(earlier, source) {
-        row = memo.extend(piece.lookups, as_row(plan, plan.pieces[source].grain, key))
+        row = as_row(plan, plan.pieces[source].grain, key)
+        looked_up = memo.values_for(piece.lookups, row)
+        group = Scope { earlier, plan, row, looked_up }
         added: Cell? = if tally.source is :counted_rows(_) {
-          cell_for(tally, item(earlier, plan, tally, row), rows_counted(cell))
-        } else if evaluate(earlier, plan, tally.filter, row).is_true() {
+          cell_for(tally, group.item(tally), rows_counted(cell))
+        } else if group.evaluate(tally.filter).is_true() {
           copy cell
         } else {
           none
@@ -192,14 +198,17 @@ fn compute(earlier: [Table], plan: Plan, piece: Piece) -> Table {
   }
 }
 
-// Returns what a row or a group adds to a tally, or none if it's left out.
-fn item(earlier: [Table], plan: Plan, tally: Tally, row: [Value]) -> Item? {
-  if not evaluate(earlier, plan, tally.filter, row).is_true() { return none }
-  :number(score) = evaluate(earlier, plan, tally.score, row) else return none
+// All that a term can see of one row or group. `looked_up` has its value for each lookup's slot.
+type Scope { earlier: [Table], plan: read Plan, row: [Value], looked_up: [Value] }
+
+// Returns what the row or the group adds to a tally, or none if it's left out.
+fn Scope.item(self, tally: Tally) -> Item? {
+  if not @evaluate(tally.filter).is_true() { return none }
+  :number(score) = @evaluate(tally.score) else return none
   name = if tally.named_by.is_empty() {
     Value.undefined
   } else {
-    values.path(rows.key_of(row, tally.named_by))
+    values.path(rows.key_of(@row, tally.named_by))
   }
 
   Item { score, name }
@@ -210,21 +219,20 @@ fn cell_for(tally: Tally, added: Item?, copies: Int) -> Cell? {
   if copies == 0 { none } else { tally.kind.holding(score, name, copies) }
 }
 
-fn evaluate(earlier: [Table], plan: Plan, term: Term, row: [Value]) -> Value {
+fn Scope.evaluate(self, term: Term) -> Value {
   claim before table_of(piece: input) { term.reads(input) }
 
   match term {
     :constant(value) => value
-    :column(column) => row[column]
+    :column(column) => @row[column]
+    :lookup(slot, _) => @looked_up[slot]
     :read(piece, reading) =>
-      table_of(earlier, piece)[rows.key_of(row, plan.pieces[piece].grain)].read(reading)
-    :unary(unary, operand) => unary.apply(evaluate(earlier, plan, operand, row))
-    :binary(operator, left, right) => {
-      operator.apply(evaluate(earlier, plan, left, row), evaluate(earlier, plan, right, row))
-    }
+      table_of(@earlier, piece)[rows.key_of(@row, @plan.pieces[piece].grain)].read(reading)
+    :unary(unary, operand) => unary.apply(@evaluate(operand))
+    :binary(operator, left, right) => operator.apply(@evaluate(left), @evaluate(right))
     :choice(condition, if_true, if_false) => {
-      :truth(holds) = evaluate(earlier, plan, condition, row) else return :undefined
-      evaluate(earlier, plan, if holds { if_true } else { if_false }, row)
+      :truth(holds) = @evaluate(condition) else return :undefined
+      @evaluate(if holds { if_true } else { if_false })
     }
   }
 }
