@@ -123,7 +123,7 @@ fn spread_rows(program: Program, along: Depth, count: Int) -> List<Row> {
 }
 
 fn message_size(plan: Plan, local_rows: [Row], finished_to: Depth) -> Int {
-  var message = summary.summarize(plan, local_rows), published = Results()
+  var message = summary.summary_of(plan, local_rows), published = Results()
   message.finish(plan, finished_to, edit published)
   message.size()
 }

@@ -43,8 +43,8 @@ test "lookups change no summary and no result, whichever rows the memo has seen"
   var memo = Memo(quick)
   for election in [seed, seed + 1] {
     all_rows = rows.read(program.schema, generated.election(election)).rows
-    var held = summary.summarize_with(edit memo, all_rows), found = Results()
-    expect held == summary.summarize(compiled, all_rows)
+    var held = summary.summarize(edit memo, all_rows), found = Results()
+    expect held == summary.summary_of(compiled, all_rows)
     held.finish(quick, 0, edit found)
     expect found == one_list.evaluate(program, all_rows)
   }

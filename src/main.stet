@@ -25,7 +25,7 @@ import ./plan { Plan }
 import ./results { Precision, Results }
 import ./rows { BadRow, Row, Sheet }
 import ./spellings { Quotes, Spellings }
-import ./summary { Memo }
+import ./summary { Memo, Summary }
 import ./syntax { Depth, Mistake, Program, Schema }
 import ./trials
 
@@ -81,14 +81,18 @@ table Exit     | code: u8 {
 // What a command has to print and save, once all of its input has been accepted.
 type Output { text: Text, exit: Exit = :success, summary: Packed? = none }
 
-// Reports flags on standard error, for a command that runs the plan and doesn't print it.
-fn compile_and_warn(program: Program) -> Plan {
-  plan = compiler.compile(program)
+// For a command that runs the plan and doesn't print it. Its flags go to standard error instead,
+// and it gets the lookups that make long lists quick.
+fn plan_to_run(program: Program) -> Plan {
+  compiled = compiler.compile(program)
+  warn_of_flags(compiled)
+  lookups.added_to(compiled)
+}
+
+fn warn_of_flags(plan: Plan) {
   for finding in flags.find(plan) {
     if finding.severity is :flag { io.print_error(finding.text().trim_end()) }
   }
-
-  lookups.added_to(plan)
 }
 
 fn print_plan(formula_file: cli.File) -> Output {
@@ -99,7 +103,7 @@ fn try_divisions(formula_file: cli.File, files: [cli.File], options: Try) -> Out
   formulas = read_formulas(formula_file)
   var reader = RowReader(formulas, files), all_rows = List<Row>()
   while take reader.next_file() is some(file_rows) { all_rows.append(file_rows) }
-  compare(formulas.program, compile_and_warn(formulas.program), all_rows, options)
+  compare(formulas.program, plan_to_run(formulas.program), all_rows, options)
 }
 
 fn compare(program: Program, plan: Plan, all_rows: [Row], options: Try) -> Output {
@@ -111,10 +115,10 @@ fn compare(program: Program, plan: Plan, all_rows: [Row], options: Try) -> Outpu
 fn run(formula_file: cli.File, files: [cli.File], options: Run) -> Output {
   formulas = read_formulas(formula_file)
   var reader = RowReader(formulas, files)
-  plan = compile_and_warn(formulas.program)
-  var country = summary.summarize(plan, []), memo = Memo(plan), found = Results()
+  plan = plan_to_run(formulas.program)
+  var country = Summary.empty(plan), memo = Memo(plan), found = Results()
   while reader.next_file() is some(file_rows) {
-    country.merge(summary.summarize_with(edit memo, file_rows))
+    country.merge(summary.summarize(edit memo, file_rows))
   }
 
   country.finish(plan, 0, edit found)

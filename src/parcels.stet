@@ -35,20 +35,14 @@ const checksum_size = 32
 
 // Starts a part, with no rows yet.
 pub fn Parcel.new(plan: Plan, formulas: Fingerprint, name: Str) -> Parcel {
-  Parcel {
-    formulas,
-    summary: summary.summarize(plan, []),
-    parts: [name],
-    places: Set(),
-    labels: Set(),
-  }
+  Parcel { formulas, summary: Summary.empty(plan), parts: [name], places: Set(), labels: Set() }
 }
 
 pub fn Parcel.add_rows(edit self, edit memo: Memo, added: [Row]) {
   claim @parts == old @parts and every place in old @places { @places.has(place) }
   claim every row in added { @places.has(row[..memo.plan.schema.level_count()]) }
 
-  @summary.merge(summary.summarize_with(edit memo, added))
+  @summary.merge(summary.summarize(edit memo, added))
   levels = memo.plan.schema.level_count()
   for row in added {
     @places.add(row[..levels])

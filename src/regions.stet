@@ -15,7 +15,7 @@ fn summarize(
   whole = whole_depth(formula_file, program, sending.whole)
   var reader = RowReader(formulas, files, part_name: name)
   refuse_overwriting([formula_file] + files, sending.out.path())
-  plan = compile_and_warn(program)
+  plan = plan_to_run(program)
 
   var parcel = Parcel(plan, fingerprints.of(program), name), memo = Memo(plan), found = Results()
   while reader.next_file() is some(file_rows) { parcel.add_rows(edit memo, file_rows) }
@@ -32,7 +32,7 @@ fn merge(formula_file: cli.File, files: [cli.File], sending: Sending, options: R
   program = read_formulas(formula_file).program
   whole = whole_depth(formula_file, program, sending.whole)
   refuse_overwriting([formula_file], sending.out.path())
-  plan = compile_and_warn(program)
+  plan = plan_to_run(program)
   var found = Results()
 
   // --out may be an input, so the turn starts before any is read. A file that isn't there has no
@@ -48,7 +48,7 @@ fn merge(formula_file: cli.File, files: [cli.File], sending: Sending, options: R
 
 fn finish(formula_file: cli.File, files: [cli.File], options: Run) -> Output {
   program = read_formulas(formula_file).program
-  plan = compile_and_warn(program)
+  plan = plan_to_run(program)
   var found = Results()
   country = gather(formula_file, program, files).combine(plan, 0, edit found)
   Output { text: report_finished(program, country, found, options) }

@@ -17,15 +17,15 @@ pub type Summary { pub readonly tables: List<Table>, pub readonly finished_to: D
 
 pub Summary is Bytes
 
-pub fn summarize(plan: Plan, local_rows: [Row]) -> Summary {
-  claim result.is_summary_of(plan, local_rows)
+pub fn Summary.empty(plan: Plan) -> Summary {
+  claim result.is_summary_of(plan, [])
 
   var memo = Memo(plan)
-  summarize_with(edit memo, local_rows)
+  summarize(edit memo, [])
 }
 
-// One memo can serve several lots of rows.
-pub fn summarize_with(edit memo: Memo, local_rows: [Row]) -> Summary {
+// The memo has the plan. One memo can serve several lots of rows.
+pub fn summarize(edit memo: Memo, local_rows: [Row]) -> Summary {
   claim identical(memo.plan, old memo.plan) and result.is_summary_of(memo.plan, local_rows)
 
   plan = memo.plan

@@ -1,6 +1,11 @@
 import ./compiler
 import ./fixtures
 
+pub fn summary_of(plan: Plan, local_rows: [Row]) -> Summary {
+  var memo = Memo(plan)
+  summarize(edit memo, local_rows)
+}
+
 const towns_won = """
   let winner per town = leader(sum(votes) for each candidate)
   won per candidate = count(for each town where winner == candidate)
@@ -11,8 +16,8 @@ test "the worked examples come out the same wherever the rows are cut" {
   program = fixtures.program_of(formulas)
   (plan, all_rows) = (compiler.compile(program), fixtures.rows_of(program))
   for cut in 0..=all_rows.size {
-    var country = summarize(plan, all_rows[cut..]), found = Results()
-    country.merge(summarize(plan, all_rows[..cut]))
+    var country = summary_of(plan, all_rows[cut..]), found = Results()
+    country.merge(summary_of(plan, all_rows[..cut]))
     country.finish(plan, 0, edit found)
     expect fixtures.one_line(program, found) == expected
   }
@@ -22,7 +27,7 @@ test "the worked examples come out the same wherever the rows are cut" {
 fn towns_won_if_cut_at(cut: Size) -> Text {
   program = fixtures.program_of(towns_won)
   (plan, all_rows) = (compiler.compile(program), fixtures.rows_of(program))
-  var first = summarize(plan, all_rows[..cut]), second = summarize(plan, all_rows[cut..])
+  var first = summary_of(plan, all_rows[..cut]), second = summary_of(plan, all_rows[cut..])
   var found = Results()
   first.finish(plan, 2, edit found)
   second.finish(plan, 2, edit found)
@@ -39,7 +44,7 @@ test "a whole town can be finished early, and half of one can't" {
 test "once its towns are finished, a server sends only a count for each candidate" {
   program = fixtures.program_of(towns_won)
   plan = compiler.compile(program)
-  var summary = summarize(plan, fixtures.rows_of(program)), found = Results()
+  var summary = summary_of(plan, fixtures.rows_of(program)), found = Results()
   expect summary.size() == 6 * 4
   summary.finish(plan, 2, edit found)
   expect summary.size() == 2 * 2

@@ -33,8 +33,8 @@ fn serve(edit memo: Memo, all_rows: [Row], server: Server, edit outcome: Outcome
   plan = memo.plan
   outcome.servers += 1
   var held = match server.job {
-    :holds(members) => summary.summarize_with(edit memo, members.map(at => copy all_rows[at]))
-    :merges([]) => summary.summarize(plan, [])
+    :holds(members) => summary.summarize(edit memo, members.map(at => copy all_rows[at]))
+    :merges([]) => Summary.empty(plan)
     :merges(senders) => {
       var merged = receive(edit memo, all_rows, senders[0], edit outcome)
       for sender in senders[1..] {

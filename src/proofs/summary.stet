@@ -11,11 +11,12 @@ pub fn dividing_changes_nothing(
 ) -> ProofOnly<Bool> {
   claim if is_permutation(a + b, together) { result }
 
-  var merged = summarize(plan, a)
+  var memo = Memo(plan)
+  var merged = summarize(edit memo, a)
   spec first = merged
-  second = summarize(plan, b)
+  second = summarize(edit memo, b)
   merged.merge(second)
-  whole = summarize(plan, together)
+  whole = summarize(edit memo, together)
   proof merging_joins_rows(plan, merged, first, second, a, b)
   prove if is_permutation(a + b, together) { is_same_summary(merged, whole) } by {
     rows_decide_the_summary(plan, merged, whole, a + b, together)
