@@ -1,4 +1,5 @@
 // Brings parcels together, and refuses any that can't be counted with the others.
+import ./appearance
 import ./copies { CopiedFile }
 import ./parcels { Parcel, Place }
 import ./plan { Plan }
@@ -71,20 +72,20 @@ fn Gathering.add_parts(edit self, names: [Text], file: File) {
   claim every known, _ in old @parts { @parts.has(known) }
   claim if succeeds {
     every name in names {
-      @parts.has(spellings.plain(name)) and not (old @parts).has(spellings.plain(name))
+      @parts.has(appearance.plain(name)) and not (old @parts).has(appearance.plain(name))
     }
   }
 
   for name in names {
     added = Part { name, file }
-    plain_name = spellings.plain(name)
+    plain_name = appearance.plain(name)
     if @parts.get(plain_name) is some(earlier) { fail repeated_part(added, earlier) }
     @parts[plain_name] = added
   }
 }
 
 fn repeated_part(later: Part, earlier: Part) -> Conflict {
-  (one, other) = (spellings.revealed(later.name), spellings.revealed(earlier.name))
+  (one, other) = (appearance.revealed(later.name), appearance.revealed(earlier.name))
   spelled = if one == other { "" } else { ", as \"{other}\"" }
   Conflict { message: "{later.file}: the part \"{one}\" is already in {earlier.file}{spelled}" }
 }
@@ -129,7 +130,7 @@ fn enter(edit entered: Map<Place, File>, place: Place, file: File) {
 fn Gathering.reopened(self, place: [Value], finisher: File, other: File) -> Conflict {
   (level, name) = (@schema.level_name(place.size), values.path(place).exact_text())
   Conflict {
-    message: "{other}: this has rows in the {level} \"{spellings.revealed(name)}\", "
+    message: "{other}: this has rows in the {level} \"{appearance.revealed(name)}\", "
       + "which is finished in {finisher}",
   }
 }

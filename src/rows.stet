@@ -1,8 +1,8 @@
 // Reads rows from CSV text. One row that can't be read stops the whole count.
 import csv
 import unicode
+import ./appearance
 import ./numbers
-import ./spellings
 import ./syntax { Column, Schema }
 import ./values { Value }
 
@@ -104,7 +104,7 @@ fn another_header(line: Int) -> BadRow {
 
 // `texts` lets the rows share one copy of each name.
 fn read_cell(column: Column, cell: Str, line: Int, edit texts: Map<Text, Value>) -> Value {
-  if spellings.is_blank(cell) { fail BadRow { line, message: "`{column.name}` is blank" } }
+  if appearance.is_blank(cell) { fail BadRow { line, message: "`{column.name}` is blank" } }
   if not column.role.is_numeric {
     return texts.get_or_insert_by(cell, () => values.text(name_in(cell)))
   }

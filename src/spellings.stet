@@ -2,10 +2,10 @@
 // say whether such spellings mean one name, and counting them apart would split its votes. A
 // spelling that a `read` line lists is checked both as it's written and as the name that it stands
 // for.
-import printf
 import scan
 import unicode
 import ./aliases { Name, ReadLine }
+import ./appearance { plain, revealed }
 import ./rows { Row }
 import ./syntax { Expression, Program, Schema }
 import ./values { Value }
@@ -172,25 +172,6 @@ fn comparisons(expression: Expression) -> List<(Size, Frozen<Text>, Size)> {
   }
 }
 
-// The invisible characters go first, since one may hide a space at the end of the name, or stand
-// between two spaces, or between a letter and its accent.
-pub fn plain(name: Str) -> Text {
-  var visible = ""
-  for c in name.chars {
-    if not is_invisible(c) { visible.push_char(c) }
-  }
-
-  unicode.name_key(unicode.words(visible).join(" "))
-}
-
-pub fn is_blank(cell: Str) -> Bool { cell.chars.all(c => c.is_space() or is_invisible(c)) }
-
-// A control character that's white space, such as a tab, does part two words.
-fn is_invisible(c: Char) -> Bool {
-  if c is '\u{0}'..='\u{1f}' | '\u{7f}'..='\u{9f}' { return not c.is_space() }
-  unicode.is_default_ignorable(c)
-}
-
 pub fn Clash.describe(self) -> Text {
   "{@one.position()}: {@column} is {@one.quoted()}, "
     + "but {@other.position()} has {@other.quoted()}, "
@@ -204,13 +185,4 @@ fn Spelling.quoted(self) -> Text {
 
 fn Spelling.position(self) -> Text {
   if @line is some(line) { "{@file}:{line}" } else { @file.value }
-}
-
-pub fn revealed(name: Str) -> Text {
-  parts = name.char_list().map(c => {
-    is_unusual = is_invisible(c) or (c.is_space() and c != ' ')
-    if is_unusual { "<U+{Int(c).hex(4).upper_ascii()}>" } else { "{c}" }
-  })
-
-  printf.replace_control_chars(parts.join(""))
 }

@@ -6,7 +6,7 @@ spec fn Gathering.has(self, parcel: Parcel) -> Bool {
 }
 
 spec fn Gathering.has_parts(self, names: [Text]) -> Bool {
-  every name in names { @parts.has(spellings.plain(name)) }
+  every name in names { @parts.has(appearance.plain(name)) }
 }
 
 spec fn Gathering.has_places(self, parcel: Parcel) -> Bool {
@@ -40,7 +40,7 @@ spec fn is_inside(place: Place, larger: Place) -> Bool {
 
 spec fn share_no_part(a: [Text], b: [Text]) -> Bool {
   every one in a {
-    every other in b { spellings.plain(one) != spellings.plain(other) }
+    every other in b { appearance.plain(one) != appearance.plain(other) }
   }
 }
 
