@@ -4,7 +4,7 @@ import ./copies { CopiedFile }
 import ./parcels { Parcel, Place }
 import ./plan { Plan }
 import ./results { Results }
-import ./spellings { Quotes, Spellings }
+import ./spellings { Origin, Quotes, Spellings }
 import ./syntax { Depth, Schema }
 import ./values { Value }
 
@@ -56,11 +56,15 @@ pub fn Gathering.add(edit self, take parcel: Parcel, file: Frozen<Text>) -> List
     if (old self).is_merged(name) { @is_merged(name) }
   }
 
-  claim if succeeds { Spellings.add_row never failed }
+  claim if succeeds {
+    Spellings.add_row never failed and Spellings.add_kept_name never failed
+  }
 
   @add_parts(parcel.parts, file)
   @add_places(parcel, file)
-  add_names(edit @spellings, parcel, file) catch e { fail Conflict { message: e.describe() } }
+  add_names(edit @spellings, parcel, :summary(file)) catch e {
+    fail Conflict { message: e.describe() }
+  }
 
   depth = parcel.summary.finished_to
   if edit @batches.get(depth) is some(batch) { return batch.merged.merge(parcel) }
@@ -135,17 +139,9 @@ fn Gathering.reopened(self, place: [Value], finisher: File, other: File) -> Conf
   }
 }
 
-// A place is checked as the start of a row, and a label as a row with no other name in it.
-fn add_names(edit seen: Spellings, parcel: Parcel, file: File) {
-  for place in parcel.places { seen.add_row(place, file, none) }
-  for (column, name) in parcel.labels {
-    row = match name {
-      :path(parts) => parts.map(each => values.text(each))
-      else => List.filled(column, Value.undefined) + [name]
-    }
-
-    seen.add_row(row, file, none)
-  }
+fn add_names(edit seen: Spellings, parcel: Parcel, origin: Origin) {
+  for place in parcel.places { seen.add_row(place, origin) }
+  for kept in parcel.other_names { seen.add_kept_name(kept, origin) }
 }
 
 // Returns one parcel of all the parts, in which the places of this depth are finished.

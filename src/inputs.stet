@@ -110,7 +110,7 @@ fn parse_csv(schema: Schema, name: Str, text: Str) -> Sheet {
 
 fn RowReader.refuse_clashes(edit self, name: Frozen<Text>, sheet: Sheet) {
   for at, row in sheet.rows {
-    @spellings.add_row(row, name, sheet.lines[at]) catch e {
+    @spellings.add_row(row, :line(name, sheet.lines[at])) catch e {
       fail BadInput { message: e.describe() }
     }
   }

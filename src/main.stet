@@ -173,7 +173,7 @@ fn main() -> u8 {
   claim if Spellings.add_row failed _ { result == 2 and io.write_stdout never called }
 
   // The same goes for a summary, and nothing is saved either.
-  claim if parcels.unpack failed _ or Gathering.add failed _ {
+  claim if parcels.unpack failed _ or Gathering.add failed _ or Spellings.add_kept_name failed _ {
     result == 2 and io.write_stdout never called and attempt_save never called
   }
 

@@ -6,6 +6,7 @@ import ./fingerprints { Fingerprint }
 import ./plan { Plan }
 import ./results { Results }
 import ./rows { Row }
+import ./spellings { KeptName }
 import ./summary { Memo, Summary }
 import ./syntax { Depth }
 import ./values { Value }
@@ -13,17 +14,22 @@ import ./values { Value }
 // A place's name, after those of the larger places that it's in.
 pub type Place = List<Value>
 
-// `labels` also has the spellings that `read` lines have replaced in the rows, even a level's.
 pub data Parcel {
   formulas: Fingerprint,
   summary: Summary,
   parts: List<Text>,
-  places: Set<Place>,          // The finished places, or else the smallest ones.
-  labels: Set<(Size, Value)>,  // Each label column's names.
+  places: Set<Place>,  // The finished places, or else the smallest ones.
+
+  // The names that could clash and aren't in `places`: each label's, and the spellings that `read`
+  // lines have replaced in the rows. They share a set because its order is part of the file.
+  other_names: Set<KeptName>,
   row_files: RowFiles = Map(),
 }
 
-Parcel is Bytes { is_saved = true }
+Parcel is Bytes {
+  is_saved = true
+  other_names as "labels"
+}
 
 pub type Fault = not_a_summary | damaged | other_formulas
 
@@ -35,7 +41,13 @@ const checksum_size = 32
 
 // Starts a part, with no rows yet.
 pub fn Parcel.new(plan: Plan, formulas: Fingerprint, name: Str) -> Parcel {
-  Parcel { formulas, summary: Summary.empty(plan), parts: [name], places: Set(), labels: Set() }
+  Parcel {
+    formulas,
+    summary: Summary.empty(plan),
+    parts: [name],
+    places: Set(),
+    other_names: Set(),
+  }
 }
 
 pub fn Parcel.add_rows(edit self, edit memo: Memo, added: [Row]) {
@@ -47,7 +59,7 @@ pub fn Parcel.add_rows(edit self, edit memo: Memo, added: [Row]) {
   for row in added {
     @places.add(row[..levels])
     for column in levels..row.size {
-      if row[column] is :text(_) { @labels.add((column, row[column])) }
+      if row[column] is :text(_) { @other_names.add((column, row[column])) }
     }
   }
 }
@@ -62,7 +74,7 @@ pub fn Parcel.merge(edit self, other: Parcel) -> List<CopiedFile> {
   @summary.merge(other.summary)
   @parts.extend(other.parts)
   @places.add_all(other.places)
-  @labels.add_all(other.labels)
+  @other_names.add_all(other.other_names)
   other.row_files.filter_map((hash, file) => copies.add(edit @row_files, hash, file))
 }
 
@@ -82,7 +94,7 @@ pub fn Parcel.finish(edit self, plan: Plan, depth: Depth, edit published: Result
   @places = larger
   @row_files.clear()
   levels = plan.schema.level_count()
-  @labels.retain(((column, _)) => column < depth or column >= levels)
+  @other_names.retain(((column, _)) => column < depth or column >= levels)
 }
 
 pub fn Parcel.pack(self) -> List<u8> {

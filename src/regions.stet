@@ -19,7 +19,7 @@ fn summarize(
 
   var parcel = Parcel(plan, fingerprints.of(program), name), memo = Memo(plan), found = Results()
   while reader.next_file() is some(file_rows) { parcel.add_rows(edit memo, file_rows) }
-  parcel.labels.add_all(reader.spellings.listed)
+  parcel.other_names.add_all(reader.spellings.replaced)
   parcel.row_files = reader.row_files
 
   parcel.finish(plan, whole, edit found)
@@ -74,7 +74,10 @@ fn report_finished(program: Program, parcel: Parcel, take found: Results, option
 
 fn gather(formula_file: cli.File, program: Program, files: [cli.File]) -> Gathering {
   claim if succeeds {
-    parcels.unpack never failed and Gathering.add never failed and Spellings.add_row never failed
+    parcels.unpack never failed
+      and Gathering.add never failed
+      and Spellings.add_row never failed
+      and Spellings.add_kept_name never failed
   }
 
   fingerprint = fingerprints.of(program)

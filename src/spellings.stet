@@ -12,9 +12,10 @@ import ./values { Value }
 
 part proofs/spellings
 
-// A name as it's written, what it counts for, and where. A summary has no lines, and a `read` line
-// is just called that.
-pub data Spelling { written: Frozen<Text>, name: Frozen<Text>, file: Frozen<Text>, line: Int? }
+// A name as it's written, what it counts for, and where it was found.
+pub data Spelling { written: Frozen<Text>, name: Frozen<Text>, origin: Origin }
+
+pub type Origin = line(file: Frozen<Text>, number: Int) | summary(file: Frozen<Text>) | read_line
 
 pub data Clash { column: Text, one: Spelling, other: Spelling }
 
@@ -25,44 +26,54 @@ type Scope { column: Size, place: Size }
 // The texts that the formulas compare directly with a column, by that column and their plain form.
 pub type Quotes = Map<(Size, Text), List<Spelling>>
 
-// The names in all the rows so far. `numbers` gives each a number, and saves working out its plain
-// form for every row. A listed spelling shares its name's number. `firsts` has the spelling that
-// each plain form was first seen in. `listed` has the listed spellings by column, for a summary to
-// pass on. A level's is a path, with the larger places. `read_spellings` has all those in the
-// `read` lines, by their column and their plain form, whether or not a row has them.
+// A name that a summary keeps, with its column. Below the first level, a place's name is a path
+// that starts with the larger places.
+pub type KeptName = (Size, Value)
+
+// The names in all the rows so far.
 pub type Spellings {
   schema: Schema,
   quotes: Quotes,
-  read_spellings: Map<(Size, Text), Spelling>,
+
+  // Every spelling in the `read` lines, by its column and its plain form.
+  listed: Map<(Size, Text), Spelling>,
+
+  // A number for each name, which saves working out its plain form for every row. A listed spelling
+  // shares its name's number.
   numbers: Map<(Scope, Frozen<Text>), Size> = Map(),
+
+  // The spelling that each plain form was first seen in.
   firsts: Map<(Scope, Text), Spelling> = Map(),
-  pub readonly listed: Set<(Size, Value)> = Set(),
+
+  // The listed spellings that some row had. A summary is made once they've been replaced by their
+  // names, so it has to be told of them.
+  pub readonly replaced: Set<KeptName> = Set(),
 }
   claim every key, number in @numbers {
     name = @schema.aliases.name_for(key.0.column, key.1)
     @firsts.get((key.0, plain(key.1.value)))?.name == name and @numbers.get((key.0, name)) == number
   }
 
-  claim every line in @schema.aliases.lines { has_spellings_of(@read_spellings, line) }
+  claim every line in @schema.aliases.lines { has_spellings_of(@listed, line) }
   claim every key, _ in @numbers {
     @schema.aliases.mentions(key.0.column, key.1)
-      or not @read_spellings.has((key.0.column, plain(key.1.value)))
+      or not @listed.has((key.0.column, plain(key.1.value)))
   }
 
 pub fn Spellings.new(take schema: Schema, take quotes: Quotes) -> Spellings {
-  file = Frozen.of("a `read` line")
-  var read_spellings = Map<(Size, Text), Spelling>()
+  var listed = Map<(Size, Text), Spelling>()
   for line in schema.aliases.lines {
     for written in line.spellings {
-      spelling = Spelling { written, name: line.name, file, line: none }
-      _ = read_spellings.get_or_insert((line.column, plain(written.value)), spelling)
+      spelling = Spelling { written, name: line.name, origin: :read_line }
+      _ = listed.get_or_insert((line.column, plain(written.value)), spelling)
     }
   }
 
-  Spellings { schema, quotes, read_spellings }
+  Spellings { schema, quotes, listed }
 }
 
-pub fn Spellings.add_row(edit self, row: [Value], file: Frozen<Text>, line: Int?) {
+// `row` may also be just a place, whose names are the first cells of each of its rows.
+pub fn Spellings.add_row(edit self, row: [Value], origin: Origin) {
   // An accepted row is never forgotten, so `accepted_rows_never_clash` covers any two of them.
   claim if succeeds { @has_row(row) }
   claim every earlier: Row {
@@ -78,29 +89,36 @@ pub fn Spellings.add_row(edit self, row: [Value], file: Frozen<Text>, line: Int?
     :text(written) = value else continue
     is_level = @schema.columns[column].role is :level
     known = @numbers.size
-    place =
-      @add_name(Scope { column, place: if is_level { place } else { 0 } }, written, file, line)
+    place = @add_name(Scope { column, place: if is_level { place } else { 0 } }, written, origin)
     if @numbers.size > known and @schema.aliases.is_listed(column, written) {
-      @listed.add((column, if is_level { values.path(row[..column + 1]) } else { value }))
+      @replaced.add((column, if is_level { values.path(row[..column + 1]) } else { value }))
     }
   }
 }
 
+pub fn Spellings.add_kept_name(edit self, kept: KeptName, origin: Origin) {
+  claim @extends(old self)
+  claim if succeeds { Spellings.add_row never failed }
+  claim if succeeds and kept.1 is :text(written) {
+    @numbers.has((Scope { column: kept.0, place: 0 }, written))
+  }
+
+  match kept {
+    (column, :text(written)) => _ = @add_name(Scope { column, place: 0 }, written, origin)
+    (_, :path(place)) => @add_row(place.map(name => values.text(name)), origin)
+    else => {}  // Nothing else is kept, or could clash.
+  }
+}
+
 // Returns the name's number.
-fn Spellings.add_name(
-  edit self,
-  scope: Scope,
-  written: Frozen<Text>,
-  file: Frozen<Text>,
-  line: Int?,
-) -> Size {
+fn Spellings.add_name(edit self, scope: Scope, written: Frozen<Text>, origin: Origin) -> Size {
   claim @extends(old self)
   claim if succeeds { @numbers.get((scope, written)) == result }
 
   if @numbers.get((scope, written)) is some(number) { return number }
 
   name = @schema.aliases.name_for(scope.column, written)
-  spelling = Spelling { written, name, file, line }
+  spelling = Spelling { written, name, origin }
   @reserve(scope, name.value, spelling)
   @refuse_near_miss(scope.column, spelling)
   number: Size = @numbers.get_or_insert((scope, name), @firsts.size)
@@ -123,8 +141,8 @@ fn Spellings.reserve(edit self, scope: Scope, form: Str, spelling: Spelling) {
 
 // A name that only looks like a listed spelling was probably meant to be listed too.
 fn Spellings.refuse_near_miss(self, column: Size, spelling: Spelling) {
-  if @read_spellings.is_empty() or @schema.aliases.mentions(column, spelling.written) { return }
-  if @read_spellings.get((column, plain(spelling.written.value))) is some(other) {
+  if @listed.is_empty() or @schema.aliases.mentions(column, spelling.written) { return }
+  if @listed.get((column, plain(spelling.written.value))) is some(other) {
     fail Clash { column: @schema.columns[column].name, one: spelling, other }
   }
 }
@@ -146,7 +164,7 @@ pub fn find_quotes(program: Program, source: Str, file: Frozen<Text>) -> Quotes 
   var quotes = Quotes()
   for formula in program.formulas {
     for (column, name, at) in comparisons(formula.body) {
-      spelling = Spelling { written: name, name, file, line: lines.line_at(at) }
+      spelling = Spelling { written: name, name, origin: :line(file, lines.line_at(at)) }
       quotes.get_or_insert((column, plain(name.value)), []).push(spelling)
     }
   }
@@ -173,8 +191,8 @@ fn comparisons(expression: Expression) -> List<(Size, Frozen<Text>, Size)> {
 }
 
 pub fn Clash.describe(self) -> Text {
-  "{@one.position()}: {@column} is {@one.quoted()}, "
-    + "but {@other.position()} has {@other.quoted()}, "
+  "{@one.origin.describe()}: {@column} is {@one.quoted()}, "
+    + "but {@other.origin.describe()} has {@other.quoted()}, "
     + "which differs only in case or invisible characters, or in spacing"
 }
 
@@ -183,6 +201,10 @@ fn Spelling.quoted(self) -> Text {
   "\"{revealed(@written.value)}\"{meaning}"
 }
 
-fn Spelling.position(self) -> Text {
-  if @line is some(line) { "{@file}:{line}" } else { @file.value }
+fn Origin.describe(self) -> Text {
+  match self {
+    :line(file, number) => "{file}:{number}"
+    :summary(file) => file.value
+    :read_line => "a `read` line"
+  }
 }

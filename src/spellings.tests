@@ -6,7 +6,7 @@ import ./parser
 fn clash_of(first: Str, second: Str) -> Text? {
   var seen = Spellings(parser.parse("levels town x = 1").schema, Quotes())
   for at, name in [first, second] {
-    seen.add_row([values.text(unicode.nfc(name))], Frozen.of("a.csv"), at + 2) catch e {
+    seen.add_row([values.text(unicode.nfc(name))], :line(Frozen.of("a.csv"), at + 2)) catch e {
       return e.describe()
     }
   }
@@ -67,7 +67,7 @@ test "a column's names don't clash with another's" {
   var seen =
     Spellings(parser.parse("levels state, town labels party, candidate x = 1").schema, Quotes())
   names: List<Text> = ["Rio", "RIO", "rio", "riO"]
-  seen.add_row(names.map(name => values.text(name)), Frozen.of("a.csv"), 2)
+  seen.add_row(names.map(name => values.text(name)), :line(Frozen.of("a.csv"), 2))
 }
 
 expect clash_of("a\u{1b}\n", "A\u{1b}\n")?.contains("\"A<U+001B><U+000A>\"") == true
