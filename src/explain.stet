@@ -48,8 +48,8 @@ fn formulas(plan: Plan, findings: [Finding]) -> Text {
 }
 
 fn travel(plan: Plan) -> Text {
-  var text = hop(plan, plan.row_depth(), "from a server that has finished nothing", 0)
-  for depth in reverse 1..plan.row_depth() {
+  var text = hop(plan, plan.schema.row_depth(), "from a server that has finished nothing", 0)
+  for depth in reverse 1..plan.schema.row_depth() {
     (level, parent) = (plan.schema.level_name(depth), plan.schema.level_name(depth - 1))
     text.add(hop(plan, depth, "from a finished {level} to its {parent}", depth))
   }

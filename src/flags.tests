@@ -132,7 +132,7 @@ fn message_size(plan: Plan, local_rows: [Row], finished_to: Depth) -> Int {
 // though the sender has finished them.
 fn finest_growth(program: Program) -> Depth? {
   plan = compiler.compile(program)
-  for along in reverse 1..=plan.row_depth() {
+  for along in reverse 1..=plan.schema.row_depth() {
     (few, many) = (spread_rows(program, along, 3), spread_rows(program, along, 9))
     for finished_to in 1..=along {
       if message_size(plan, few, finished_to) < message_size(plan, many, finished_to) {

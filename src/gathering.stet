@@ -117,7 +117,7 @@ fn Gathering.add_places(edit self, parcel: Parcel, file: File) {
     }
   }
 
-  is_closed = parcel.summary.finished_to <= @schema.level_count()
+  is_closed = parcel.summary.finished_to < @schema.row_depth()
   for place in parcel.places { @check_place(place, is_closed, file) }
   for place in parcel.places {
     if is_closed { @finished[place] = file }

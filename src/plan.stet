@@ -73,9 +73,6 @@ pub fn always() -> Term { :constant(:truth(true)) }
 
 pub fn one() -> Term { :constant(values.whole(1)) }
 
-// Rows come one step below the smallest level, since even that may be split between servers.
-pub fn Plan.row_depth(self) -> Depth { @schema.level_count() + 1 }
-
 pub fn Plan.new(take schema: Schema) -> Plan { Plan { schema } }
 
 pub fn Lookup.new(take term: Term) -> Lookup {
@@ -95,7 +92,7 @@ pub fn Plan.add(edit self, take piece: Piece) -> Size {
 // Returns the depth of the smallest place that's sure to hold each of this work's items whole.
 pub fn Plan.item_depth(self, work: Work) -> Depth {
   if work.source() is some(source) { return @schema.depth_of(@pieces[source].grain) }
-  if work is :tally(_) { @row_depth() } else { 0 }
+  if work is :tally(_) { @schema.row_depth() } else { 0 }
 }
 
 // Once a piece counts as finished in the places of some depth, any two rows of one of its groups

@@ -56,8 +56,8 @@ fn finish(formula_file: cli.File, files: [cli.File], options: Run) -> Output {
 
 // With no --whole, nothing larger than a row is known to be whole.
 fn whole_depth(formula_file: cli.File, program: Program, whole: Text?) -> Depth {
+  name = whole else return program.schema.row_depth()
   levels = program.schema.columns[..program.schema.level_count()].map(column => copy column.name)
-  name = whole else return levels.size + 1
   level = levels.find(unicode.nfc(name)) else fail BadInput {
     message: "--whole {name} isn't a level in {formula_file.path()}, which has {levels.join(", ")}",
   }

@@ -54,7 +54,7 @@ pub fn merge(plan: Plan) -> Text {
 
 pub fn finish(plan: Plan) -> Text {
   var text = "finish(summary):\n"
-  for depth in reverse 0..plan.row_depth() {
+  for depth in reverse 0..plan.schema.row_depth() {
     level = plan.schema.level_name(depth)
     heading = if depth == 0 {
       "once all rows are merged"

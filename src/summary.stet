@@ -38,13 +38,13 @@ pub fn summarize(edit memo: Memo, local_rows: [Row]) -> Summary {
     }
   }
 
-  Summary { tables: made, finished_to: plan.row_depth() }
+  Summary { tables: made, finished_to: plan.schema.row_depth() }
 }
 
 // Says what a summary has to hold for these rows, before anything is finished. proofs/summary.stet
 // shows that merging keeps this true, and that the order of the rows makes no difference.
 pub spec fn Summary.is_summary_of(self, plan: Plan, all_rows: [Row]) -> Bool {
-  @finished_to == plan.row_depth()
+  @finished_to == plan.schema.row_depth()
     and @tables.size == plan.pieces.size
     and every at, piece in plan.pieces { is_local_table(@tables[at], plan, piece, all_rows) }
 }

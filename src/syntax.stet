@@ -47,6 +47,10 @@ pub data Mistake { at: Size, message: Text }
 
 pub fn Schema.level_count(self) -> Size { @columns.count(column => column.role is :level) }
 
+// Rows come one step below the smallest level, since even that may be split between servers. So a
+// summary that's only finished to this depth has nothing finished.
+pub fn Schema.row_depth(self) -> Depth { @level_count() + 1 }
+
 // A level brings the larger ones with it, so that two states' towns of the same name stay apart.
 pub fn Schema.grain_of(self, named: [Size]) -> Grain {
   claim every column in named {

@@ -115,7 +115,7 @@ pub fn try_divisions(
 
 fn describe_hops(plan: Plan, outcome: Outcome) -> Text {
   var lines: List<List<Text>> = [["hop", "messages", "largest", "in all"]]
-  for depth in reverse 1..plan.row_depth() {
+  for depth in reverse 1..plan.schema.row_depth() {
     Traffic { messages, total, largest } = (outcome.traffic.get(depth) else Traffic {})
     hop = "{plan.schema.level_name(depth)} to {plan.schema.level_name(depth - 1)}"
     lines.push([hop, messages.with_commas(), largest.with_commas(), total.with_commas()])
