@@ -38,6 +38,7 @@ pub fn read(schema: Schema, text: Str) -> Sheet {
 
   var rows = List<Row>(), lines = List<Int>(), texts = Map<Text, Value>()
   while reader.next() {
+    // This is surely a header, so say that before its `votes` is refused for not being digits.
     if names_every_column(reader.row, schema) { fail another_header(reader.line) }
 
     var row = Row()
@@ -47,6 +48,8 @@ pub fn read(schema: Schema, text: Str) -> Sheet {
       row.push(read_cell(column, cell, reader.line, edit texts))
     }
 
+    // This may only look like one, as a row of empty cells does if a column has no name. So a fault
+    // in one of its cells is the better message.
     if has_only_names(reader.row, reader.names) { fail another_header(reader.line) }
 
     rows.push(row)
@@ -84,6 +87,7 @@ fn names_every_column(cells: [Text], schema: Schema) -> Bool {
   schema.columns.all(column => cells.any(cell => is_heading(cell, column.name)))
 }
 
+// This finds the header of a joined file that lacks a declared column.
 fn has_only_names(cells: [Text], names: [Text]) -> Bool {
   cells.all(cell => names.any(name => is_heading(cell, name)))
 }
