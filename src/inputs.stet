@@ -60,9 +60,11 @@ fn refuse_repeats(files: [cli.File]) {
   }
 }
 
+spec fn is_row_refused() -> Bool { rows.read failed _ or Spellings.add_row failed _ }
+
 // Returns the next file's rows, with each listed spelling replaced by its name.
 fn RowReader.next_file(edit self) -> List<Row>? {
-  claim if succeeds { rows.read never failed and Spellings.add_row never failed }
+  claim if is_row_refused() { fails BadInput(_) }
   claim every rows.read returned sheet {
     if succeeds {
       result is some(counted) and aliases.are_renamed(@schema.aliases.lines, sheet.rows, counted)

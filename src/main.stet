@@ -100,6 +100,8 @@ fn print_plan(formula_file: cli.File) -> Output {
 }
 
 fn try_divisions(formula_file: cli.File, files: [cli.File], options: Try) -> Output {
+  claim if is_row_refused() { fails BadInput(_) }
+
   formulas = read_formulas(formula_file)
   var reader = RowReader(formulas, files), all_rows = List<Row>()
   while take reader.next_file() is some(file_rows) { all_rows.append(file_rows) }
@@ -113,6 +115,8 @@ fn compare(program: Program, plan: Plan, all_rows: [Row], options: Try) -> Outpu
 
 // Each file is summarized by itself, as it would be on its own server.
 fn run(formula_file: cli.File, files: [cli.File], options: Run) -> Output {
+  claim if is_row_refused() { fails BadInput(_) }
+
   formulas = read_formulas(formula_file)
   var reader = RowReader(formulas, files)
   plan = plan_to_run(formulas.program)

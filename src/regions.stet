@@ -8,7 +8,7 @@ fn summarize(
   sending: Sending,
   options: Run,
 ) -> Output {
-  claim if succeeds { rows.read never failed and Spellings.add_row never failed }
+  claim if is_row_refused() { fails BadInput(_) }
 
   formulas = read_formulas(formula_file)
   program = formulas.program

@@ -51,6 +51,11 @@ fn refuse_unless_summary(out: Path) {
 }
 
 fn save_in_turn(take packed: Packed, text: Str) {
+  // --out is only refused while nothing has been printed or changed.
+  claim if fails BadInput(_) {
+    every attempt_save returned attempt { attempt is :gave_way }
+  }
+
   loop {
     // Another command may have made the file since this one looked.
     if packed.turn is :no_file { packed.turn = wait_for_turn(packed.path) }

@@ -75,7 +75,7 @@ pub fn Spellings.new(take schema: Schema, take quotes: Quotes) -> Spellings {
 // `row` may also be just a place, whose names are the first cells of each of its rows.
 pub fn Spellings.add_row(edit self, row: [Value], origin: Origin) {
   // An accepted row is never forgotten, so `accepted_rows_never_clash` covers any two of them.
-  claim if succeeds { @has_row(row) }
+  claim if succeeds { @has_row(row) and @extends(old self) }
   claim every earlier: Row {
     if succeeds and (old self).has_row(earlier) { @has_row(earlier) }
   } by {
@@ -97,8 +97,7 @@ pub fn Spellings.add_row(edit self, row: [Value], origin: Origin) {
 }
 
 pub fn Spellings.add_kept_name(edit self, kept: KeptName, origin: Origin) {
-  claim @extends(old self)
-  claim if succeeds { Spellings.add_row never failed }
+  claim if succeeds { @extends(old self) and Spellings.add_row never failed }
   claim if succeeds and kept.1 is :text(written) {
     @numbers.has((Scope { column: kept.0, place: 0 }, written))
   }
