@@ -1,14 +1,12 @@
 import random
 import ./compiler
 import ./divisions
-import ./fixtures
+import ./fixtures { plan_of }
 import ./follower { Message }
 import ./generated
 import ./pseudocode { Update }
 import ./rows { Row }
 import ./syntax { Schema }
-
-fn plan_of(formulas: Str) -> Plan { compiler.compile(fixtures.program_of(formulas)) }
 
 const towns_won = """
   winner per town = leader(sum(votes) for each candidate)

@@ -1,6 +1,8 @@
 // A small election whose results can be worked out by hand.
 import unicode
 import ./checker
+import ./compiler
+import ./plan { Plan }
 import ./results { Results }
 import ./rows { Row }
 import ./syntax { Program }
@@ -25,6 +27,8 @@ pub const election = """
   """
 
 pub fn program_of(formulas: Str) -> Program { checker.read(declarations + formulas) }
+
+pub fn plan_of(formulas: Str) -> Plan { compiler.compile(program_of(formulas)) }
 
 pub fn rows_of(program: Program) -> List<Row> { rows.read(program.schema, election).rows }
 

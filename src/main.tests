@@ -1,40 +1,16 @@
-// These tests run the real main on a simulated machine.
+// What `run`, `try` and `plan` print. These tests run the real main on a simulated machine.
 import random { Rng }
 import unicode
 import server/scenarios { CommandResult, run_command, write_file }
+import ./commands {
+  clash_refusal, contest, copy_warning, election_formulas, expected_results, refusal, with_tool,
+  write_rows, write_tally,
+}
 import ./fixtures
 import ./generated
 
-const formulas = """
-  turnout = 100 * sum(votes) / sum(max(registered) for each place)
-  per_town = sum(votes) / count(for each town)
-  winner per town = leader(sum(votes) for each candidate)
-  margin per town = lead(sum(votes) for each candidate)
-
-  """
-
-const expected_results = """
-  turnout   50
-  per_town  33.33
-
-  state  town       winner     margin
-  PI     Bom Jesus  Rui            16
-  RS     Bom Jesus  Ana            20
-  RS     Canela     undefined       0
-
-  """
-
-fn with_tool(scene: fn()) {
-  scenarios.run(main, autostart: false, () => {
-    write_file("f.tally", fixtures.declarations + formulas)
-    write_file("all.csv", fixtures.election)
-    scene()
-  })
-}
-
-fn refusal(message: Str) -> CommandResult {
-  CommandResult { exit_code: 2, stderr: "tallies: {message}\n" }
-}
+// Only this module can name `main`, so the other files of tests start their machines through this.
+pub fn with_main(scene: fn()) { scenarios.run(main, autostart: false, scene) }
 
 test "run prints the results" with scenarios {
   with_tool(() => {
@@ -103,8 +79,8 @@ test "a region that's a list of towns leaves out their namesakes in other states
 
         """,
     )
-    write_votes("1.csv", "AM,Manaus,Ana,30\nPR,Palmas,Rui,500\nTO,Palmas,Rui,20\n")
-    write_votes("2.csv", "TO,Palmas,Ana,15\nPB,Belém,Ana,700\nAM,Manaus,Rui,15\nPR,Palmas,Ana,9\n")
+    write_rows("1.csv", "AM,Manaus,Ana,30\nPR,Palmas,Rui,500\nTO,Palmas,Rui,20\n")
+    write_rows("2.csv", "TO,Palmas,Ana,15\nPB,Belém,Ana,700\nAM,Manaus,Rui,15\nPR,Palmas,Ana,9\n")
     expect run_command("run e.tally 1.csv 2.csv") == CommandResult {
       stdout: "total  80\n\ncandidate  share\nAna        56.25\nRui        43.75\n",
     }
@@ -288,7 +264,10 @@ test "a file isn't counted twice" with scenarios {
 
 test "a formula file may come from Windows" with scenarios {
   with_tool(() => {
-    write_file("w.tally", "\u{feff}{fixtures.declarations}{formulas}".replace("\n", "\r\n"))
+    write_file(
+      "w.tally",
+      "\u{feff}{fixtures.declarations}{election_formulas}".replace("\n", "\r\n"),
+    )
     expect run_command("run w.tally all.csv") == CommandResult { stdout: expected_results }
   })
 }
@@ -408,36 +387,21 @@ test "two places whose names only read alike when joined aren't the same leader"
   })
 }
 
-const contest = """
-  levels state, town
-  labels candidate
-  counts votes
-  total per candidate = sum(votes)
-  winner = leader(sum(votes) for each candidate)
-
-  """
-
-fn write_votes(name: Str, lines: Str) { write_file(name, "state,town,candidate,votes\n{lines}") }
-
-fn clash(first_part: Str) -> CommandResult {
-  refusal("{first_part}, which differs only in case or invisible characters, or in spacing")
-}
-
 test "a winner's votes aren't split by case, or by a character that can't be seen" with scenarios {
   with_tool(() => {
     command = each("run", "try")
     write_file("w.tally", contest)
-    write_votes("sp.csv", "SP,Poá,João,30\nSP,Poá,Maria,40\n")
-    write_votes("rj.csv", "RJ,Magé,JOÃO,30\nRJ,Magé,Maria,10\n")
+    write_rows("sp.csv", "SP,Poá,João,30\nSP,Poá,Maria,40\n")
+    write_rows("rj.csv", "RJ,Magé,JOÃO,30\nRJ,Magé,Maria,10\n")
     expect run_command("{command} w.tally sp.csv rj.csv")
-      == clash(`rj.csv:2: candidate is "JOÃO", but sp.csv:2 has "João"`)
+      == clash_refusal(`rj.csv:2: candidate is "JOÃO", but sp.csv:2 has "João"`)
 
-    write_votes(
+    write_rows(
       "all.csv",
       "SP,Poá,João,30\nSP,Poá,Maria,40\nRJ,Magé,Jo\u{200b}ão,30\nRJ,Magé,Maria,10\n",
     )
     expect run_command("{command} w.tally all.csv")
-      == clash(`all.csv:4: candidate is "Jo<U+200B>ão", but all.csv:2 has "João"`)
+      == clash_refusal(`all.csv:4: candidate is "Jo<U+200B>ão", but all.csv:2 has "João"`)
   })
 }
 
@@ -450,17 +414,17 @@ test "nor by the kind or number of its spaces, or by a control character" with s
 
   with_tool(() => {
     write_file("w.tally", contest)
-    write_votes("1.csv", "SP,Itu,Ana Luz,30\nSP,Itu,Maria,50\n")
-    write_votes("2.csv", "RJ,Magé,{name},25\n")
+    write_rows("1.csv", "SP,Itu,Ana Luz,30\nSP,Itu,Maria,50\n")
+    write_rows("2.csv", "RJ,Magé,{name},25\n")
     expect run_command("{each("run", "try")} w.tally 1.csv 2.csv")
-      == clash("2.csv:2: candidate is \"{shown}\", but 1.csv:2 has \"Ana Luz\"")
+      == clash_refusal("2.csv:2: candidate is \"{shown}\", but 1.csv:2 has \"Ana Luz\"")
   })
 }
 
 test "a name with nothing visible can't win" with scenarios {
   with_tool(() => {
     write_file("w.tally", contest)
-    write_votes("1.csv", "SP,Itu,Maria,50\nSP,Itu,\u{200b},60\n")
+    write_rows("1.csv", "SP,Itu,Maria,50\nSP,Itu,\u{200b},60\n")
     expect run_command("run w.tally 1.csv") == refusal("1.csv:3: `candidate` is blank")
   })
 }
@@ -468,7 +432,7 @@ test "a name with nothing visible can't win" with scenarios {
 test "a cell with nothing visible is blank, even if a read line lists it" with scenarios {
   with_tool(() => {
     write_tally(["read candidate \"\u{200b}\" as \"blank\"", "total per candidate = sum(votes)"])
-    write_votes("1.csv", "SP,Itu,Ana,5\nSP,Itu,\u{200b},7\n")
+    write_rows("1.csv", "SP,Itu,Ana,5\nSP,Itu,\u{200b},7\n")
     expect run_command("run e.tally 1.csv") == refusal("1.csv:3: `candidate` is blank")
   })
 }
@@ -479,8 +443,8 @@ test "towns only clash within a state, and accents tell them apart" with scenari
       "t.tally",
       "levels state, town labels candidate counts votes total per town = sum(votes)",
     )
-    write_votes("a.csv", "PI,Bom Jesus,Ana,5\nSP,Poá,Ana,7\n")
-    write_votes("b.csv", "RS,BOM JESUS,Ana,11\nSP,Poa,Ana,13\n")
+    write_rows("a.csv", "PI,Bom Jesus,Ana,5\nSP,Poá,Ana,7\n")
+    write_rows("b.csv", "RS,BOM JESUS,Ana,11\nSP,Poa,Ana,13\n")
     expect run_command("run t.tally a.csv b.csv") == CommandResult {
       stdout: """
         state  town       total
@@ -492,9 +456,9 @@ test "towns only clash within a state, and accents tell them apart" with scenari
         """,
     }
 
-    write_votes("b.csv", "RS,Canela,Ana,2\nPI,BOM JESUS,Ana,11\n")
+    write_rows("b.csv", "RS,Canela,Ana,2\nPI,BOM JESUS,Ana,11\n")
     expect run_command("run t.tally a.csv b.csv")
-      == clash(`b.csv:3: town is "BOM JESUS", but a.csv:2 has "Bom Jesus"`)
+      == clash_refusal(`b.csv:3: town is "BOM JESUS", but a.csv:2 has "Bom Jesus"`)
   })
 }
 
@@ -563,7 +527,7 @@ fn true_clashes(drawn: [DrawnRow]) -> List<CommandResult> {
         is_together = title == "candidate" or a.cells[..column] == b.cells[..column]
         if is_together and one.name == other.name and one.way != other.way {
           here = "{a.file}:{a.line}: {title} is \"{one.shown()}\""
-          found.push(clash("{here}, but {b.file}:{b.line} has \"{other.shown()}\""))
+          found.push(clash_refusal("{here}, but {b.file}:{b.line} has \"{other.shown()}\""))
         }
       }
     }
@@ -591,9 +555,9 @@ test "a formula's \"Blank\" doesn't silently miss the rows' blank" with scenario
       "v.tally",
       "levels state, town\nlabels candidate\ncounts votes\nvalid = sum(votes where candidate != \"Blank\")",
     )
-    write_votes("sp.csv", "SP,Poá,João,30\nSP,Poá,Maria,40\nSP,Poá,blank,9\n")
+    write_rows("sp.csv", "SP,Poá,João,30\nSP,Poá,Maria,40\nSP,Poá,blank,9\n")
     expect run_command("{each("run", "try")} v.tally sp.csv")
-      == clash(`sp.csv:4: candidate is "blank", but v.tally:4 has "Blank"`)
+      == clash_refusal(`sp.csv:4: candidate is "blank", but v.tally:4 has "Blank"`)
   })
 }
 
@@ -630,7 +594,7 @@ test "a quoted name is refused just if it clashes with one in its column" with s
         cell = row.cells[column]
         if cell.name == quote.name and cell.way != quote.way {
           here = "{row.file}:{row.line}: {title} is \"{cell.shown()}\""
-          clashes.push(clash("{here}, but q.tally:{line} has \"{quote.shown()}\""))
+          clashes.push(clash_refusal("{here}, but q.tally:{line} has \"{quote.shown()}\""))
         }
       }
     }
@@ -663,8 +627,8 @@ fn cut_short(file: Str) -> CommandResult {
 test "40 votes aren't read as 4 if a transfer stops early" with scenarios {
   with_tool(() => {
     write_file("w.tally", contest)
-    write_votes("sp.csv", "SP,Poá,João,30\nSP,Poá,Maria,40\n")
-    write_votes("rj.csv", "RJ,Magé,João,30\nRJ,Magé,Maria,4")
+    write_rows("sp.csv", "SP,Poá,João,30\nSP,Poá,Maria,40\n")
+    write_rows("rj.csv", "RJ,Magé,João,30\nRJ,Magé,Maria,4")
     expect run_command("{each("run", "try")} w.tally sp.csv rj.csv") == cut_short("rj.csv")
   })
 }
@@ -708,14 +672,10 @@ test "a whole file in another encoding isn't said to be cut short" with scenario
   })
 }
 
-fn copy_warning(later: Str, earlier: Str) -> Text {
-  "tallies: warning: {later} has the same bytes as {earlier}, and both are counted\n"
-}
-
 test "a state's votes aren't doubled by a copy of its file without a word" with scenarios {
   with_tool(() => {
     write_file("w.tally", contest)
-    for name in ["sp.csv", "sp (1).csv"] { write_votes(name, "SP,Poá,João,30\nSP,Poá,Maria,40\n") }
+    for name in ["sp.csv", "sp (1).csv"] { write_rows(name, "SP,Poá,João,30\nSP,Poá,Maria,40\n") }
     expect run_command("run w.tally sp.csv 'sp (1).csv'") == CommandResult {
       stdout: "candidate  total\nJoão          60\nMaria         80\n\nwinner  Maria\n",
       stderr: copy_warning("sp (1).csv", "sp.csv"),
@@ -779,10 +739,6 @@ test "the groups 1.231 and 1.234 aren't printed under one name" with scenarios {
   })
 }
 
-fn write_tally(lines: [Str]) {
-  write_file("e.tally", "levels state, town\nlabels candidate\ncounts votes\n{lines.join("\n")}\n")
-}
-
 test "a winner's spellings are counted as one name, even one that no row has" with scenarios {
   with_tool(() => {
     write_tally([
@@ -792,7 +748,7 @@ test "a winner's spellings are counted as one name, even one that no row has" wi
       "total per candidate = sum(votes)",
     ])
 
-    write_votes(
+    write_rows(
       "1.csv",
       "SP,Itu,João,20\nSP,Itu,Maria,50\nRJ,Magé, Joao ,25\nRJ,Magé,branco,70\nBA,Ilhéus,JOÃO,10\n",
     )
@@ -820,12 +776,12 @@ test "a town's line applies in every state, and in no other column" with scenari
       "winner per town = leader(sum(votes) for each candidate)",
     ])
 
-    write_votes(
+    write_rows(
       "1.csv",
       "SC,Sao Jose,Ana,30\nSC,Sao Jose,Rui,10\nRN,Sao Jose,Sao Jose,9\nRN,Sao Jose,Ana,4\n",
     )
 
-    write_votes("2.csv", "SC,S. José,Ana,5\nSC,S. José,Rui,40\n")
+    write_rows("2.csv", "SC,S. José,Ana,5\nSC,S. José,Rui,40\n")
     expect run_command("run e.tally 1.csv 2.csv") == CommandResult {
       stdout: "state  town      winner\nRN     São José  Sao Jose\nSC     São José  Rui\n",
     }
@@ -836,7 +792,7 @@ test "a spelling is matched however its accents are encoded" with scenarios {
   with_tool(() => {
     listed = each("Zé", "Ze\u{301}")
     write_tally(["read candidate \"{listed}\" as \"Jose\u{301}\"", "n per candidate = count()"])
-    write_votes("1.csv", "SP,Itu,Zé,1\nSP,Itu,Ze\u{301}\u{a0},1\nSP,Itu,José,1\n")
+    write_rows("1.csv", "SP,Itu,Zé,1\nSP,Itu,Ze\u{301}\u{a0},1\nSP,Itu,José,1\n")
     expect run_command("run e.tally 1.csv")
       == CommandResult { stdout: "candidate  n\nJosé       3\n" }
   })
@@ -863,7 +819,7 @@ test "a mistake about a spelling gives its line, and no results" with scenarios 
 
   with_tool(() => {
     write_tally([first, second, "total per candidate = sum(votes)"])
-    write_votes("1.csv", "SP,Itu,Maria,50\n")
+    write_rows("1.csv", "SP,Itu,Maria,50\n")
     CommandResult { exit_code, stdout, stderr } =
       run_command("{each("run e.tally 1.csv", "try e.tally 1.csv", "plan e.tally")}")
     expect exit_code == 2 and stdout == "" and stderr.starts_with("tallies: e.tally:{message}\n")
@@ -904,13 +860,13 @@ test "a read line doesn't let votes be split by case" with scenarios {
       "total per candidate = sum(votes)",
     ])
 
-    write_votes("a.csv", "SP,Itu,{one},30\n")
-    write_votes("b.csv", "RJ,Magé,{other},25\n")
+    write_rows("a.csv", "SP,Itu,{one},30\n")
+    write_rows("b.csv", "RJ,Magé,{other},25\n")
     command = each("run", "try")
     expect run_command("{command} e.tally a.csv b.csv")
-      == clash("b.csv:2: candidate is {other_shown}, but a.csv:2 has {one_shown}")
+      == clash_refusal("b.csv:2: candidate is {other_shown}, but a.csv:2 has {one_shown}")
     expect run_command("{command} e.tally b.csv a.csv")
-      == clash("a.csv:2: candidate is {one_shown}, but b.csv:2 has {other_shown}")
+      == clash_refusal("a.csv:2: candidate is {one_shown}, but b.csv:2 has {other_shown}")
 
     // Each is in a `read` line, or only looks like a name that no row counts for.
     expect run_command("{command} e.tally {each("a.csv", "b.csv")}").exit_code == 0
@@ -920,10 +876,11 @@ test "a read line doesn't let votes be split by case" with scenarios {
 test "nor does it if no row has the listed spelling" with scenarios {
   with_tool(() => {
     write_tally([`read candidate "Joao" as "João"`, "x = leader(sum(votes) for each candidate)"])
-    write_votes("1.csv", "SP,Itu,João,30\nSP,Itu,JOAO,25\nSP,Itu,Maria,50\n")
+    write_rows("1.csv", "SP,Itu,João,30\nSP,Itu,JOAO,25\nSP,Itu,Maria,50\n")
     command = each("run", "try", "summarize --name south --out a.sum")
-    expect run_command("{command} e.tally 1.csv")
-      == clash("1.csv:3: candidate is \"JOAO\", but a `read` line has \"Joao\" (read as \"João\")")
+    expect run_command("{command} e.tally 1.csv") == clash_refusal(
+      "1.csv:3: candidate is \"JOAO\", but a `read` line has \"Joao\" (read as \"João\")"
+    )
   })
 }
 
@@ -931,11 +888,11 @@ test "a near match of a listed spelling is refused in every state, but only in i
     with scenarios {
   with_tool(() => {
     write_tally([`read town "B. Jesus" as "Bom Jesus"`, "n = count()"])
-    write_votes("1.csv", "PI,B. Jesus,B. JESUS,1\n")
+    write_rows("1.csv", "PI,B. Jesus,B. JESUS,1\n")
     expect run_command("run e.tally 1.csv") == CommandResult { stdout: "n  1\n" }
 
-    write_votes("2.csv", "RS,B.  Jesus,Ana,1\n")
-    expect run_command("run e.tally 1.csv 2.csv") == clash(
+    write_rows("2.csv", "RS,B.  Jesus,Ana,1\n")
+    expect run_command("run e.tally 1.csv 2.csv") == clash_refusal(
       "2.csv:2: town is \"B.  Jesus\", but a `read` line has \"B. Jesus\" (read as \"Bom Jesus\")"
     )
   })
@@ -948,8 +905,8 @@ test "a read line joins look-alike names" with scenarios {
       "total per candidate = sum(votes)",
     ])
 
-    write_votes("1.csv", "SP,Itu,Ana Luz,30\nRJ,Magé,Ana\u{a0}Luz,15\nBA,Una,Ana  Luz,10\n")
-    write_votes("2.csv", "SP,Itu,AnaLuz,4\nSP,Itu,candidate,1\n")
+    write_rows("1.csv", "SP,Itu,Ana Luz,30\nRJ,Magé,Ana\u{a0}Luz,15\nBA,Una,Ana  Luz,10\n")
+    write_rows("2.csv", "SP,Itu,AnaLuz,4\nSP,Itu,candidate,1\n")
     expect run_command("run e.tally 1.csv 2.csv") == CommandResult {
       stdout: "candidate  total\nAna Luz       55\nAnaLuz         4\ncandidate      1\n",
     }
@@ -964,13 +921,14 @@ test "towns clash within a state, however that's spelled" with scenarios {
       "n = count()",
     ])
 
-    write_votes("a.csv", "Piauí,B. Jesus,Ana,1\nRS,B. JESUS,Ana,1\nRS,BOM JESUS,Ana,1\n")
+    write_rows("a.csv", "Piauí,B. Jesus,Ana,1\nRS,B. JESUS,Ana,1\nRS,BOM JESUS,Ana,1\n")
     expect run_command("run e.tally a.csv") == CommandResult { stdout: "n  3\n" }
 
     town = each("B. JESUS", "BOM JESUS")
-    write_votes("b.csv", "PI,{town},Ana,1\n")
-    expect run_command("run e.tally a.csv b.csv")
-      == clash("b.csv:2: town is \"{town}\", but a.csv:2 has \"B. Jesus\" (read as \"Bom Jesus\")")
+    write_rows("b.csv", "PI,{town},Ana,1\n")
+    expect run_command("run e.tally a.csv b.csv") == clash_refusal(
+      "b.csv:2: town is \"{town}\", but a.csv:2 has \"B. Jesus\" (read as \"Bom Jesus\")"
+    )
   })
 }
 
@@ -978,7 +936,7 @@ test "a quoted text clashes with a row's spelling or its name, unless it's that 
     with scenarios {
   with_tool(() => {
     line = `read candidate "branco", "BLANK" as "blank"`
-    write_votes("a.csv", "SP,Itu,branco,1\nSP,Itu,BLANK,2\nSP,Itu,Ana,4\n")
+    write_rows("a.csv", "SP,Itu,branco,1\nSP,Itu,BLANK,2\nSP,Itu,Ana,4\n")
     for (quote, total) in [("blank", 4), ("branco ", 7)] {
       write_tally([line, "valid = sum(votes where candidate != \"{quote}\")"])
       expect run_command("run e.tally a.csv") == CommandResult { stdout: "valid  {total}\n" }
@@ -986,7 +944,7 @@ test "a quoted text clashes with a row's spelling or its name, unless it's that 
 
     for quote in ["Blank", "Branco"] {
       write_tally([line, "valid = sum(votes where candidate != \"{quote}\")"])
-      expect run_command("run e.tally a.csv") == clash(
+      expect run_command("run e.tally a.csv") == clash_refusal(
         "a.csv:2: candidate is \"branco\" (read as \"blank\"), but e.tally:5 has \"{quote}\""
       )
     }

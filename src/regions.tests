@@ -1,56 +1,20 @@
-// These tests run the real main on a simulated machine.
+// What `summarize`, `merge` and `finish` print, and which summaries they refuse to count together.
 import codec
 import file_details
 import random { Rng }
+import sha256
 import sim
 import server/scenarios {
   CommandResult, check_concurrent, main_host, power_loss, read_file, read_file_bytes, run_command,
   set_disk_fault, start_command, write_file,
 }
+import ./commands {
+  add_read_lines, clash_message, copy_warning, expect_printed, expect_refusal, failed_folder_sync,
+  old_summary, quietly, refusal, regional_formulas, summarize_part, with_regions,
+  with_two_summaries, write_rows,
+}
 import ./fixtures
 import ./generated
-
-const election = """
-  levels state, town
-  labels candidate
-  counts votes
-  let all = sum(votes)
-  winner per town = leader(sum(votes) for each candidate)
-  share per candidate = 100 * sum(votes) / all
-  towns_won per candidate = count(for each town where winner == candidate)
-
-  """
-
-fn write_rows(name: Str, lines: Str) { write_file(name, "state,town,candidate,votes\n{lines}") }
-
-fn with_regions(scene: fn()) {
-  scenarios.run(main, autostart: false, () => {
-    write_file("e.tally", election)
-    write_rows("1.csv", "SP,Poá,Ana,30\nSP,Poá,Rui,10\nSP,Itu,Ana,5\nSP,Itu,Rui,8\n")
-    write_rows("2.csv", "SP,Poá,Ana,5\nSP,Poá,Rui,40\n")
-    write_rows("3.csv", "RJ,Magé,Ana,60\nRJ,Magé,Rui,20\n")
-    write_rows("4.csv", "SP,Mauá,Ana,7\nSP,Mauá,Rui,7\n")
-    scene()
-  })
-}
-
-fn refused(message: Str) -> CommandResult {
-  CommandResult { exit_code: 2, stderr: "tallies: {message}\n" }
-}
-
-// Runs a command that has to succeed without a word.
-fn quietly(command: Str) { expect run_command(command) == CommandResult {} }
-
-// A command that succeeded would replace this.
-const old_summary = "tallies summary 1\nold"
-
-// Both commands have to refuse these summaries, and `merge` has to leave its file alone.
-fn expect_refusal(summaries: Str, message: Str) {
-  write_file("out.sum", old_summary)
-  expect run_command("finish e.tally {summaries}") == refused(message)
-  expect run_command("merge e.tally {summaries} --out out.sum") == refused(message)
-  expect read_file("out.sum") == old_summary
-}
 
 test "summarize writes a summary, and prints no results" with scenarios {
   with_regions(() => {
@@ -63,7 +27,7 @@ test "summarize writes a summary, and prints no results" with scenarios {
 test "summarize checks its rows as run does, and then leaves the old file" with scenarios {
   with_regions(() => {
     write_rows("bad.csv", each("SP,Itu,Ana,1.500\n", "SP,Itu,Ana,4", "SP,ITU,Ana,4\n"))
-    write_file("q.tally", election + `x = count(where candidate == "ANA")`)
+    write_file("q.tally", regional_formulas + `x = count(where candidate == "ANA")`)
     write_file("a.sum", old_summary)
     inputs =
       each("e.tally 1.csv bad.csv", "e.tally 1.csv ./1.csv", "q.tally 1.csv", "e.tally 9.csv")
@@ -78,13 +42,13 @@ test "--out can't be the formulas or the rows" with scenarios {
     input = each("e.tally", "1.csv", "2.csv")
     before = read_file(input)
     expect run_command("summarize e.tally 1.csv 2.csv --name north --out ./{input}")
-      == refused("./{input}: --out would overwrite {input}")
+      == refusal("./{input}: --out would overwrite {input}")
     expect read_file(input) == before
   })
 }
 
 fn not_replaced(file: Str) -> CommandResult {
-  refused("{file}: --out would overwrite a file that isn't a summary")
+  refusal("{file}: --out would overwrite a file that isn't a summary")
 }
 
 test "nor can it be another region's rows" with scenarios {
@@ -100,7 +64,7 @@ test "nor can it be another region's rows" with scenarios {
 test "a file is replaced just if it's empty or begins as a summary does" (tail: List<u8>)
     with scenarios {
   with_regions(() => {
-    write_file("other.tally", election.replace("100", "1000"))
+    write_file("other.tally", regional_formulas.replace("100", "1000"))
     quietly("summarize other.tally 2.csv --name south --out other.sum")
     quietly("summarize e.tally 1.csv --name north --out a.sum")
     saved = read_file_bytes("other.sum") else panic("it was written")
@@ -154,7 +118,7 @@ test "summaries that are merged and finished give run's results" with scenarios 
 
 test "each command reports a flag" with scenarios {
   with_regions(() => {
-    write_file("e.tally", election + "middle = median(votes)")
+    write_file("e.tally", regional_formulas + "middle = median(votes)")
     expected = run_command("run e.tally 1.csv")
     expect expected.stderr.starts_with("FLAG: `middle`")
     for command in ["summarize e.tally 1.csv --name north", "merge e.tally a.sum"] {
@@ -197,7 +161,7 @@ test "part names that clash count as one, but accents tell them apart" with scen
 
 test "a summary is refused if it's damaged, of other formulas, or not one at all" with scenarios {
   with_regions(() => {
-    write_file("other.tally", election.replace("100", "1000"))
+    write_file("other.tally", regional_formulas.replace("100", "1000"))
     quietly("summarize e.tally 1.csv --name north --out a.sum")
     quietly("summarize other.tally 2.csv --name south --out b.sum")
     write_file("cut.sum", (read_file_bytes("a.sum") else panic("it was written"))[..each(0, 9, 99)])
@@ -215,13 +179,9 @@ test "merge doesn't overwrite the formulas either" with scenarios {
   with_regions(() => {
     quietly("summarize e.tally 1.csv --name north --out a.sum")
     expect run_command("merge e.tally a.sum --out e.tally")
-      == refused("e.tally: --out would overwrite e.tally")
-    expect read_file("e.tally") == election
+      == refusal("e.tally: --out would overwrite e.tally")
+    expect read_file("e.tally") == regional_formulas
   })
-}
-
-fn clash_message(first_part: Str) -> Text {
-  "{first_part}, which differs only in case or invisible characters, or in spacing"
 }
 
 test "names in two summaries mustn't clash, even after a merge" with scenarios {
@@ -256,10 +216,6 @@ test "a label that no formula uses clashes too, but towns in two states don't" w
   })
 }
 
-fn warning(later: Str, earlier: Str) -> Text {
-  "tallies: warning: {later} has the same bytes as {earlier}, and both are counted\n"
-}
-
 test "a file in two parts gets a warning from the command that brings them together"
     with scenarios {
   with_regions(() => {
@@ -270,7 +226,7 @@ test "a file in two parts gets a warning from the command that brings them toget
     quietly("merge e.tally c.sum a.sum --out a.sum")
 
     expected = run_command("run e.tally 1.csv 2.csv 3.csv copy.csv")
-    expect expected.stderr == warning("copy.csv", "2.csv")
+    expect expected.stderr == copy_warning("copy.csv", "2.csv")
     expect run_command("finish e.tally a.sum b.sum") == expected
     expect run_command("merge e.tally a.sum b.sum --out a.sum")
       == CommandResult { stderr: expected.stderr }
@@ -287,17 +243,13 @@ test "the warning names the parts if the files' names are the same, and needs a 
     }
 
     expect run_command("finish e.tally a.sum b.sum c.sum").stderr
-      == warning("1.csv in b", "1.csv in a") + warning("1.csv in c", "1.csv in a")
+      == copy_warning("1.csv in b", "1.csv in a") + copy_warning("1.csv in c", "1.csv in a")
   })
-}
-
-fn expect_printed(command: Str, stdout: Str) {
-  expect run_command(command) == CommandResult { stdout }
 }
 
 test "a state is finished early, and the capital prints only the rest" with scenarios {
   with_regions(() => {
-    capital = "# The copy in the capital\n\n{election}".replace(
+    capital = "# The copy in the capital\n\n{regional_formulas}".replace(
       "100 * sum(votes) / all",
       "100*sum( votes )/all  # in percent",
     )
@@ -329,16 +281,10 @@ test "a state is finished early, and the capital prints only the rest" with scen
     )
 
     expect run_command("finish e.tally c.sum d.sum")
-      == refused(`d.sum: the part "coast" is already in c.sum`)
+      == refusal(`d.sum: the part "coast" is already in c.sum`)
     expect run_command("finish e.tally d.sum a.sum")
-      == refused(`d.sum: this has rows in the state "SP", which is finished in a.sum`)
+      == refusal(`d.sum: this has rows in the state "SP", which is finished in a.sum`)
   })
-}
-
-// Summarizes N.csv as N.sum, whatever that prints.
-fn summarize_part(number: Int, options: Str = "") {
-  command = "summarize e.tally {number}.csv --name part{number} --out {number}.sum {options}"
-  expect run_command(command).exit_code == 0
 }
 
 test "a finished town takes in no more rows, whichever summary comes first" with scenarios {
@@ -369,7 +315,7 @@ test "merge takes a mix of levels only if --whole is large enough" with scenario
       ("1.sum 3.sum --whole town", "state", 3, 1),
       ("1.sum 3.sum 4.sum --whole town", "state", 3, 4),
     ] {
-      expect run_command("merge e.tally {inputs} --out out.sum") == refused(
+      expect run_command("merge e.tally {inputs} --out out.sum") == refusal(
         "{most}.sum has finished each {level} and {least}.sum hasn't, "
           + "so merging them needs --whole {level}, or a larger level"
       )
@@ -404,7 +350,7 @@ test "--whole has to be a declared level" with scenarios {
     command = each("summarize e.tally 1.csv --name north", "merge e.tally 1.sum")
     level = each("country", "candidate", "Town", "winner")
     expect run_command("{command} --whole {level} --out a.sum")
-      == refused("--whole {level} isn't a level in e.tally, which has state, town")
+      == refusal("--whole {level} isn't a level in e.tally, which has state, town")
   })
 }
 
@@ -412,7 +358,7 @@ test "a table has blanks for the values that were printed before" with scenarios
   with_regions(() => {
     write_file(
       "e.tally",
-      election + "rows per town = count() / 3 weight per town = sum(votes) / all",
+      regional_formulas + "rows per town = count() / 3 weight per town = sum(votes) / all",
     )
     expect_printed(
       "summarize e.tally 3.csv --name coast --whole town --out 3.sum --exact",
@@ -455,7 +401,7 @@ test "a town's weight waits for the capital, though its winner was printed early
     )
 
     quietly("summarize e.tally south.csv --name south --out south.sum")
-    expect run_command("merge e.tally north.sum south.sum --out north.sum") == refused(
+    expect run_command("merge e.tally north.sum south.sum --out north.sum") == refusal(
       "north.sum has finished each town and south.sum hasn't, "
         + "so merging them needs --whole town, or a larger level"
     )
@@ -482,10 +428,6 @@ test "a part may have no rows" with scenarios {
     expect run_command("finish e.tally 0.sum 3.sum").stdout.starts_with("candidate  share")
     quietly("merge e.tally 0.sum 3.sum --whole state --out a.sum")
   })
-}
-
-fn add_read_lines(lines: Str) {
-  write_file("e.tally", election.replace("let all", "{lines}\nlet all"))
 }
 
 test "regions that spell a name differently are counted together" with scenarios {
@@ -718,19 +660,10 @@ test "summaries have the same bytes as before, with listed spellings in every co
 
 // It replaces one of its own inputs, so the old file is all that there is to try again with.
 const closing_merge = "merge e.tally 1.sum 2.sum --whole state --out 1.sum"
+
 const closing_results = "state  town  winner\nSP     Itu   Rui\nSP     Poá   Rui\n"
 
 const cant_tell = "tallies: can't tell whether the summary was written"
-
-// This is the sync that follows the rename.
-const failed_folder_sync = "error(Disk.sync_yielding, 2, failed(other))"
-
-fn with_two_summaries(scene: fn()) {
-  with_regions(() => {
-    for number in 1..=2 { summarize_part(number) }
-    scene()
-  })
-}
 
 test "results that can't be printed leave the old summary, or none" with scenarios {
   with_two_summaries(() => {
@@ -894,7 +827,7 @@ test "commands that write one file, by any name, end as if they had taken turns"
 test "--out may be a link to a file that isn't there yet" with scenarios {
   with_writers(false, () => {
     expect run_command("merge v.tally link.sum --out all.sum")
-      == refused("link.sum: no such file or folder")
+      == refusal("link.sum: no such file or folder")
     quietly("merge v.tally 1.sum --out link.sum")
     expect saved_total() == 1
   })
@@ -1085,7 +1018,7 @@ test "a count that's accepted has printed each of run's values once" with scenar
   seed = each(0..500)
   csv = generated.election(seed + 1000)
   var count = Count { rng: random.new(seed), all_lines: csv.lines()[1..].map(line => Text(line)) }
-  scenarios.run(main, autostart: false, () => {
+  with_main(() => {
     write_file("f.tally", fixtures.declarations + generated.formulas(seed))
     write_file("all.csv", csv)
     if count.carry_out() is none { return }

@@ -3,14 +3,12 @@ import ./checker
 import ./compiler
 import ./divisions
 import ./explain
-import ./fixtures
+import ./fixtures { plan_of }
 import ./follower
 import ./generated
 import ./one_list
 import ./rows
 import ./syntax { Program }
-
-fn plan_of(formulas: Str) -> Plan { compiler.compile(fixtures.program_of(formulas)) }
 
 test "the routines for towns won" {
   plan = plan_of("""
