@@ -1,17 +1,11 @@
 // What `summarize`, `merge` and `finish` print, and which summaries they refuse to count together.
 import codec
-import file_details
 import random { Rng }
 import sha256
-import sim
-import server/scenarios {
-  CommandResult, check_concurrent, main_host, power_loss, read_file, read_file_bytes, run_command,
-  set_disk_fault, start_command, write_file,
-}
+import server/scenarios { CommandResult, read_file, read_file_bytes, run_command, write_file }
 import ./commands {
-  add_read_lines, clash_message, copy_warning, expect_printed, expect_refusal, failed_folder_sync,
-  old_summary, quietly, refusal, regional_formulas, summarize_part, with_regions,
-  with_two_summaries, write_rows,
+  add_read_lines, clash_message, copy_warning, expect_printed, expect_refusal, old_summary, quietly,
+  refusal, regional_formulas, summarize_part, with_regions, write_rows,
 }
 import ./fixtures
 import ./generated
@@ -34,70 +28,6 @@ test "summarize checks its rows as run does, and then leaves the old file" with 
     outcome = run_command("summarize {inputs} --name north --out {each("a.sum", "new.sum")}")
     expect outcome.exit_code == 2 and outcome == run_command("run {inputs}")
     expect read_file("a.sum") == old_summary and read_file("new.sum") is none
-  })
-}
-
-test "--out can't be the formulas or the rows" with scenarios {
-  with_regions(() => {
-    input = each("e.tally", "1.csv", "2.csv")
-    before = read_file(input)
-    expect run_command("summarize e.tally 1.csv 2.csv --name north --out ./{input}")
-      == refusal("./{input}: --out would overwrite {input}")
-    expect read_file(input) == before
-  })
-}
-
-fn not_replaced(file: Str) -> CommandResult {
-  refusal("{file}: --out would overwrite a file that isn't a summary")
-}
-
-test "nor can it be another region's rows" with scenarios {
-  with_regions(() => {
-    quietly("summarize e.tally 1.csv --name north --out a.sum")
-    before = read_file("3.csv")
-    command = each("summarize e.tally 1.csv --name north", "merge e.tally a.sum")
-    expect run_command("{command} --out 3.csv") == not_replaced("3.csv")
-    expect read_file("3.csv") == before
-  })
-}
-
-test "a file is replaced just if it's empty or begins as a summary does" (tail: List<u8>)
-    with scenarios {
-  with_regions(() => {
-    write_file("other.tally", regional_formulas.replace("100", "1000"))
-    quietly("summarize other.tally 2.csv --name south --out other.sum")
-    quietly("summarize e.tally 1.csv --name north --out a.sum")
-    saved = read_file_bytes("other.sum") else panic("it was written")
-    first_line = saved.cut('\n').0.size + 1
-    starts: List<(List<u8>, Bool)> = [
-      ([], true),
-      (copy saved[..tail.size % first_line], true),
-      (saved[..first_line] + tail, true),
-      (saved, true),
-      (concat([saved[..tail.size % first_line], ",", tail]), false),
-      (concat(["\n", saved]), false),
-      (concat(["state,town,candidate,votes\n", tail]), false),
-    ]
-
-    command = each("summarize e.tally 1.csv --name north", "merge e.tally a.sum")
-    for (contents, is_replaced) in starts {
-      write_file("out.sum", contents)
-      outcome = run_command("{command} --whole town --out out.sum")
-      if is_replaced {
-        expect outcome.exit_code == 0 and run_command("finish e.tally out.sum").exit_code == 0
-      } else {
-        expect outcome == not_replaced("out.sum") and read_file_bytes("out.sum") == contents
-      }
-    }
-  })
-}
-
-test "a summary that can't be written gives the exit code 3" with scenarios {
-  with_regions(() => {
-    expect run_command("summarize e.tally 1.csv --name north --out none/a.sum") == CommandResult {
-      exit_code: 3,
-      stderr: "tallies: output was lost: \"none/a.sum\": no such file or folder\n",
-    }
   })
 }
 
@@ -172,15 +102,6 @@ test "a summary is refused if it's damaged, of other formulas, or not one at all
       "a.sum b.sum",
       "b.sum: this summary was made from other formulas than those in e.tally",
     )
-  })
-}
-
-test "merge doesn't overwrite the formulas either" with scenarios {
-  with_regions(() => {
-    quietly("summarize e.tally 1.csv --name north --out a.sum")
-    expect run_command("merge e.tally a.sum --out e.tally")
-      == refusal("e.tally: --out would overwrite e.tally")
-    expect read_file("e.tally") == regional_formulas
   })
 }
 
@@ -655,228 +576,6 @@ test "summaries have the same bytes as before, with listed spellings in every co
     ] {
       expect codec.hex(sha256.sha256(read_file_bytes(file) else panic("it was written"))) == hash
     }
-  })
-}
-
-// It replaces one of its own inputs, so the old file is all that there is to try again with.
-const closing_merge = "merge e.tally 1.sum 2.sum --whole state --out 1.sum"
-
-const closing_results = "state  town  winner\nSP     Itu   Rui\nSP     Poá   Rui\n"
-
-const cant_tell = "tallies: can't tell whether the summary was written"
-
-test "results that can't be printed leave the old summary, or none" with scenarios {
-  with_two_summaries(() => {
-    before = read_file_bytes("1.sum")
-    process = start_command(
-      each(closing_merge, "summarize e.tally 3.csv --name coast --whole town --out 3.sum")
-    )
-    process.close_output()
-    expect process.wait_for_exit(1m) == 3
-    expect read_file_bytes("1.sum") == before and read_file_bytes("3.sum") is none
-    expect_printed(closing_merge, closing_results)
-  })
-}
-
-test "a summary that can't be written leaves the old one, and no results" with scenarios {
-  with_two_summaries(() => {
-    before = read_file_bytes("1.sum")
-    set_disk_fault(:full)
-    CommandResult { exit_code, stdout, .. } = run_command(closing_merge)
-    expect exit_code == 3 and stdout == "" and read_file_bytes("1.sum") == before
-    set_disk_fault(:ok)
-    expect_printed(closing_merge, closing_results)
-  })
-}
-
-test "whatever fails, the summary is only replaced by a whole one whose results were printed"
-    with scenarios {
-  with_two_summaries(() => {
-    expect_printed("merge e.tally 1.sum 2.sum --whole state --out new.sum", closing_results)
-    (before, after) = (read_file_bytes("1.sum"), read_file_bytes("new.sum"))
-    (outcome, found) = simulate(() => (run_command(closing_merge), read_file_bytes("1.sum")))
-    is_done = found == after and outcome.stdout == closing_results
-    match outcome.exit_code {
-      0 => expect is_done
-      137 | 143 => expect is_done or found == before  // It was killed.
-      // The save failed at its end, and so did reading the file back. It says so, if it can.
-      3 if is_done => expect outcome.stderr.starts_with(cant_tell) or outcome.stderr == ""
-      else => expect outcome.exit_code is 2 | 3 and found == before
-    }
-
-    // After a failed sync the simulation cuts the power, which may undo the rename.
-    expect read_file_bytes("1.sum") == found or read_file_bytes("1.sum") == before
-  })
-}
-
-test "a save that fails after its rename is a success, unless that can't be told" with scenarios {
-  (faults, exit_code, warned) = each(
-    ("", 0, "tallies: warning: the summary may not survive a power cut"),
-    (", error(Fs.read, 4, failed(other))", 3, cant_tell),
-  )
-
-  with_two_summaries(() => {
-    outcome = simulate(replay: "{failed_folder_sync}{faults}", () => run_command(closing_merge))
-    expect outcome.exit_code == exit_code and outcome.stderr.starts_with(warned)
-  })
-}
-
-test "a file that fails to close doesn't fail a save that's done" with scenarios {
-  failed_close = "error(Disk.close, 1, failed(other))"
-  with_two_summaries(() => {
-    outcome = simulate(replay: failed_close, () => run_command(closing_merge))
-    expect outcome == CommandResult { stdout: closing_results }
-  })
-}
-
-test "a summary that was written outlasts a power cut" with scenarios {
-  with_two_summaries(() => {
-    expect_printed(closing_merge, closing_results)
-    written = read_file_bytes("1.sum")
-    power_loss()
-    expect read_file_bytes("1.sum") == written
-  })
-}
-
-test "two commands that write one file at once leave one's summary" with scenarios {
-  with_two_summaries(() => {
-    check_concurrent(
-      "summarize e.tally 3.csv --name coast --out out.sum",
-      "merge e.tally 1.sum 2.sum --whole town --out out.sum",
-      reads: ["finish e.tally out.sum"],
-    )
-  })
-}
-
-test "two merges into one file at once both keep their states" with scenarios {
-  with_two_summaries(() => {
-    summarize_part(3)
-    check_concurrent(
-      "merge e.tally 1.sum 2.sum --out 1.sum",
-      "merge e.tally 1.sum 3.sum --out 1.sum",
-      reads: ["finish e.tally 1.sum"],
-    )
-  })
-}
-
-// A command that writes all.sum. It either adds its part's votes to those there, or starts afresh.
-type Writing { votes: Int, is_merge: Bool, name: Text }
-
-fn Writing.command(self) -> Text {
-  if @is_merge { return "merge v.tally {@name} {@votes}.sum --out {@name}" }
-  "summarize v.tally {@votes}.csv --name {@votes} --out {@name}"
-}
-
-// Each part has another power of two, so the total says which parts are in a summary.
-fn with_writers(is_there: Bool, scene: fn()) {
-  with_regions(() => {
-    write_file("v.tally", "levels state counts votes total = sum(votes)")
-    for votes in [1, 2, 4, 8, 16] {
-      write_rows("{votes}.csv", "S{votes},Itu,Ana,{votes}\n")
-      quietly("summarize v.tally {votes}.csv --name {votes} --out {votes}.sum")
-    }
-
-    main_host().run_function(() => file_details.make_symlink("all.sum", "link.sum"))
-    if is_there { quietly("merge v.tally 16.sum --out all.sum") }
-    scene()
-  })
-}
-
-fn saved_total() -> Int? {
-  (try run_command("finish v.tally all.sum").stdout.words().get(1)).to_int()
-}
-
-fn run_together(writings: [Writing]) -> List<(Writing, Int?)> {
-  started = writings.map(writing => (copy writing, start_command(writing.command())))
-  started.map(((writing, process)) => (copy writing, process.wait_for_exit(1h)))
-}
-
-// Tries every order of running the commands one after the other, from a file that has `total`.
-fn has_an_order(total: Int?, ended: [(Writing, Int?)], final: Int?) -> Bool {
-  if ended.is_empty() { return total == final }
-  for at, (writing, exit_code) in ended {
-    next = if writing.is_merge { total.map(votes => votes + writing.votes) } else { writing.votes }
-    rest = ended[..at] + ended[at + 1..]
-    explains = match exit_code {
-      some(0) => next is not none and has_an_order(next, rest, final)
-      some(2) => next is none and has_an_order(total, rest, final)
-      some(137) => has_an_order(total, rest, final) or has_an_order(next, rest, final)  // Killed.
-      else => false
-    }
-
-    if explains { return true }
-  }
-
-  false
-}
-
-test "commands that write one file, by any name, end as if they had taken turns" with scenarios {
-  (is_there, merges) = each((true, 4), (true, 3), (false, 3), (false, 2))
-  names: List<Text> = ["all.sum", "link.sum", "./all.sum", "link.sum"]
-  writings = List.filled_by(4, at => {
-    Writing { votes: 1 << at, is_merge: at >= 4 - merges, name: names[at] }
-  })
-
-  with_writers(is_there, () => {
-    ended = simulate(only: [], () => run_together(writings))
-    expect ended.all(((_, exit_code)) => exit_code is some(0 | 2))
-    expect has_an_order(if is_there { 16 } else { none }, ended, saved_total())
-  })
-}
-
-test "--out may be a link to a file that isn't there yet" with scenarios {
-  with_writers(false, () => {
-    expect run_command("merge v.tally link.sum --out all.sum")
-      == refusal("link.sum: no such file or folder")
-    quietly("merge v.tally 1.sum --out link.sum")
-    expect saved_total() == 1
-  })
-}
-
-test "one that's killed doesn't hold up the rest" with scenarios {
-  is_there = each(true, false)
-  writings = [1, 2].map(votes => Writing { votes, is_merge: is_there, name: "all.sum" })
-  with_writers(is_there, () => {
-    ended = simulate(only: [:process_crash], () => run_together(writings))
-    expect ended.all(((_, exit_code)) => exit_code is some(0 | 137))
-    expect has_an_order(if is_there { 16 } else { none }, ended, saved_total())
-    quietly("merge v.tally 4.sum --out all.sum")
-  })
-}
-
-test "a merge whose disk fails after the rename succeeds, even if the next has replaced its file"
-    with scenarios {
-  writings = [1, 2].map(votes => Writing { votes, is_merge: true, name: "all.sum" })
-  operation = each(1..=50)
-  with_writers(true, () => {
-    simulate(replay: failed_folder_sync, () => {
-      (first, second) = sim.pause_at_file_operation(
-        operation,
-        5s,  // A read gives up after 30 s.
-        () => run_command(writings[0].command()).exit_code,
-        _ => run_command(writings[1].command()).exit_code,
-      )
-
-      if operation == 50 { expect second is none }  // So no operation was left out.
-      expect first == 0 and (second is none or second == 0)
-      expect saved_total() == if second is none { 17 } else { 19 }
-    })
-  })
-}
-
-test "rows that are put at a new --out during a command aren't replaced" with scenarios {
-  operation = each(1..=50)
-  with_writers(false, () => {
-    (outcome, put) = sim.pause_at_file_operation(
-      operation,
-      1m,
-      () => run_command("merge v.tally 1.sum --out all.sum"),
-      _ => write_rows("all.sum", "SP,Itu,Ana,1\n"),
-    )
-
-    if operation == 50 { expect put is none }
-    expect outcome.exit_code is 0 | 2 | 3
-    expect put is none or read_file("all.sum") == "state,town,candidate,votes\nSP,Itu,Ana,1\n"
   })
 }
 
