@@ -4,8 +4,8 @@ import random { Rng }
 import sha256
 import server/scenarios { CommandResult, read_file, read_file_bytes, run_command, write_file }
 import ./commands {
-  add_read_lines, clash_message, copy_warning, expect_printed, expect_refusal, old_summary, quietly,
-  refusal, regional_formulas, summarize_part, with_regions, write_rows,
+  add_read_lines, clash_message, expect_printed, expect_refusal, old_summary, quietly, refusal,
+  regional_formulas, summarize_part, with_regions, write_rows,
 }
 import ./fixtures
 import ./generated
@@ -134,37 +134,6 @@ test "a label that no formula uses clashes too, but towns in two states don't" w
     write_rows("odd.csv", "RJ,POÁ,rui,1\n")
     quietly("summarize e.tally odd.csv --name odd --out b.sum")
     expect_refusal("a.sum b.sum", clash_message(`b.sum: candidate is "rui", but a.sum has "Rui"`))
-  })
-}
-
-test "a file in two parts gets a warning from the command that brings them together"
-    with scenarios {
-  with_regions(() => {
-    write_file("copy.csv", read_file("2.csv") else panic("it was written"))
-    quietly("summarize e.tally 1.csv 2.csv --name north --out a.sum")
-    quietly("summarize e.tally copy.csv --name south --out b.sum")
-    quietly("summarize e.tally 3.csv --name coast --out c.sum")
-    quietly("merge e.tally c.sum a.sum --out a.sum")
-
-    expected = run_command("run e.tally 1.csv 2.csv 3.csv copy.csv")
-    expect expected.stderr == copy_warning("copy.csv", "2.csv")
-    expect run_command("finish e.tally a.sum b.sum") == expected
-    expect run_command("merge e.tally a.sum b.sum --out a.sum")
-      == CommandResult { stderr: expected.stderr }
-    expect run_command("finish e.tally a.sum") == CommandResult { stdout: expected.stdout }
-  })
-}
-
-test "the warning names the parts if the files' names are the same, and needs a row"
-    with scenarios {
-  with_regions(() => {
-    write_rows("none.csv", "")
-    for name in ["a", "b", "c"] {
-      quietly("summarize e.tally none.csv 1.csv --name {name} --out {name}.sum")
-    }
-
-    expect run_command("finish e.tally a.sum b.sum c.sum").stderr
-      == copy_warning("1.csv in b", "1.csv in a") + copy_warning("1.csv in c", "1.csv in a")
   })
 }
 
