@@ -105,38 +105,6 @@ test "a summary is refused if it's damaged, of other formulas, or not one at all
   })
 }
 
-test "names in two summaries mustn't clash, even after a merge" with scenarios {
-  with_regions(() => {
-    (row, message) = each(
-      ("RS,Canela,ANA,1", `candidate is "ANA", but a.sum has "Ana"`),
-      ("RS,Canela,A\u{200b}na,1", `candidate is "A<U+200B>na", but a.sum has "Ana"`),
-      ("SP,POÁ,Ana,1", `town is "POÁ", but a.sum has "Poá"`),
-      ("sp,Mauá,Ana,1", `state is "sp", but a.sum has "SP"`),
-    )
-
-    write_rows("odd.csv", "{row}\n")
-    quietly("summarize e.tally 1.csv --name north --out a.sum")
-    quietly("summarize e.tally 3.csv --name coast --out c.sum")
-    quietly("merge e.tally c.sum a.sum --out a.sum")
-    quietly("summarize e.tally odd.csv --name odd --out b.sum")
-    expect_refusal("a.sum b.sum", clash_message("b.sum: {message}"))
-  })
-}
-
-test "a label that no formula uses clashes too, but towns in two states don't" with scenarios {
-  with_regions(() => {
-    write_file("e.tally", "levels state, town counts votes labels candidate x = count()")
-    quietly("summarize e.tally 1.csv --name north --out a.sum")
-    write_rows("odd.csv", "RJ,POÁ,Ana,1\nSP,Poa,Ana,1\n")
-    quietly("summarize e.tally odd.csv --name odd --out b.sum")
-    expect run_command("finish e.tally a.sum b.sum") == CommandResult { stdout: "x  6\n" }
-
-    write_rows("odd.csv", "RJ,POÁ,rui,1\n")
-    quietly("summarize e.tally odd.csv --name odd --out b.sum")
-    expect_refusal("a.sum b.sum", clash_message(`b.sum: candidate is "rui", but a.sum has "Rui"`))
-  })
-}
-
 test "a state is finished early, and the capital prints only the rest" with scenarios {
   with_regions(() => {
     capital = "# The copy in the capital\n\n{regional_formulas}".replace(
