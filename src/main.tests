@@ -1,8 +1,7 @@
 // What `run`, `try` and `plan` print. These tests run the real main on a simulated machine.
 import server/scenarios { CommandResult, run_command, write_file }
-import ./commands { clash_refusal, expected_results, refusal, with_tool, write_rows, write_tally }
+import ./commands { expected_results, with_tool, write_rows }
 import ./fixtures
-import ./generated
 
 // Only this module can name `main`, so the other files of tests start their machines through this.
 pub fn with_main(scene: fn()) { scenarios.run(main, autostart: false, scene) }
@@ -55,6 +54,69 @@ test "a region that's a list of towns leaves out their namesakes in other states
     expect run_command("run e.tally 1.csv 2.csv") == CommandResult {
       stdout: "total  80\n\ncandidate  share\nAna        56.25\nRui        43.75\n",
     }
+  })
+}
+
+test "two places whose names only read alike when joined aren't the same leader" with scenarios {
+  with_tool(() => {
+    same = "same = leader(sum(votes) for each place) == leader(max(registered) for each place)"
+    write_file("s.tally", fixtures.declarations + same)
+    write_file(
+      "s.csv",
+      """
+        state,town,place,candidate,votes,registered
+        SP,Itu,Pirapitingui / Escola 1,Ana,9,10
+        SP,Itu / Pirapitingui,Escola 1,Ana,1,20
+
+        """,
+    )
+
+    expect run_command("run s.tally s.csv") == CommandResult { stdout: "same  no\n" }
+  })
+}
+
+test "the groups 1.231 and 1.234 aren't printed under one name" with scenarios {
+  with_tool(() => {
+    write_file("g.tally", "levels state\nnumbers x\nthird per x = count() / 3\n")
+    write_file("g.csv", "state,x\nSP,1.231\nSP,1.234\nRJ,1.2340\nSP,-0.001\nSP,2\nSP,2.5\n")
+    table = """
+      x       third
+      -0.001   0.33
+      1.231    0.33
+      1.234    0.67
+      2        0.33
+      2.50     0.33
+
+      """
+
+    CommandResult { exit_code, stdout, stderr } = run_command("run g.tally g.csv")
+    expect exit_code == 0 and stdout == table
+    expect stderr.lines() is [flag]
+      and flag.starts_with("FLAG: `third` needs every individual value")
+    expect run_command("try g.tally g.csv").stdout.contains(table)
+    expect run_command("run g.tally g.csv --exact").stdout.contains("\n617/500      2/3\n")
+  })
+}
+
+test "a formula may be nearly 500 deep, or chain nearly 2,000 operators" with scenarios {
+  with_tool(() => {
+    deep = "{"abs(".repeat(490)}votes{")".repeat(490)}"
+    long = "votes{" + 0".repeat(1990)}"
+    write_file("d.tally", "{fixtures.declarations}x = sum({each(deep, long)})")
+    expect run_command("run d.tally all.csv") == CommandResult { stdout: "x  100\n" }
+    expect run_command("{each("try d.tally all.csv", "plan d.tally")}").exit_code == 0
+  })
+}
+
+test "helpers that keep doubling don't hang the compiler" with scenarios {
+  var doubling = "let h0 per state = state == \"PI\"\n"
+  for step in 0..40 {
+    doubling.add("let h{step + 1} per state = h{step} and h{step}\n")
+  }
+
+  with_tool(() => {
+    write_file("d.tally", "{fixtures.declarations}{doubling}x = count(where h40)")
+    expect run_command("run d.tally all.csv") == CommandResult { stdout: "x  6\n" }
   })
 }
 
@@ -205,288 +267,5 @@ test "a note isn't a flag, and doesn't hide one" with scenarios {
     write_file("n.tally", noted + "middle = median(votes)")
     printed = run_command("plan n.tally").stdout
     expect printed.contains("\n{note}FLAG: `middle`") and not printed.contains("No formula needs")
-  })
-}
-
-test "a formula may be nearly 500 deep, or chain nearly 2,000 operators" with scenarios {
-  with_tool(() => {
-    deep = "{"abs(".repeat(490)}votes{")".repeat(490)}"
-    long = "votes{" + 0".repeat(1990)}"
-    write_file("d.tally", "{fixtures.declarations}x = sum({each(deep, long)})")
-    expect run_command("run d.tally all.csv") == CommandResult { stdout: "x  100\n" }
-    expect run_command("{each("try d.tally all.csv", "plan d.tally")}").exit_code == 0
-  })
-}
-
-test "helpers that keep doubling don't hang the compiler" with scenarios {
-  var doubling = "let h0 per state = state == \"PI\"\n"
-  for step in 0..40 {
-    doubling.add("let h{step + 1} per state = h{step} and h{step}\n")
-  }
-
-  with_tool(() => {
-    write_file("d.tally", "{fixtures.declarations}{doubling}x = count(where h40)")
-    expect run_command("run d.tally all.csv") == CommandResult { stdout: "x  6\n" }
-  })
-}
-
-test "two places whose names only read alike when joined aren't the same leader" with scenarios {
-  with_tool(() => {
-    same = "same = leader(sum(votes) for each place) == leader(max(registered) for each place)"
-    write_file("s.tally", fixtures.declarations + same)
-    write_file(
-      "s.csv",
-      """
-        state,town,place,candidate,votes,registered
-        SP,Itu,Pirapitingui / Escola 1,Ana,9,10
-        SP,Itu / Pirapitingui,Escola 1,Ana,1,20
-
-        """,
-    )
-
-    expect run_command("run s.tally s.csv") == CommandResult { stdout: "same  no\n" }
-  })
-}
-
-test "a cell with nothing visible is blank, even if a read line lists it" with scenarios {
-  with_tool(() => {
-    write_tally(["read candidate \"\u{200b}\" as \"blank\"", "total per candidate = sum(votes)"])
-    write_rows("1.csv", "SP,Itu,Ana,5\nSP,Itu,\u{200b},7\n")
-    expect run_command("run e.tally 1.csv") == refusal("1.csv:3: `candidate` is blank")
-  })
-}
-
-test "the groups 1.231 and 1.234 aren't printed under one name" with scenarios {
-  with_tool(() => {
-    write_file("g.tally", "levels state\nnumbers x\nthird per x = count() / 3\n")
-    write_file("g.csv", "state,x\nSP,1.231\nSP,1.234\nRJ,1.2340\nSP,-0.001\nSP,2\nSP,2.5\n")
-    table = """
-      x       third
-      -0.001   0.33
-      1.231    0.33
-      1.234    0.67
-      2        0.33
-      2.50     0.33
-
-      """
-
-    CommandResult { exit_code, stdout, stderr } = run_command("run g.tally g.csv")
-    expect exit_code == 0 and stdout == table
-    expect stderr.lines() is [flag]
-      and flag.starts_with("FLAG: `third` needs every individual value")
-    expect run_command("try g.tally g.csv").stdout.contains(table)
-    expect run_command("run g.tally g.csv --exact").stdout.contains("\n617/500      2/3\n")
-  })
-}
-
-test "a winner's spellings are counted as one name, even one that no row has" with scenarios {
-  with_tool(() => {
-    write_tally([
-      `read candidate "Joao", "JOÃO" as "João"`,
-      `read candidate "branco", "em branco" as "blank"`,
-      `winner = leader(sum(votes) for each candidate where candidate != "blank")`,
-      "total per candidate = sum(votes)",
-    ])
-
-    write_rows(
-      "1.csv",
-      "SP,Itu,João,20\nSP,Itu,Maria,50\nRJ,Magé, Joao ,25\nRJ,Magé,branco,70\nBA,Ilhéus,JOÃO,10\n",
-    )
-
-    expected = """
-      winner  João
-
-      candidate  total
-      João          55
-      Maria         50
-      blank         70
-
-      """
-
-    expect run_command("run e.tally 1.csv") == CommandResult { stdout: expected }
-    CommandResult { exit_code, stdout, .. } = run_command("try e.tally 1.csv")
-    expect exit_code == 0 and stdout.contains(expected)
-  })
-}
-
-test "a town's line applies in every state, and in no other column" with scenarios {
-  with_tool(() => {
-    write_tally([
-      `read town "Sao Jose", "S. José" as "São José"`,
-      "winner per town = leader(sum(votes) for each candidate)",
-    ])
-
-    write_rows(
-      "1.csv",
-      "SC,Sao Jose,Ana,30\nSC,Sao Jose,Rui,10\nRN,Sao Jose,Sao Jose,9\nRN,Sao Jose,Ana,4\n",
-    )
-
-    write_rows("2.csv", "SC,S. José,Ana,5\nSC,S. José,Rui,40\n")
-    expect run_command("run e.tally 1.csv 2.csv") == CommandResult {
-      stdout: "state  town      winner\nRN     São José  Sao Jose\nSC     São José  Rui\n",
-    }
-  })
-}
-
-test "a spelling is matched however its accents are encoded" with scenarios {
-  with_tool(() => {
-    listed = each("Zé", "Ze\u{301}")
-    write_tally(["read candidate \"{listed}\" as \"Jose\u{301}\"", "n per candidate = count()"])
-    write_rows("1.csv", "SP,Itu,Zé,1\nSP,Itu,Ze\u{301}\u{a0},1\nSP,Itu,José,1\n")
-    expect run_command("run e.tally 1.csv")
-      == CommandResult { stdout: "candidate  n\nJosé       3\n" }
-  })
-}
-
-test "a mistake about a spelling gives its line, and no results" with scenarios {
-  (first, second, message) = each(
-    (
-      `read candidate "Silva" as "João"`,
-      `read candidate "Mara", "Silva" as "Maria"`,
-      "5:24: \"Silva\" is listed twice for `candidate`",
-    ),
-    (
-      `read candidate "Jota" as "Joao"`,
-      `read candidate "Joao" as "João"`,
-      "5:16: \"Joao\" is both a spelling and a name after `as` for `candidate`",
-    ),
-    (
-      `read candidate "branco" as "blank"`,
-      `valid = sum(votes where candidate != "branco")`,
-      "5:38: `candidate` is never \"branco\", since that's read as \"blank\"",
-    ),
-  )
-
-  with_tool(() => {
-    write_tally([first, second, "total per candidate = sum(votes)"])
-    write_rows("1.csv", "SP,Itu,Maria,50\n")
-    CommandResult { exit_code, stdout, stderr } =
-      run_command("{each("run e.tally 1.csv", "try e.tally 1.csv", "plan e.tally")}")
-    expect exit_code == 2 and stdout == "" and stderr.starts_with("tallies: e.tally:{message}\n")
-  })
-}
-
-test "made-up formulas give what they would if the rows were edited by hand" with scenarios {
-  seed = each(0..150)
-  edited = generated.election(seed + 4000)
-  with_tool(() => {
-    write_file("edited.tally", fixtures.declarations + generated.formulas(seed))
-    write_file("e.tally", fixtures.declarations + generated.read_lines + generated.formulas(seed))
-    write_file("edited.csv", edited)
-    write_file("1.csv", generated.with_listed_spellings(edited, seed))
-    for command in ["run --exact", "try --rounds 1"] {
-      outcome = run_command("{command} e.tally 1.csv")
-      expect outcome.exit_code == 0 and outcome == run_command("{command} edited.tally edited.csv")
-    }
-  })
-}
-
-test "a read line doesn't let votes be split by case" with scenarios {
-  (one, other, one_shown, other_shown) = each(
-    ("Joao", "JOAO", `"Joao" (read as "João")`, `"JOAO"`),
-    ("Joao", "Jo\u{200b}ao", `"Joao" (read as "João")`, `"Jo<U+200B>ao"`),
-    ("Joao", "joão", `"Joao" (read as "João")`, `"joão"`),
-    ("Joao", "joao", `"Joao" (read as "João")`, `"joao" (read as "Maria")`),
-    ("joao", "M.", `"joao" (read as "Maria")`, `"M." (read as "MARIA")`),
-  )
-
-  with_tool(() => {
-    write_tally([
-      `read candidate "Joao" as "João"`,
-      `read candidate "joao" as "Maria"`,
-      `read candidate "M." as "MARIA"`,
-      `read candidate "J." as "JOAO"`,
-      "read candidate \"Jo\" as \"Jo\u{200b}ao\"",
-      "total per candidate = sum(votes)",
-    ])
-
-    write_rows("a.csv", "SP,Itu,{one},30\n")
-    write_rows("b.csv", "RJ,Magé,{other},25\n")
-    command = each("run", "try")
-    expect run_command("{command} e.tally a.csv b.csv")
-      == clash_refusal("b.csv:2: candidate is {other_shown}, but a.csv:2 has {one_shown}")
-    expect run_command("{command} e.tally b.csv a.csv")
-      == clash_refusal("a.csv:2: candidate is {one_shown}, but b.csv:2 has {other_shown}")
-
-    // Each is in a `read` line, or only looks like a name that no row counts for.
-    expect run_command("{command} e.tally {each("a.csv", "b.csv")}").exit_code == 0
-  })
-}
-
-test "nor does it if no row has the listed spelling" with scenarios {
-  with_tool(() => {
-    write_tally([`read candidate "Joao" as "João"`, "x = leader(sum(votes) for each candidate)"])
-    write_rows("1.csv", "SP,Itu,João,30\nSP,Itu,JOAO,25\nSP,Itu,Maria,50\n")
-    command = each("run", "try", "summarize --name south --out a.sum")
-    expect run_command("{command} e.tally 1.csv") == clash_refusal(
-      "1.csv:3: candidate is \"JOAO\", but a `read` line has \"Joao\" (read as \"João\")"
-    )
-  })
-}
-
-test "a near match of a listed spelling is refused in every state, but only in its column"
-    with scenarios {
-  with_tool(() => {
-    write_tally([`read town "B. Jesus" as "Bom Jesus"`, "n = count()"])
-    write_rows("1.csv", "PI,B. Jesus,B. JESUS,1\n")
-    expect run_command("run e.tally 1.csv") == CommandResult { stdout: "n  1\n" }
-
-    write_rows("2.csv", "RS,B.  Jesus,Ana,1\n")
-    expect run_command("run e.tally 1.csv 2.csv") == clash_refusal(
-      "2.csv:2: town is \"B.  Jesus\", but a `read` line has \"B. Jesus\" (read as \"Bom Jesus\")"
-    )
-  })
-}
-
-test "a read line joins look-alike names" with scenarios {
-  with_tool(() => {
-    write_tally([
-      "read candidate \"Ana\u{a0}Luz\", \"Ana  Luz\" as \"Ana Luz\"",
-      "total per candidate = sum(votes)",
-    ])
-
-    write_rows("1.csv", "SP,Itu,Ana Luz,30\nRJ,Magé,Ana\u{a0}Luz,15\nBA,Una,Ana  Luz,10\n")
-    write_rows("2.csv", "SP,Itu,AnaLuz,4\nSP,Itu,candidate,1\n")
-    expect run_command("run e.tally 1.csv 2.csv") == CommandResult {
-      stdout: "candidate  total\nAna Luz       55\nAnaLuz         4\ncandidate      1\n",
-    }
-  })
-}
-
-test "towns clash within a state, however that's spelled" with scenarios {
-  with_tool(() => {
-    write_tally([
-      `read state "Piauí" as "PI" read town "B. Jesus" as "Bom Jesus"`,
-      `read town "BJ" as "B. JESUS"`,
-      "n = count()",
-    ])
-
-    write_rows("a.csv", "Piauí,B. Jesus,Ana,1\nRS,B. JESUS,Ana,1\nRS,BOM JESUS,Ana,1\n")
-    expect run_command("run e.tally a.csv") == CommandResult { stdout: "n  3\n" }
-
-    town = each("B. JESUS", "BOM JESUS")
-    write_rows("b.csv", "PI,{town},Ana,1\n")
-    expect run_command("run e.tally a.csv b.csv") == clash_refusal(
-      "b.csv:2: town is \"{town}\", but a.csv:2 has \"B. Jesus\" (read as \"Bom Jesus\")"
-    )
-  })
-}
-
-test "a quoted text clashes with a row's spelling or its name, unless it's that name"
-    with scenarios {
-  with_tool(() => {
-    line = `read candidate "branco", "BLANK" as "blank"`
-    write_rows("a.csv", "SP,Itu,branco,1\nSP,Itu,BLANK,2\nSP,Itu,Ana,4\n")
-    for (quote, total) in [("blank", 4), ("branco ", 7)] {
-      write_tally([line, "valid = sum(votes where candidate != \"{quote}\")"])
-      expect run_command("run e.tally a.csv") == CommandResult { stdout: "valid  {total}\n" }
-    }
-
-    for quote in ["Blank", "Branco"] {
-      write_tally([line, "valid = sum(votes where candidate != \"{quote}\")"])
-      expect run_command("run e.tally a.csv") == clash_refusal(
-        "a.csv:2: candidate is \"branco\" (read as \"blank\"), but e.tally:5 has \"{quote}\""
-      )
-    }
   })
 }

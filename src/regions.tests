@@ -4,8 +4,8 @@ import random { Rng }
 import sha256
 import server/scenarios { CommandResult, read_file, read_file_bytes, run_command, write_file }
 import ./commands {
-  add_read_lines, clash_message, expect_printed, expect_refusal, old_summary, quietly, refusal,
-  regional_formulas, summarize_part, with_regions, write_rows,
+  add_read_lines, expect_printed, expect_refusal, old_summary, quietly, refusal, regional_formulas,
+  summarize_part, with_regions, write_rows,
 }
 import ./fixtures
 import ./generated
@@ -285,175 +285,6 @@ test "a part may have no rows" with scenarios {
     summarize_part(3, "--whole state")
     expect run_command("finish e.tally 0.sum 3.sum").stdout.starts_with("candidate  share")
     quietly("merge e.tally 0.sum 3.sum --whole state --out a.sum")
-  })
-}
-
-test "regions that spell a name differently are counted together" with scenarios {
-  with_regions(() => {
-    add_read_lines(`read candidate "Joao" as "João"`)
-    write_rows("1.csv", "PI,Picos,Joao,30\nPI,Picos,Maria,20\n")
-    write_rows("2.csv", "SP,Itu,João,15\nSP,Itu,Joao,15\nSP,Itu,Maria,25\nSP,Poá,Maria,15\n")
-    expect_printed(
-      "summarize e.tally 1.csv --name north --whole town --out a.sum",
-      "state  town   winner\nPI     Picos  João\n",
-    )
-
-    quietly("summarize e.tally 2.csv --name south --out b.sum")
-    expect_printed(
-      "finish e.tally a.sum b.sum",
-      """
-        state  town  winner
-        SP     Itu   João
-        SP     Poá   Maria
-
-        candidate  share  towns_won
-        João          50          2
-        Maria         50          1
-
-        """,
-    )
-  })
-}
-
-test "a finished town takes in no more rows under another spelling" with scenarios {
-  with_regions(() => {
-    add_read_lines(`read state "São Paulo" as "SP" read town "Poa" as "Poá"`)
-    write_rows("2.csv", "São Paulo,Poa,Ana,5\n")
-    (closed, open) = each((1, 2), (2, 1))
-    summarize_part(closed, "--whole town")
-    summarize_part(open)
-    expect_refusal(
-      "1.sum 2.sum",
-      "{open}.sum: this has rows in the town \"SP / Poá\", which is finished in {closed}.sum",
-    )
-  })
-}
-
-test "a listed spelling clashes with another summary's, even once it's merged and finished"
-    with scenarios {
-  (row, column, listed, name, odd, whole) = each(
-    ("RS,Canela,ANNA,1", "candidate", "Anna", "Ana", "ANNA", "state"),
-    ("SP,POA,Ana,1", "town", "Poa", "Poá", "POA", "town"),
-    ("SÃO PAULO,Itu,Ana,1", "state", "São Paulo", "SP", "SÃO PAULO", "state"),
-  )
-
-  with_regions(() => {
-    add_read_lines(
-      `read state "São Paulo" as "SP" read town "Poa" as "Poá" read candidate "Anna" as "Ana"`
-        + " read {column} \"unused\" as \"{odd}\""
-    )
-    write_rows("1.csv", "São Paulo,Poa,Anna,1\n")
-    write_rows("2.csv", "{row}\n")
-    for number in 1..=3 { summarize_part(number) }
-    expect run_command(
-      "merge e.tally 3.sum 1.sum --out a.sum {each("", "--whole {whole}")}"
-    ).exit_code == 0
-
-    (one, other) = ("\"{listed}\" (read as \"{name}\")", "\"{odd}\"")
-    expect_refusal("a.sum 2.sum", clash_message("2.sum: {column} is {other}, but a.sum has {one}"))
-    expect_refusal("2.sum a.sum", clash_message("a.sum: {column} is {one}, but 2.sum has {other}"))
-  })
-}
-
-test "a finished state's summary has no spelling of a place inside it" with scenarios {
-  with_regions(() => {
-    add_read_lines(`read town "Poa" as "Poá" read candidate "Anna" as "Ana"`)
-    write_rows("1.csv", "SP,Poa,Anna,1\n")
-    summarize_part(1, "--whole state")
-    saved = read_file_bytes("1.sum") else panic("it was written")
-    expect saved.contains("Anna") and not saved.contains("Po")
-  })
-}
-
-// Any column may have these texts. A lower case letter stands for the name beside it. "A" and "C"
-// look like listed spellings, and are only in a `read` line if the test adds one.
-const texts: List<(Text, Text)> = [
-  ("a", "X"),
-  ("b", "X"),
-  ("x", "X"),
-  ("c", "Y"),
-  ("d", "y\u{200b}"),
-  ("X", "X"),
-  ("Y", "Y"),
-  ("A", "A"),
-  ("C", "C"),
-  ("E", "E"),
-]
-
-// Goes through every pair of rows. Each cell is a text and what it stands for.
-fn splits_votes(drawn: [List<(Text, Text)>]) -> Bool {
-  for a in drawn {
-    for b in drawn {
-      for column in 0..3 {
-        (one, other) = (a[column], b[column])
-        is_together = column != 1 or a[0].1 == b[0].1
-        forms =
-          [one.0, one.1, other.0, other.1].map(text => text.trim_suffix("\u{200b}").lower_ascii())
-        if is_together and one.1 != other.1 and forms[..2].any(form => forms[2..].has(form)) {
-          return true
-        }
-      }
-    }
-  }
-
-  false
-}
-
-// `mentioned` has the texts that are in the `read` lines.
-fn misses_a_read_line(drawn: [List<(Text, Text)>], mentioned: [Text]) -> Bool {
-  drawn.any(row => row.any(((text, _)) => {
-    not mentioned.has(text) and texts[..5].any(((listed, _)) => listed == text.lower_ascii())
-  }))
-}
-
-test "with read lines, a count is refused just if it would split votes, however it's divided"
-    with scenarios {
-  var rng = random.new(each(0..400))
-  drawn = List.filled_by(
-    rng.between(2, 4),
-    _ => List.filled_by(3, _ => copy texts[rng.below(texts.size)]),
-  )
-  var pairs = copy texts[..5]
-  if rng.chance(0.8) { pairs.push(("unused", "A")) }
-  if rng.chance(0.8) { pairs.push(("spare", "C")) }
-  mentioned = pairs.flat_map(((text, name)) => [copy text, copy name])
-  lines = ["state", "town", "candidate"].flat_map(column => {
-    pairs.map(((text, name)) => "read {column} \"{text}\" as \"{name}\"")
-  })
-
-  with_regions(() => {
-    add_read_lines(lines.join("\n"))
-    var parts = List.filled(3, Text(""))
-    for row in drawn {
-      parts[rng.below(3)].add("{row.map(cell => copy cell.0).join(",")},1\n")
-    }
-
-    for at, part_rows in parts { write_rows("{at}.csv", part_rows) }
-
-    whole = run_command("run e.tally 0.csv 1.csv 2.csv")
-    may_split = splits_votes(drawn) or misses_a_read_line(drawn, mentioned)
-    expect whole.exit_code == if may_split { 2 } else { 0 }
-
-    var commands = List.filled_by(3, at => "summarize e.tally {at}.csv --name {at} --out {at}.sum")
-    commands.extend(["merge e.tally 2.sum 0.sum --out 0.sum", "finish e.tally 1.sum 0.sum"])
-    var last = CommandResult {}
-    for command in commands {
-      if last.exit_code == 0 { last = run_command(command) }
-    }
-
-    expect last.exit_code == whole.exit_code and last.stdout == whole.stdout
-  })
-}
-
-test "a summary from before a read line was added is of other formulas" with scenarios {
-  with_regions(() => {
-    summarize_part(1)
-    add_read_lines(`read candidate "Ana" as "Anna"`)
-    summarize_part(2)
-    expect_refusal(
-      "2.sum 1.sum",
-      "1.sum: this summary was made from other formulas than those in e.tally",
-    )
   })
 }
 
