@@ -72,7 +72,7 @@ test "a column can't be compared with a spelling that's read as another name" {
     == "`candidate` is never \"branco\", since that's read as \"blank\""
 }
 
-test "it can be compared with the name, and anything else with the spelling" {
+test "a column can be compared with a spelling's name, and anything else with the spelling" {
   comparison = each(`candidate != "blank"`, `town == "branco"`, `winner == "branco"`)
   expect verdict("x = count(where {comparison})") == "accepted"
 }

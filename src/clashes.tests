@@ -26,7 +26,7 @@ test "a winner's votes aren't split by case, or by a character that can't be see
   })
 }
 
-test "nor by the kind or number of its spaces, or by a control character" with scenarios {
+test "a name's votes aren't split by its spacing, or by a control character" with scenarios {
   (name, shown) = each(
     ("Ana\u{a0}Luz", "Ana<U+00A0>Luz"),
     ("Ana  Luz", "Ana  Luz"),

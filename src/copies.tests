@@ -64,7 +64,7 @@ test "a file in two parts gets a warning from the command that brings them toget
   })
 }
 
-test "the warning names the parts if the files' names are the same, and needs a row"
+test "a copy's warning names the parts if the files' names are the same, and needs a row"
     with scenarios {
   with_regions(() => {
     write_rows("none.csv", "")

@@ -19,7 +19,7 @@ fn is_same_after(before: Str, after: Str) -> Bool {
   of(parser.parse(source.replace(before, after))) == of(parser.parse(source))
 }
 
-test "comments, spacing and line endings make no difference" {
+test "comments, spacing and line endings don't change a fingerprint" {
   (before, after) = each(
     ("\n", "\r\n"),
     ("\n", " "),
@@ -31,12 +31,12 @@ test "comments, spacing and line endings make no difference" {
   expect is_same_after(before, after)
 }
 
-test "nor does another way to write what parses alike" {
+test "formulas that parse alike have the same fingerprint" {
   (before, after) = each(("100", "(100.0)"), ("each town", "each state, town"))
   expect is_same_after(before, after)
 }
 
-test "any other change does" {
+test "a change to what's parsed changes the fingerprint" {
   (before, after) = each(
     ("state", "region"),
     ("town\nlabels", "town,"),
@@ -64,7 +64,7 @@ test "any other change does" {
   expect not is_same_after(before, after)
 }
 
-test "so does any change to the read lines" {
+test "any change to the read lines changes the fingerprint" {
   (before, after) = each(
     (`read town "Poa" as "Poá"`, ""),
     ("read town", "read state"),

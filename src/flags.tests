@@ -35,7 +35,7 @@ test "formulas that need every value are flagged" {
   expect findings(formula).map(finding => finding.severity) == [:flag]
 }
 
-test "formulas with small summaries aren't" {
+test "formulas with small summaries aren't flagged" {
   formula = each(
     "x = 100 * sum(votes) / sum(max(registered) for each place)",
     "x = variance(votes) + mean(votes / 2) + lead(votes)",
@@ -62,7 +62,7 @@ test "a `where` or a factor that waits is split off, for rows and for groups ali
   expect findings(formula).is_empty()
 }
 
-test "there's no other algebra" {
+test "a formula is flagged if only more algebra would keep its summary small" {
   formula = each(
     "x = sum(votes - all)",
     "x = sum(town_votes - all for each town)",

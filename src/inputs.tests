@@ -136,7 +136,7 @@ test "the header of a file that's joined to another isn't counted as a ballot" w
   })
 }
 
-test "nor is it if a column that isn't declared has another name there" with scenarios {
+test "a joined file's header isn't a ballot, even if its undeclared columns differ" with scenarios {
   with_tool(() => {
     second = each("state,candidate,obs\nRJ,Rui,\n", "candidate,obs,state\nRui,late,RJ\n")
     write_file("b.tally", "levels state\nlabels candidate\nballots = count()\n")

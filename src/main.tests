@@ -231,7 +231,7 @@ const printed_plan = """
 
   """
 
-test "plan's whole report for a state's winner and a total" with scenarios {
+test "plan prints its whole report for a state's winner and a total" with scenarios {
   with_tool(() => {
     write_file(
       "e.tally",
@@ -242,7 +242,7 @@ test "plan's whole report for a state's winner and a total" with scenarios {
   })
 }
 
-test "each command reports a flag, and the formula is still computed" with scenarios {
+test "run, try and plan report a flag, and the formula is still computed" with scenarios {
   with_tool(() => {
     write_file("m.tally", fixtures.declarations + "middle = median(votes)\nrows = count()")
     flag = "FLAG: `middle` needs every individual value: "

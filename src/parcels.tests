@@ -20,7 +20,7 @@ test "a parcel is read back as it was written, at every level" {
   expect unpack(parcel.pack(), parcel.formulas) == parcel
 }
 
-test "so is a number of any size" {
+test "a number of any size is read back as it was written" {
   huge = "9".repeat(30_000)
   parcel = parcel_of("x = sum(-{huge} / votes) y = sum(votes / {huge})", fixtures.election, 1)
   expect unpack(parcel.pack(), parcel.formulas) == parcel
@@ -44,7 +44,7 @@ test "a file is refused if it's cut anywhere, or has any byte changed, added or 
   }
 }
 
-test "so are rows, two summaries in one file, and a summary of other formulas" {
+test "rows, two summaries in one file, and a summary of other formulas are refused" {
   parcel = parcel_of("x = sum(votes)", fixtures.election, 4)
   other = parcel_of("x = sum(registered)", fixtures.election, 4)
   expect unpack(fixtures.election, parcel.formulas) fails Fault.not_a_summary

@@ -228,7 +228,8 @@ test "a read line doesn't let votes be split by case" with scenarios {
   })
 }
 
-test "nor does it if no row has the listed spelling" with scenarios {
+test "a near match of a listed spelling is refused, even if no row has that spelling"
+    with scenarios {
   with_tool(() => {
     write_tally([`read candidate "Joao" as "João"`, "x = leader(sum(votes) for each candidate)"])
     write_rows("1.csv", "SP,Itu,João,30\nSP,Itu,JOAO,25\nSP,Itu,Maria,50\n")
@@ -317,14 +318,18 @@ test "a listed spelling clashes with another summary's, even once it's merged an
   })
 }
 
-// Any column may have these texts. A lower case letter stands for the name beside it. "A" and "C"
-// look like listed spellings, and are only in a `read` line if the test adds one.
-const texts: List<(Text, Text)> = [
+// Any column may have these texts, each of which is beside the name that it stands for. These are
+// always listed in a `read` line.
+const listed_texts: List<(Text, Text)> = [
   ("a", "X"),
   ("b", "X"),
   ("x", "X"),
   ("c", "Y"),
   ("d", "y\u{200b}"),
+]
+
+// "A" and "C" look like listed spellings, and are only in a `read` line if the test adds one.
+const unlisted_texts: List<(Text, Text)> = [
   ("X", "X"),
   ("Y", "Y"),
   ("A", "A"),
@@ -354,18 +359,19 @@ fn splits_votes(drawn: [List<(Text, Text)>]) -> Bool {
 // `mentioned` has the texts that are in the `read` lines.
 fn misses_a_read_line(drawn: [List<(Text, Text)>], mentioned: [Text]) -> Bool {
   drawn.any(row => row.any(((text, _)) => {
-    not mentioned.has(text) and texts[..5].any(((listed, _)) => listed == text.lower_ascii())
+    not mentioned.has(text) and listed_texts.any(((listed, _)) => listed == text.lower_ascii())
   }))
 }
 
 test "with read lines, a count is refused just if it would split votes, however it's divided"
     with scenarios {
   var rng = random.new(each(0..400))
+  texts = listed_texts + unlisted_texts
   drawn = List.filled_by(
     rng.between(2, 4),
     _ => List.filled_by(3, _ => copy texts[rng.below(texts.size)]),
   )
-  var pairs = copy texts[..5]
+  var pairs = copy listed_texts
   if rng.chance(0.8) { pairs.push(("unused", "A")) }
   if rng.chance(0.8) { pairs.push(("spare", "C")) }
   mentioned = pairs.flat_map(((text, name)) => [copy text, copy name])

@@ -41,7 +41,7 @@ test "summaries that are merged and finished give run's results" with scenarios 
   })
 }
 
-test "each command reports a flag" with scenarios {
+test "summarize, merge and finish report a flag as run does" with scenarios {
   with_regions(() => {
     write_file("e.tally", regional_formulas + "middle = median(votes)")
     expected = run_command("run e.tally 1.csv")

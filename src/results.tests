@@ -51,7 +51,7 @@ test "a group's number is printed as it's written, but for zeros at its end" (
   expect printed_group("{sign}{whole}.{decimals}0", places) == "{sign}{whole}{expected}"
 }
 
-test "so is a power of a half or a fifth, and one with more places than can be asked for" {
+test "a group's number is printed exactly, even with more places than can be asked for" {
   written = each("0.0009765625", "0.0000001024", "0.{"0".repeat(66_000)}1")
   expect printed_group(written, 2) == written
 }

@@ -22,7 +22,7 @@ test "a row that can't be read stops the count, and is named" {
   expect shown("town;votes;swing\nItu;1;0\n{row}\nItu;1;0\n") fails BadRow { line: 3, .. }
 }
 
-test "so does one that isn't valid CSV, even as the last row" {
+test "a row that isn't valid CSV stops the count, even as the last row" {
   row = each("Poá,1", "Poá,1,0,5", "\"Poá,1,0", "Po\"á,1,0", "\"Poá\"x,1,0", "  ")
   expect shown("town,votes,swing\nItu,1,0\n{row}\n") fails csv.ParseError { line: 3, .. }
 }

@@ -9,7 +9,7 @@ import ./commands {
   with_two_summaries,
 }
 
-test "--out can't be the formulas or the rows" with scenarios {
+test "summarize's --out can't be the formulas or the rows" with scenarios {
   with_regions(() => {
     input = each("e.tally", "1.csv", "2.csv")
     before = read_file(input)
@@ -19,7 +19,7 @@ test "--out can't be the formulas or the rows" with scenarios {
   })
 }
 
-test "merge doesn't overwrite the formulas either" with scenarios {
+test "merge's --out can't be the formulas" with scenarios {
   with_regions(() => {
     quietly("summarize e.tally 1.csv --name north --out a.sum")
     expect run_command("merge e.tally a.sum --out e.tally")
@@ -32,7 +32,7 @@ fn not_replaced(file: Str) -> CommandResult {
   refusal("{file}: --out would overwrite a file that isn't a summary")
 }
 
-test "nor can it be another region's rows" with scenarios {
+test "--out can't be another region's rows" with scenarios {
   with_regions(() => {
     quietly("summarize e.tally 1.csv --name north --out a.sum")
     before = read_file("3.csv")

@@ -22,7 +22,7 @@ test "every invisible character makes a clash, wherever it stands, and is shown 
   }
 }
 
-test "so does every unusual space between two words" {
+test "every unusual space between two words makes a clash, and is shown by its code" {
   for c in fixtures.spaces().filter(c => c != ' ') {
     // U+2000 and U+2001 are just other encodings of two later spaces.
     code = Int(unicode.nfc("{c}").char_list()[0])

@@ -21,7 +21,7 @@ test "a wrong plan is caught" {
   expect not report.text.contains("same")
 }
 
-test "a group that's missing or made up is a difference too" {
+test "a group that's missing or made up counts as a difference" {
   program = fixtures.program_of("x per state = count()")
   all_rows = fixtures.rows_of(program)
   (both, one) = (one_list.evaluate(program, all_rows), one_list.evaluate(program, all_rows[..6]))
@@ -42,7 +42,7 @@ test "every division agrees with one list, for made-up formulas and rows" (
   expect all_agree(formula_seed, row_seed)
 }
 
-test "the same, for a thousand fixed seeds" {
+test "every division agrees with one list, for a thousand fixed seeds" {
   seed = each(0..1000)
   expect all_agree(seed, seed + 1000)
 }

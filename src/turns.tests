@@ -104,7 +104,7 @@ test "--out may be a link to a file that isn't there yet" with scenarios {
   })
 }
 
-test "one that's killed doesn't hold up the rest" with scenarios {
+test "a command that's killed doesn't hold up the others that write its file" with scenarios {
   is_there = each(true, false)
   writings = [1, 2].map(votes => Writing { votes, is_merge: is_there, name: "all.sum" })
   with_writers(is_there, () => {

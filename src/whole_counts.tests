@@ -5,7 +5,7 @@ import ./fixtures
 import ./generated
 import ./main { with_main }
 
-// What the ticket says that a summary stands for. A depth of 4 means that nothing is finished.
+// What a summary stands for. A depth of 4 means that nothing is finished.
 type Sent { file: Text, part_names: List<Text>, lines: List<Text>, depth: Size = 4 }
 
 // A count of made-up rows, with a line such as "f1 n0 n2 = 3/4" for each value that it has printed.
@@ -85,6 +85,8 @@ fn Count.choose_whole(edit self, inputs: [Sent]) -> Size {
   @rng.choice(fitting) else 4
 }
 
+// Inputs are refused if they mix levels that `whole` doesn't cover, share a part, or have rows in a
+// place that another has finished.
 fn is_refused(inputs: [Sent], whole: Size) -> Bool {
   for at, a in inputs {
     for other, b in inputs {
@@ -99,7 +101,7 @@ fn is_refused(inputs: [Sent], whole: Size) -> Bool {
   false
 }
 
-// Returns none if the command is refused, which it has to be just when the ticket says.
+// Returns none if the command is refused, which it has to be just if `is_refused` says so.
 fn Count.send(edit self, command: Str, inputs: [Sent], whole: Size) -> Sent? {
   file = "{inputs[0].file}.sum"
   level = if 1 <= whole <= 3 { "--whole {columns[whole - 1]}" } else { "" }
