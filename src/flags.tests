@@ -13,9 +13,7 @@ const helpers = """
 
   """
 
-fn findings(formulas: Str) -> List<Finding> {
-  find(compiler.compile(fixtures.program_of(helpers + formulas)))
-}
+fn findings(formulas: Str) -> List<Finding> { find(fixtures.plan_of(helpers + formulas)) }
 
 test "formulas that need every value are flagged" {
   formula = each(

@@ -13,7 +13,7 @@ fn towns(count: Int) -> Text {
 
 // Names the columns of each lookup.
 fn looked_up(formulas: Str) -> List<Text> {
-  quick = added_to(compiler.compile(fixtures.program_of(formulas)))
+  quick = added_to(fixtures.plan_of(formulas))
   quick.lookups.map(lookup => quick.schema.names(lookup.columns).join(" "))
 }
 
@@ -51,14 +51,14 @@ test "lookups change no summary and no result, whichever rows the memo has seen"
 }
 
 test "a plan is printed the same with its lookups" {
-  compiled = compiler.compile(fixtures.program_of(generated.formulas(each(0..400))))
+  compiled = fixtures.plan_of(generated.formulas(each(0..400)))
   expect explain.report(added_to(compiled, each(1, 4))) == explain.report(compiled)
 }
 
 test "many of the made-up formulas have a lookup at so low a limit" {
   var with_lookups = 0
   for seed in 0..100 {
-    compiled = compiler.compile(fixtures.program_of(generated.formulas(seed)))
+    compiled = fixtures.plan_of(generated.formulas(seed))
     if not added_to(compiled, 1).lookups.is_empty() { with_lookups += 1 }
   }
 

@@ -14,7 +14,7 @@ test "every division agrees on the worked examples, and on no rows at all" {
 
 test "a wrong plan is caught" {
   program = fixtures.program_of("x per state = sum(votes)")
-  wrong = compiler.compile(fixtures.program_of("x per state = sum(votes where votes != 25)"))
+  wrong = fixtures.plan_of("x per state = sum(votes where votes != 25)")
   report = try_divisions(program, wrong, fixtures.rows_of(program), 1, 0)
   expect not report.all_agree
   expect report.text.contains("all rows on one server: `x` for RS is 15, but should be 40\n")
