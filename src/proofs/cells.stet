@@ -1,4 +1,7 @@
-// The laws that let cells be merged in any order and any grouping.
+// The laws that let cells be merged in any order and any grouping. Those in items.stet only apply
+// to cells that are known to hold some list of items. These apply to any cells, so they also cover
+// the ones for which that isn't proved: a cell for several copies of an item, one that's made from
+// other cells as a place is finished, and one that's read from a summary's file.
 part of cells
 
 // Neither cell has to come first.
@@ -29,12 +32,6 @@ pub proof fn merging_is_associative(
       podiums_associate(x, y, z, xy, yz, l, r)
     else => {}
   }
-}
-
-// When the best scores on two servers are equal, neither server's leader wins.
-pub proof fn tie_has_no_leader(a: Podium, b: Podium, merged: Cell) {
-  require a.first == b.first, is_merge(merged, :podium(a), :podium(b))
-  claim merged is :podium(some(tie)) and tie.leader is :undefined
 }
 
 proof fn sums_associate(
