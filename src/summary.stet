@@ -65,11 +65,9 @@ spec fn contributions(
   tally: Tally,
   members: [Row],
 ) -> [Contribution] {
-  members.map(row => Contribution {
-    row,
-    item: Scope { earlier, plan, row, looked_up: fresh_values(plan, piece.lookups, row) }.item(
-      tally
-    ),
+  members.map(row => {
+    looked_up = fresh_values(plan, piece.lookups, row)
+    Contribution { row, item: Scope { earlier, plan, row, looked_up }.item(tally) }
   })
 }
 
