@@ -1,5 +1,5 @@
 #!/bin/sh
-# Runs the built program, $PROGRAM, on the examples that README.md shows.
+# Runs the built program, $PROGRAM, on the examples that README.md shows or names.
 set -eu
 
 examples=$(dirname "$0")/../examples
@@ -7,6 +7,36 @@ examples=$(dirname "$0")/../examples
 expect_line() {
   grep -qE -- "$1" out || { echo "expected a line like '$1', but got:"; cat out; exit 1; }
 }
+
+# The first count, in one command and then with its regions apart.
+towns=$examples/towns.tally
+cat > totals <<'END'
+
+candidate  share  towns_won
+Ana           48          2
+Rui           52          1
+END
+
+"$PROGRAM" run "$towns" "$examples/north.csv" "$examples/south.csv" > out
+cat - totals <<'END' | diff - out
+state  town    winner
+BA     Una     Ana
+PI     Picos   Ana
+RS     Canela  Rui
+END
+
+{
+  "$PROGRAM" summarize "$towns" "$examples/north.csv" --name north --whole state --out north.sum
+  "$PROGRAM" summarize "$towns" "$examples/south.csv" --name south --out south.sum
+  "$PROGRAM" finish "$towns" north.sum south.sum
+} > out
+cat - totals <<'END' | diff - out
+state  town   winner
+BA     Una    Ana
+PI     Picos  Ana
+state  town    winner
+RS     Canela  Rui
+END
 
 "$PROGRAM" run "$examples/election.tally" "$examples/sample.csv" > out
 turnout=$(awk -F, 'NR > 1 { votes += $5 } $4 == "blank" { voters += $6 }
@@ -29,7 +59,7 @@ expect_line '^spread +country +country$'
 expect_line '^winner +João$'
 expect_line '^SP +São Paulo +João +45$'
 
-# The count from two regions prints each line that `run` does, and only the heading twice.
+# The larger election, from two regions, prints each line that `run` does, and only the heading twice.
 election=$examples/election.tally
 grep -E '^(state|BA|PI),' "$examples/sample.csv" > north.csv
 grep -E '^(state|RS|SP),' "$examples/sample.csv" > south.csv
