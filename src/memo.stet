@@ -15,12 +15,7 @@ fn Memo.values_for(edit self, lookups: [Size], row: [Value]) -> List<Value> {
   claim identical(@plan, old @plan) and result == fresh_values(@plan, lookups, row)
 
   var found = List<Value>()
-  for at, lookup in lookups {
-    invariant identical(@plan, old @plan) and found == fresh_values(@plan, lookups[..at], row)
-
-    found.push(@look_up(lookup, group_in(@plan, lookup, row)))
-  }
-
+  for lookup in lookups { found.push(@look_up(lookup, group_in(@plan, lookup, row))) }
   found
 }
 

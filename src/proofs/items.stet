@@ -202,6 +202,8 @@ proof fn items_decide_the_podium(x: Podium, y: Podium, a: [Item], b: [Item]) {
   claim is_same_podium(x, y)
 
   rank_decides_score(x.first, y.first, a, b, 1)
+
+  // The prover can do without the first of these, but the argument goes both ways.
   counts_fall(a, x.first, y.first)
   counts_fall(a, y.first, x.first)
 }
