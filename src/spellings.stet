@@ -109,8 +109,13 @@ pub fn Spellings.add_kept_name(edit self, kept: KeptName, origin: Origin) {
   }
 }
 
-// Returns the name's number.
-fn Spellings.add_name(edit self, scope: Scope, written: Frozen<Text>, origin: Origin) -> Size {
+// Returns the name's number. It's inline because every name in every row comes through here.
+inline fn Spellings.add_name(
+  edit self,
+  scope: Scope,
+  written: Frozen<Text>,
+  origin: Origin,
+) -> Size {
   claim @extends(old self)
   claim if succeeds { @numbers.get((scope, written)) == result }
 
